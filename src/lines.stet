@@ -1,0 +1,26 @@
+// What graph files and trace files share: lines of words, with comments.
+
+// Something wrong with a file. Lines are numbered from 1.
+pub data Mistake { line: Int, message: Text }
+
+// Returns the words before any comment, which starts at a word that begins with #.
+pub fn words(bytes: [u8], line: Int) -> List<Str> {
+  text = bytes.utf8() else fail Mistake { line, message: "the line isn't UTF-8" }
+  var found = List<Str>()
+  for word in text.words() {
+    if word.starts_with("#") { break }
+
+    // Names are printed as they are, so they mustn't be able to control a terminal.
+    if word.chars.any(char => char.is_unsafe_to_print()) {
+      fail Mistake { line, message: "a name has a control character in it" }
+    }
+
+    found.push(word)
+  }
+
+  found
+}
+
+expect words("  a#1\t-> b # why", 1) == ["a#1", "->", "b"]
+expect words([0xff], 7) fails Mistake { line: 7, .. }
+expect words("a\u{1b}[2J", 7) fails Mistake { line: 7, .. }
