@@ -3,6 +3,8 @@
 // Something wrong with a file. Lines are numbered from 1.
 pub data Mistake { line: Int, message: Text }
 
+pub fn without_byte_order_mark(file: [u8]) -> [u8] { file.strip_prefix("\u{feff}") else file }
+
 // Returns the words before any comment, which starts at a word that begins with #.
 pub fn words(bytes: [u8], line: Int) -> List<Str> {
   text = bytes.utf8() else fail Mistake { line, message: "the line isn't UTF-8" }

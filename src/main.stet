@@ -7,6 +7,7 @@ import system
 import ./cut_graph { CutGraph }
 import ./lines { Mistake }
 import ./program { Program }
+import ./traces { Trace }
 
 // Counts and numbers the paths through functions, and shows which ones the tests have never taken.
 data Options { command: Command }
@@ -15,12 +16,14 @@ type Command =
   | list(graph: cli.File, function: Text, Listing)  // list a function's paths in order
   // print the paths that have these numbers
   | decode(graph: cli.File, function: Text, numbers: Numbers)
+  | encode(graph: cli.File, traces: TraceFiles)  // print the paths that each trace took
 
 data Listing {
   from: Text = "0",    // the number to start at
   limit: Count = 100,  // the most paths to list
 }
 
+type TraceFiles = List<cli.FileOrDash> where it.size > 0
 type Numbers = List<Text> where it.size > 0
 type Count = Int where it >= 0, "can't be negative"
 
@@ -34,9 +37,23 @@ fn rejection(file: Str, mistake: Mistake) -> Failure {
   :rejected("{file}:{mistake.line}: {mistake.message}")
 }
 
+// Reads standard input if there's no path.
+fn read_file(path: Path?) -> List<u8> {
+  io.reader_or_stdin(path).read_all() catch e { fail Failure.read_failed("{e.unquoted()}") }
+}
+
 fn read_program(file: cli.File) -> Program {
-  contents = io.read(file.path()) catch e { fail Failure.read_failed("{e.unquoted()}") }
-  program.parse(contents) catch mistake { fail rejection(file.text(), mistake) }
+  program.parse(read_file(file.path())) catch Mistake(mistake) {
+    fail rejection(file.text(), mistake)
+  }
+}
+
+fn read_traces(program: Program, files: [cli.FileOrDash], on_trace: fn(Trace)) {
+  for file in files {
+    traces.parse(program, read_file(file.path()), on_trace) catch Mistake(mistake) {
+      fail rejection(file.text(), mistake)
+    }
+  }
 }
 
 fn find_function(program: Program, name: Str) -> Size {
@@ -80,10 +97,30 @@ fn decode(program: Program, name: Str, numbers: [Text], print: fn([u8]) fails io
   print(decoded.join(""))
 }
 
+fn encode(program: Program, files: [cli.FileOrDash], print: fn([u8]) fails io.Error) {
+  cuts = program.functions.map((_, function) => CutGraph(function))
+
+  // Nothing is printed until every trace has been accepted.
+  var output = ""
+  read_traces(program, files, trace => {
+    output.add("trace {trace.name}\n")
+    for call in trace.calls {
+      cut = cuts[call.function]
+      cut.split(call.walk, path => {
+        number = cut.numbering.encode(path) else panic("a walk splits into whole paths")
+        output.add("  {program.name(call.function)} {number}  {cut.describe(path)}\n")
+      })
+    }
+  })
+
+  print(output)
+}
+
 fn run(options: Options, print: fn([u8]) fails io.Error) {
   match options.command {
     :list(graph, function, listing) => list(read_program(graph), function, listing, print)
     :decode(graph, function, numbers) => decode(read_program(graph), function, numbers, print)
+    :encode(graph, files) => encode(read_program(graph), files, print)
   }
 }
 

@@ -16,9 +16,18 @@ const graph = """
     out
   """
 
-// Runs a test's commands on a machine that starts with the graph.
+const runs = """
+  trace empty list
+    main:entry check done
+  trace one small item
+    main:entry check body
+    clamp:low raise high out
+    main:check done
+  """
+
+// Runs a test's commands on a machine that starts with the graph and the traces.
 fn with_tool(scene: fn()) {
-  scenarios.run(main, autostart: false, files: [("graph", graph)], scene)
+  scenarios.run(main, autostart: false, files: [("graph", graph), ("runs", runs)], scene)
 }
 
 fn printed(lines: [Str]) -> CommandResult {
@@ -54,6 +63,29 @@ test "decode prints each path, or nothing if a number is wrong" with scenarios {
       == refused(2, "main has no path 4, since its numbers are below 4")
     expect run_command("decode graph main -1") == refused(2, "-1 isn't a path number")
     expect run_command("decode graph other 0") == refused(2, "there's no function other")
+  })
+}
+
+test "encode prints the paths of each call" with scenarios {
+  with_tool(() => {
+    expected = printed([
+      "trace empty list",
+      "  main 1  entry check done",
+      "trace one small item",
+      "  main 0  entry check body (back to check)",
+      "  main 3  (again) check done",
+      "  clamp 1  low raise high out",
+    ])
+    expect run_command("encode graph runs") == expected
+    expect run_command("encode graph -", input: runs) == expected
+  })
+}
+
+test "nothing is printed if any trace uses an edge that doesn't exist" with scenarios {
+  with_tool(() => {
+    write_file("bad", "trace skips\nclamp:low\nout\n")
+    expect run_command("encode graph runs bad")
+      == refused(1, "bad:3: trace skips: there's no edge from clamp:low to out")
   })
 }
 

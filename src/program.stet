@@ -24,8 +24,6 @@ pub fn Program.name(self, function: Size) -> Str { @functions.key_at(function) }
 pub fn Function.block(self, block: Size) -> read Block { @blocks.value_at(block) }
 pub fn Function.name(self, block: Size) -> Str { @blocks.key_at(block) }
 
-const byte_order_mark = "\u{feff}"
-
 // A function or a block as it's written, before the names in it are looked up.
 data FunctionDraft { line: Int, blocks: Map<Text, BlockDraft> }
 data BlockDraft { line: Int, calls: List<Str>, successors: List<Str> }
@@ -44,7 +42,7 @@ pub fn parse(file: [u8]) -> Program {
 
 fn read_drafts(file: [u8]) -> Map<Text, FunctionDraft> {
   var drafts = Map<Text, FunctionDraft>(), line = 0
-  for bytes in (file.strip_prefix(byte_order_mark) else file).split('\n') {
+  for bytes in lines.without_byte_order_mark(file).split('\n') {
     line += 1
     words = lines.words(bytes, line)
     match words[..] {
