@@ -3,6 +3,7 @@
 // A back edge leads to a block that a depth-first search from the entry is still inside. That block
 // is a loop's header. A path starts at the entry, or at a header just after a back edge. It ends by
 // returning, or by taking a back edge.
+import big { Nat }
 import graph { Graph }
 import ./numbering { Numbering, Step }
 import ./program { Function, entry }
@@ -72,6 +73,14 @@ pub fn CutGraph.new(function: Function) -> CutGraph {
   }
 
   CutGraph { numbering: Numbering(successors), places, unreachable }
+}
+
+// The number of a path that `split` gave.
+pub fn CutGraph.number_of(self, path: [Step]) -> Nat {
+  claim result.value() < @numbering.path_count().value()
+
+  proof numbering.numbers_decode_to_their_paths(@numbering, path)
+  @numbering.encode(path) else panic("a walk splits into whole paths")
 }
 
 // Names what a step leads to.

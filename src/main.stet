@@ -4,19 +4,29 @@ import big { Nat }
 import cli
 import io
 import system
+import ./coverage { Coverage }
 import ./cut_graph { CutGraph }
 import ./lines { Mistake }
 import ./program { Program }
+import ./report { Section }
 import ./traces { Trace }
 
 // Counts and numbers the paths through functions, and shows which ones the tests have never taken.
 data Options { command: Command }
 
 type Command =
+  // print each function's paths and coverage
+  | report(graph: cli.File, traces: List<cli.FileOrDash>, Reporting)
+  // list the paths that no trace took
+  | untested(graph: cli.File, function: Text, traces: TraceFiles, Listing)
   | list(graph: cli.File, function: Text, Listing)  // list a function's paths in order
   // print the paths that have these numbers
   | decode(graph: cli.File, function: Text, numbers: Numbers)
   | encode(graph: cli.File, traces: TraceFiles)  // print the paths that each trace took
+
+data Reporting {
+  function: Text?,  // report on this function alone
+}
 
 data Listing {
   from: Text = "0",    // the number to start at
@@ -28,6 +38,7 @@ type Numbers = List<Text> where it.size > 0
 type Count = Int where it >= 0, "can't be negative"
 
 Options is cli.Cli { command as "COMMAND" }
+Reporting is cli.Cli { function as "-f --function NAME" }
 Listing is cli.Cli { from as "--from NUMBER", limit as "-n --limit" }
 
 // The ways that a run can fail. Each one holds the message for the user.
@@ -67,18 +78,60 @@ fn parse_number(text: Str) -> Nat {
     else fail Failure.bad_argument("{text} isn't a path number")
 }
 
-fn list(program: Program, name: Str, listing: Listing, print: fn([u8]) fails io.Error) {
-  cut = CutGraph(program.function(find_function(program, name)))
+// Returns the coverage of each of these functions.
+fn measure(program: Program, functions: [Size], files: [cli.FileOrDash]) -> Map<Size, Coverage> {
+  var coverages =
+    Map.of(functions, function => (function, Coverage(CutGraph(program.function(function)))))
+  read_traces(
+    program,
+    files,
+    trace => for call in trace.calls {
+      if edit coverages.get(call.function) is some(coverage) {
+        coverage.record(call.walk, trace.name)
+      }
+    },
+  )
+
+  coverages
+}
+
+fn report_on(program: Program, files: [cli.FileOrDash], reporting: Reporting) -> Text {
+  functions: List<Size> = match reporting.function {
+    some(name) => [find_function(program, name)]
+    none => List.filled_by(program.functions.size, function => Size(function))
+  }
+
+  var sections = List<Section>()
+  for function, coverage in take measure(program, functions, files) {
+    sections.push(Section { name: program.name(function), coverage })
+  }
+
+  report.report(sections)
+}
+
+// Lists the paths that none of these traces took.
+fn list(
+  program: Program,
+  name: Str,
+  files: [cli.FileOrDash],
+  listing: Listing,
+  print: fn([u8]) fails io.Error,
+) {
   var number = parse_number(listing.from), listed = 0
-  while cut.numbering.decode(number) is some(path) {
-    if listed == listing.limit {
-      io.print_error("pathnum: there are more, starting with --from {number}")
-      return
+  coverages = measure(program, [find_function(program, name)], files)
+  coverage = coverages.value_at(0)
+  while coverage.cut.numbering.decode(number) is some(path) {
+    if not coverage.tested.has(number) {
+      if listed == listing.limit {
+        io.print_error("pathnum: there are more, starting with --from {number}")
+        return
+      }
+
+      print("{number}  {coverage.cut.describe(path)}\n")
+      listed += 1
     }
 
-    print("{number}  {cut.describe(path)}\n")
     number = number.add(Nat.from_u64(1))
-    listed += 1
   }
 }
 
@@ -107,7 +160,7 @@ fn encode(program: Program, files: [cli.FileOrDash], print: fn([u8]) fails io.Er
     for call in trace.calls {
       cut = cuts[call.function]
       cut.split(call.walk, path => {
-        number = cut.numbering.encode(path) else panic("a walk splits into whole paths")
+        number = cut.number_of(path)
         output.add("  {program.name(call.function)} {number}  {cut.describe(path)}\n")
       })
     }
@@ -118,8 +171,10 @@ fn encode(program: Program, files: [cli.FileOrDash], print: fn([u8]) fails io.Er
 
 fn run(options: Options, print: fn([u8]) fails io.Error) {
   match options.command {
-    :list(graph, function, listing) => list(read_program(graph), function, listing, print)
-    :decode(graph, function, numbers) => decode(read_program(graph), function, numbers, print)
+    :report(graph, files, reporting) => print(report_on(read_program(graph), files, reporting))
+    :untested(graph, name, files, listing) => list(read_program(graph), name, files, listing, print)
+    :list(graph, name, listing) => list(read_program(graph), name, [], listing, print)
+    :decode(graph, name, numbers) => decode(read_program(graph), name, numbers, print)
     :encode(graph, files) => encode(read_program(graph), files, print)
   }
 }

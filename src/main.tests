@@ -1,5 +1,7 @@
 // These tests run the real main on a simulated machine.
+import random
 import server/scenarios { CommandResult, run_command, start_command, write_file }
+import ./model { random_model }
 
 const graph = """
   function main
@@ -16,7 +18,7 @@ const graph = """
     out
   """
 
-const runs = """
+const sample_runs = """
   trace empty list
     main:entry check done
   trace one small item
@@ -27,7 +29,7 @@ const runs = """
 
 // Runs a test's commands on a machine that starts with the graph and the traces.
 fn with_tool(scene: fn()) {
-  scenarios.run(main, autostart: false, files: [("graph", graph), ("runs", runs)], scene)
+  scenarios.run(main, autostart: false, files: [("graph", graph), ("runs", sample_runs)], scene)
 }
 
 fn printed(lines: [Str]) -> CommandResult {
@@ -36,6 +38,53 @@ fn printed(lines: [Str]) -> CommandResult {
 
 fn refused(exit_code: u8, message: Str) -> CommandResult {
   CommandResult { exit_code, stderr: "pathnum: {message}\n" }
+}
+
+test "report gives each function's coverage, and the total" with scenarios {
+  with_tool(() => {
+    expect run_command("report graph runs runs") == printed([
+      "main: 3 of 4 paths tested (75.00%)",
+      "",
+      "clamp: 1 of 4 paths tested (25.00%)",
+      "",
+      "In all, 4 of 8 paths tested (50.00%)",
+    ])
+    expect run_command("report graph -f clamp") == printed(["clamp: 0 of 4 paths tested (0.00%)"])
+    expect run_command("report graph -f other") == refused(2, "there's no function other")
+
+    write_file("dead", "function f\na\nb -> c\nc")
+    expect run_command("report dead")
+      == printed(["f: 0 of 1 path tested (0.00%)", "  Blocks that no path reaches: b c"])
+  })
+}
+
+test "coverage and the untested paths are the model's" (seed: u64) with scenarios {
+  var rng = random.new(seed)
+  model = random_model(edit rng)
+  runs = List.filled_by(rng.below(8), _ => model.random_run(edit rng))
+  taken = runs.flat_map(run => model.paths_taken(run))
+  paths = model.paths()
+  var untested = ""
+  for number, path in paths {
+    if not taken.has(path) { untested.add("{number}  {path.text()}\n") }
+  }
+
+  with_tool(() => {
+    write_file("graph", model.file())
+    write_file("runs", model.trace_file(runs))
+    expect run_command("untested graph f runs -n 100000") == CommandResult { stdout: untested }
+    tested = paths.count(path => taken.has(path))
+    expect run_command("report graph runs").stdout.starts_with("f: {tested} of {paths.size} path")
+  })
+}
+
+test "untested says that there are more only if there are" with scenarios {
+  with_tool(() => {
+    expect run_command("untested graph main runs -n 1")
+      == printed(["2  (again) check body (back to check)"])
+    expect run_command("untested graph clamp runs -n 1").stderr
+      == "pathnum: there are more, starting with --from 2\n"
+  })
 }
 
 test "list prints paths in order, and says where it stopped" with scenarios {
@@ -77,14 +126,15 @@ test "encode prints the paths of each call" with scenarios {
       "  clamp 1  low raise high out",
     ])
     expect run_command("encode graph runs") == expected
-    expect run_command("encode graph -", input: runs) == expected
+    expect run_command("encode graph -", input: sample_runs) == expected
   })
 }
 
 test "nothing is printed if any trace uses an edge that doesn't exist" with scenarios {
   with_tool(() => {
     write_file("bad", "trace skips\nclamp:low\nout\n")
-    expect run_command("encode graph runs bad")
+    command = each("encode graph", "report graph", "report graph -f main", "untested graph main")
+    expect run_command("{command} runs bad")
       == refused(1, "bad:3: trace skips: there's no edge from clamp:low to out")
   })
 }

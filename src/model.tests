@@ -108,3 +108,14 @@ pub fn Model.paths_taken(self, run: [Int]) -> List<ModelPath> {
 
   paths
 }
+
+// The trace file for some runs, which are named t0, t1 and so on.
+pub fn Model.trace_file(self, runs: [List<Int>]) -> Text {
+  var file = ""
+  for at, run in runs {
+    ending = if @returns(run) { "" } else { " ..." }
+    file.add("trace t{at}\nf:{run.map(block => "b{block}").join(" ")}{ending}\n")
+  }
+
+  file
+}
