@@ -26,19 +26,19 @@ type Command =
 
 data Reporting {
   function: Text?,  // report on this function alone
+  top: Size = 5,    // the most items in each list
 }
 
 data Listing {
-  from: Text = "0",    // the number to start at
-  limit: Count = 100,  // the most paths to list
+  from: Text = "0",   // the number to start at
+  limit: Size = 100,  // the most paths to list
 }
 
 type TraceFiles = List<cli.FileOrDash> where it.size > 0
 type Numbers = List<Text> where it.size > 0
-type Count = Int where it >= 0, "can't be negative"
 
 Options is cli.Cli { command as "COMMAND" }
-Reporting is cli.Cli { function as "-f --function NAME" }
+Reporting is cli.Cli { function as "-f --function NAME", top as "-n --top" }
 Listing is cli.Cli { from as "--from NUMBER", limit as "-n --limit" }
 
 // The ways that a run can fail. Each one holds the message for the user.
@@ -106,7 +106,7 @@ fn report_on(program: Program, files: [cli.FileOrDash], reporting: Reporting) ->
     sections.push(Section { name: program.name(function), coverage })
   }
 
-  report.report(sections)
+  report.report(sections, reporting.top)
 }
 
 // Lists the paths that none of these traces took.

@@ -42,19 +42,31 @@ fn refused(exit_code: u8, message: Str) -> CommandResult {
 
 test "report gives each function's coverage, and the total" with scenarios {
   with_tool(() => {
-    expect run_command("report graph runs runs") == printed([
+    expect run_command("report graph runs runs -n 0") == printed([
       "main: 3 of 4 paths tested (75.00%)",
       "",
       "clamp: 1 of 4 paths tested (25.00%)",
       "",
       "In all, 4 of 8 paths tested (50.00%)",
     ])
-    expect run_command("report graph -f clamp") == printed(["clamp: 0 of 4 paths tested (0.00%)"])
+    expect run_command("report graph -f clamp -n 0")
+      == printed(["clamp: 0 of 4 paths tested (0.00%)"])
     expect run_command("report graph -f other") == refused(2, "there's no function other")
 
     write_file("dead", "function f\na\nb -> c\nc")
     expect run_command("report dead")
       == printed(["f: 0 of 1 path tested (0.00%)", "  Blocks that no path reaches: b c"])
+  })
+}
+
+test "report lists the top branches" with scenarios {
+  with_tool(() => {
+    expect run_command("report graph -f clamp -n 1") == printed([
+      "clamp: 0 of 4 paths tested (0.00%)",
+      "  Branches that multiply paths most:",
+      "    x2.00  low (2 arms)",
+    ])
+    expect run_command("report graph -n -1").exit_code == 2
   })
 }
 
