@@ -59,6 +59,9 @@ pub fn Numbering.path_count(self) -> read Nat { @nodes[@start()].path_count }
 
 pub fn Numbering.edge(self, step: Step) -> read Edge { @nodes[step.node].edges[step.arm] }
 
+// True if the step's node has another edge.
+pub fn Numbering.is_decision(self, step: Step) -> Bool { @nodes[step.node].edges.size > 1 }
+
 // Returns a path's number, or none if the steps don't lead from the start to an end.
 pub fn Numbering.encode(self, path: [Step]) -> Nat? {
   claim (result is not none) == is_path(@nodes, @start(), path)

@@ -1,0 +1,179 @@
+// Finds the untested paths that are closest to tested ones.
+//
+// A path's distance from a tested path is the number of decisions that it makes and that one
+// doesn't. There may be far too many paths to list, so each tested path guides a best-first search,
+// which stops once it can't improve on what has been found.
+import big { Nat }
+import ./coverage { Coverage }
+import ./numbering { Numbering, Step, offsets_rise }
+
+// Closer paths rank first, and then those with lower numbers.
+pub data Rank { distance: Int, number: Nat }
+
+// `nearest` is the tested path that the distance is from. If nothing is tested it's none, and the
+// distance counts all of the path's decisions.
+pub data Suggestion { rank: Rank, nearest: Nat? }
+
+fn Rank.is_before(self, other: Rank) -> Bool {
+  if @distance != other.distance { return @distance < other.distance }
+  @number.compare(other.number) < 0
+}
+
+// The number is a path's, and no trace took that path.
+pub spec fn is_untested(coverage: Coverage, number: Nat) -> Bool {
+  number.value() < coverage.cut.numbering.path_count().value() and not coverage.tested.has(number)
+}
+
+// Returns the `limit` best ranked untested paths, or all of them if there are fewer.
+pub fn closest(coverage: Coverage, limit: Size) -> List<Suggestion> {
+  claim every suggestion in result { is_untested(coverage, suggestion.rank.number) }
+
+  numbering = coverage.cut.numbering
+  wanted = count_to_find(coverage, limit)
+  if wanted == 0 { return [] }
+  if coverage.tested.is_empty() {
+    return search(coverage, Guide(numbering, none), wanted, none)
+  }
+
+  var best = List<Suggestion>()
+  for number, _ in coverage.tested {
+    to_beat = best.get(wanted - 1)?.rank
+    found = search(coverage, Guide(numbering, number), wanted, to_beat)
+    if not found.is_empty() { best = best_of(best + found, wanted) }
+  }
+
+  best
+}
+
+// A search is only cut short once enough paths are found, so don't ask for more than there are.
+fn count_to_find(coverage: Coverage, limit: Size) -> Size {
+  path_count = coverage.cut.numbering.path_count().to_integer().to_int() else return limit
+  min(limit, path_count - coverage.tested.size)
+}
+
+// Keeps the first of a path's best suggestions, for each of the `wanted` best paths.
+fn best_of(take suggestions: List<Suggestion>, wanted: Size) -> List<Suggestion> {
+  claim every suggestion in result { (old suggestions).has(suggestion) }
+
+  suggestions.sort_with((a, b) => a.rank.is_before(b.rank))
+  var best = List<Suggestion>(), seen = Set<Nat>()
+  for suggestion in suggestions {
+    if best.size < wanted and seen.add(suggestion.rank.number) { best.push(suggestion) }
+  }
+
+  best
+}
+
+// A tested path, laid out for measuring distances from it. Each list has an item for every node.
+type Guide {
+  number: Nat?,
+  // The arm by which the path leaves the node.
+  arms: List<Size?>,
+  // For a node on the path, what the rest of the path adds to its number.
+  rest: List<Nat?>,
+  // The fewest new decisions that lead from the node to an end.
+  least_cost: List<Int>,
+}
+
+fn Guide.new(numbering: Numbering, number: Nat?) -> Guide {
+  size = numbering.nodes.size
+  var guide = Guide {
+    number,
+    arms: List.filled(size, none),
+    rest: List.filled(size, none),
+    least_cost: [],
+  }
+
+  if number is some(tested) {
+    path = numbering.decode(tested) else panic("a tested number is a path's")
+    var rest = Nat.zero()
+    for _, step in reverse path {
+      edge = numbering.edge(step)
+      guide.arms[step.node] = step.arm
+      guide.rest[edge.target] = rest
+      if step.arm > 0 { rest = rest.add(edge.offset) }
+    }
+  }
+
+  for at, node in numbering.nodes {
+    var least = if node.edges.is_empty() { 0 } else { Int.max_value() }
+    for arm, edge in node.edges {
+      least =
+        min(least, guide.cost(numbering, Step { node: at, arm }) + guide.least_cost[edge.target])
+    }
+
+    guide.least_cost.push(least)
+  }
+
+  guide
+}
+
+fn Guide.cost(self, numbering: Numbering, step: Step) -> Int {
+  if numbering.is_decision(step) and @arms[step.node] != step.arm { 1 } else { 0 }
+}
+
+// True if a detour has just rejoined the guide at `node`, and another tested path takes the same
+// detours and then goes on as the guide does. That one is closer to every path that begins so.
+fn Guide.has_closer_rival(self, coverage: Coverage, node: Size, number: Nat) -> Bool {
+  @rest[node] is some(rest) and coverage.tested.has(number.add(rest))
+}
+
+// The beginning of a path, as far as `node`. No path that begins so ranks before `rank`, whose
+// number is the sum of the offsets so far.
+data Prefix { node: Size, rank: Rank }
+
+// All the numbers of the paths that begin so are below the count.
+spec fn is_in_range(numbering: Numbering, prefix: Prefix) -> Bool {
+  prefix.node < numbering.nodes.size
+    and prefix.rank.number.value() + numbering.nodes[prefix.node].path_count.value()
+      <= numbering.path_count().value()
+}
+
+// Returns up to `wanted` untested paths near one guide, best first, that rank before `to_beat`.
+fn search(coverage: Coverage, guide: Guide, wanted: Size, to_beat: Rank?) -> List<Suggestion> {
+  claim every suggestion in result { is_untested(coverage, suggestion.rank.number) }
+
+  numbering = coverage.cut.numbering
+  start = numbering.start()
+  var found = List<Suggestion>(), queue = Heap<Prefix>()
+  queue.push(
+    Prefix { node: start, rank: Rank { distance: guide.least_cost[start], number: Nat.zero() } },
+    is_first,
+  )
+  while found.size < wanted {
+    invariant every prefix in queue.items() { is_in_range(numbering, prefix) }
+
+    prefix = queue.pop(is_first) else break
+    edges = numbering.nodes[prefix.node].edges
+    if edges.is_empty() and not coverage.tested.has(prefix.rank.number) {
+      found.push(Suggestion { rank: prefix.rank, nearest: guide.number })
+    }
+
+    for arm in 0..edges.size {
+      invariant every waiting in queue.items() { is_in_range(numbering, waiting) }
+
+      next = guide.extend(numbering, prefix, arm)
+      if to_beat is some(rank) and not next.rank.is_before(rank) { continue }
+      is_detour = guide.arms[prefix.node] != arm
+      if is_detour and guide.has_closer_rival(coverage, next.node, next.rank.number) { continue }
+      queue.push(next, is_first)
+    }
+  }
+
+  found
+}
+
+fn is_first(a: Prefix, b: Prefix) -> Bool { a.rank.is_before(b.rank) }
+
+fn Guide.extend(self, numbering: Numbering, prefix: Prefix, arm: Size) -> Prefix {
+  claim if is_in_range(numbering, prefix) { is_in_range(numbering, result) }
+
+  step = Step { node: prefix.node, arm }
+  edge = numbering.edge(step)
+  spec node = numbering.nodes[prefix.node]
+  proof offsets_rise(numbering.nodes, node, arm + 1, node.edges.size)
+
+  cost_so_far = prefix.rank.distance - @least_cost[prefix.node] + @cost(numbering, step)
+  distance = cost_so_far + @least_cost[edge.target]
+  Prefix { node: edge.target, rank: Rank { distance, number: prefix.rank.number.add(edge.offset) } }
+}

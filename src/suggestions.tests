@@ -1,0 +1,88 @@
+import random
+import ./cut_graph { CutGraph, Walk }
+import ./model { Model, ModelPath, random_model }
+import ./program
+import ./traces
+
+fn measured(graph: Str, runs: Str) -> Coverage {
+  parsed = program.parse(graph)
+  var coverage = Coverage(CutGraph(parsed.function(0)))
+  traces.parse(parsed, runs, trace => coverage.record(trace.calls[0].walk, trace.name))
+  coverage
+}
+
+// Each choice that a path makes. Where to start is one, if the function has a loop.
+fn decisions(model: Model, path: ModelPath) -> List<Text> {
+  var made = List<Text>()
+  if not model.back_edges().is_empty() { made.push("start {path.is_again} {path.blocks[0]}") }
+  for at, block in path.blocks {
+    next = path.blocks.get(at + 1) else path.back_to else continue
+    if model.successors[block].size > 1 { made.push("{block} to {next}") }
+  }
+
+  made
+}
+
+test "the suggestions are the best of all paths, measured from all tested ones" (seed: u64) {
+  var rng = random.new(seed)
+  model = random_model(edit rng)
+  runs = List.filled_by(rng.below(1 + rng.below(40)), _ => model.random_run(edit rng))
+  limit = Size(rng.below(1 + rng.below(30)))
+  paths = model.paths()
+  made = paths.map(path => decisions(model, path))
+  tested = runs.flat_map(run => model.paths_taken(run)).filter_map(path => paths.find(path))
+
+  // A path's distance, its number, and the earliest tested path at that distance, or -1.
+  var expected = List<(Int, Int, Int)>()
+  for number in 0..paths.size {
+    if tested.has(number) { continue }
+    distances = tested.map(other => made[number].count(choice => not made[other].has(choice)))
+    expected.push(match distances.find_min_by(distance => distance) {
+      some(at) => (distances[at], number, tested[at])
+      none => (made[number].size, number, -1)
+    })
+  }
+
+  found = closest(measured(model.file(), model.trace_file(runs)), limit).map(suggestion => {
+    nearest = if suggestion.nearest is some(number) { "{number}" } else { "-1" }
+    "({suggestion.rank.distance}, {suggestion.rank.number}, {nearest})"
+  })
+
+  expect found == expected.sorted().first_items(limit).map(row => "{row}")
+}
+
+// A function of `count` ifs in a row. Arm 0 of each runs an extra block, and arm 1 skips it.
+fn ifs(count: Int) -> Coverage {
+  var graph = "function f\n"
+  for at in 0..count {
+    graph.add("if{at} -> then{at} if{at + 1}\nthen{at} -> if{at + 1}\n")
+  }
+
+  measured("{graph}if{count}", "")
+}
+
+test "the one untested path among 1,024 is found, and then there are none" {
+  var coverage = ifs(10)
+  for number in (List.filled_by(1024, at => at).filter(at => at != 700) + [700]) {
+    if number == 700 {
+      expect closest(coverage, 5).map(it => "{it.rank.number} {it.rank.distance}") == ["700 1"]
+    }
+
+    var arms = List<Size>()
+    for bit in reverse 0..10 {
+      arms += if (number >> bit) & 1 == 1 { [1] } else { [0, 0] }
+    }
+
+    coverage.record(Walk { arms, has_returned: true }, "t")
+  }
+
+  expect closest(coverage, 5).is_empty()
+}
+
+test "among 2 to the 300 paths, the closest differ by one decision" {
+  var coverage = ifs(300)
+  coverage.record(Walk { arms: List.filled(600, 0), has_returned: true }, "t")
+  found = closest(coverage, 301)
+  expect found[299].rank == Rank { distance: 1, number: Nat.from_u64(2).pow(299) }
+  expect found[300].rank == Rank { distance: 2, number: Nat.from_u64(3) }
+}
