@@ -84,7 +84,7 @@ pub fn CutGraph.number_of(self, path: [Step]) -> Nat {
 }
 
 // Names what a step leads to.
-pub fn CutGraph.describe_arm(self, step: Step) -> Text {
+fn CutGraph.describe_arm(self, step: Step) -> Text {
   match @places[@numbering.edge(step).target] {
     :block(name) => if step.node == @numbering.start() and step.arm > 0 {
       "(again) {name}"
@@ -94,6 +94,12 @@ pub fn CutGraph.describe_arm(self, step: Step) -> Text {
     :back_to(header, _) => "(back to {header})"
     :start => panic("no edge leads to the start")
   }
+}
+
+// Names the edge that a step takes, as in "check -> body".
+pub fn CutGraph.describe_step(self, step: Step) -> Text {
+  from = if @places[step.node] is :block(name) { name[..] } else { "(start)" }
+  "{from} -> {@describe_arm(step)}"
 }
 
 // Lists a path's blocks, as in "(again) check body (back to check)".

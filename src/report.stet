@@ -2,6 +2,7 @@
 import ./branches
 import ./coverage { Coverage, hundredths_text }
 import ./cut_graph { CutGraph }
+import ./suggestions { Suggestion }
 
 pub data Section { name: Text, coverage: Coverage }
 
@@ -24,7 +25,7 @@ fn function_report(name: Str, coverage: Coverage, top: Size) -> Text {
     text.add("  Blocks that no path reaches: {unreachable.join(" ")}\n")
   }
 
-  text + branch_list(coverage.cut, top)
+  text + branch_list(coverage.cut, top) + suggestion_list(coverage, top)
 }
 
 fn branch_list(cut: CutGraph, top: Size) -> Text {
@@ -34,6 +35,29 @@ fn branch_list(cut: CutGraph, top: Size) -> Text {
   })
 
   titled("Branches that multiply paths most", lines)
+}
+
+fn suggestion_list(coverage: Coverage, top: Size) -> Text {
+  title = if coverage.tested.is_empty() {
+    "Untested paths with the fewest decisions"
+  } else {
+    "Untested paths closest to tested ones"
+  }
+
+  titled(title, suggestions.closest(coverage, top).map(it => suggestion_text(coverage, it)))
+}
+
+fn suggestion_text(coverage: Coverage, suggestion: Suggestion) -> Text {
+  cut = coverage.cut
+  path = cut.numbering.decode(suggestion.rank.number) else panic("a suggestion is a path")
+  heading = "    {suggestion.rank.number}  {cut.describe(path)}\n"
+  nearest = suggestion.nearest else return heading
+
+  tested_path = cut.numbering.decode(nearest) else panic("a tested number is a path's")
+  trace_name = coverage.tested.get(nearest) else panic("the nearest path is a tested one")
+  changes =
+    suggestions.new_decisions(cut.numbering, path, tested_path).map(step => cut.describe_step(step))
+  "{heading}      like {nearest} (trace {trace_name}), but take {changes.join(", ")}\n"
 }
 
 fn titled(title: Str, items: [Text]) -> Text {

@@ -5,7 +5,7 @@
 // which stops once it can't improve on what has been found.
 import big { Nat }
 import ./coverage { Coverage }
-import ./numbering { Numbering, Step, offsets_rise }
+import ./numbering { Numbering, Step, numbers_have_no_gaps, offsets_rise }
 
 // Closer paths rank first, and then those with lower numbers.
 pub data Rank { distance: Int, number: Nat }
@@ -43,6 +43,26 @@ pub fn closest(coverage: Coverage, limit: Size) -> List<Suggestion> {
   }
 
   best
+}
+
+// Every suggestion decodes to a path, and never to one that's recorded as tested.
+pub proof fn tested_paths_are_not_suggested(
+  coverage: Coverage,
+  limit: Size,
+  taken: [Step],
+  at: Size,
+) {
+  spec numbering = coverage.cut.numbering
+
+  require numbering.encode(taken) is some(number) and coverage.tested.has(number)
+
+  claim if closest(coverage, limit).get(at) is some(suggestion) {
+    numbering.decode(suggestion.rank.number) is some(suggested) and suggested != taken
+  }
+
+  if closest(coverage, limit).get(at) is some(suggestion) {
+    numbers_have_no_gaps(numbering, suggestion.rank.number)
+  }
 }
 
 // A search is only cut short once enough paths are found, so don't ask for more than there are.
@@ -176,4 +196,10 @@ fn Guide.extend(self, numbering: Numbering, prefix: Prefix, arm: Size) -> Prefix
   cost_so_far = prefix.rank.distance - @least_cost[prefix.node] + @cost(numbering, step)
   distance = cost_so_far + @least_cost[edge.target]
   Prefix { node: edge.target, rank: Rank { distance, number: prefix.rank.number.add(edge.offset) } }
+}
+
+// The decisions that a path makes and another doesn't.
+pub fn new_decisions(numbering: Numbering, path: [Step], other: [Step]) -> List<Step> {
+  shared = Set.of(other)
+  path.filter(step => numbering.is_decision(step) and not shared.has(step))
 }
