@@ -6,7 +6,10 @@
 import big { Nat }
 import graph { Graph }
 import ./numbering { Numbering, Step }
-import ./program { Function, entry }
+import ./program { entry }
+
+// `successors` are positions in a list of these, whose first is the entry.
+pub data FlowBlock { name: Text, successors: List<Size> }
 
 // What a node of the numbered graph stands for.
 pub type Place =
@@ -24,19 +27,18 @@ pub type CutGraph {
   pub readonly unreachable: List<Text>,
 }
 
-pub fn CutGraph.new(function: Function) -> CutGraph {
-  block_count = function.blocks.size
+pub fn CutGraph.new(blocks: [FlowBlock]) -> CutGraph {
   order = Graph
-    .filled_by(block_count, (edges, block) => {
-      for next in function.block(block).successors { edges.add(next) }
+    .filled_by(blocks.size, (edges, block) => {
+      for next in blocks[block].successors { edges.add(next) }
     })
     .postorder([entry])
     .map(block => Size(block))
 
   // A search finishes a block after all its successors, except those that back edges lead to.
-  var is_finished = List.filled(block_count, false), is_header = List.filled(block_count, false)
+  var is_finished = List.filled(blocks.size, false), is_header = List.filled(blocks.size, false)
   for block in order {
-    for next in function.block(block).successors {
+    for next in blocks[block].successors {
       if not is_finished[next] { is_header[next] = true }
     }
 
@@ -47,29 +49,29 @@ pub fn CutGraph.new(function: Function) -> CutGraph {
   // the order that they were finished, and then the start.
   var places = List<Place>(), successors = List<List<Size>>()
   var node_of = Map<Size, Size>(), end_of = Map<Size, Size>(), starts: List<Size> = [entry]
-  for header in 0..block_count {
+  for header in 0..blocks.size {
     if not is_header[header] { continue }
     end_of[header] = places.size
-    places.push(:back_to(function.name(header), starts.size))
+    places.push(:back_to(blocks[header].name, starts.size))
     successors.push([])
     starts.push(header)
   }
 
   for block in order {
-    successors.push(function.block(block).successors.map(next => {
+    successors.push(blocks[block].successors.map(next => {
       node_of.get(next) else end_of.get(next) else panic("an unfinished successor is a header")
     }))
 
     node_of[block] = places.size
-    places.push(:block(function.name(block)))
+    places.push(:block(blocks[block].name))
   }
 
   places.push(:start)
   successors.push(starts.map(block => node_of.get(block) else panic("a path starts in reach")))
 
   var unreachable = List<Text>()
-  for block in 0..block_count {
-    if not is_finished[block] { unreachable.push(function.name(block)) }
+  for block in 0..blocks.size {
+    if not is_finished[block] { unreachable.push(blocks[block].name) }
   }
 
   CutGraph { numbering: Numbering(successors), places, unreachable }

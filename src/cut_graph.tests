@@ -1,8 +1,9 @@
 import big { Nat }
 import random
+import ./inlining { Inlined }
 import ./model { random_model }
 
-fn cut(file: Str) -> CutGraph { CutGraph(program.parse(file).function(0)) }
+fn cut(file: Str) -> CutGraph { Inlined { program: program.parse(file), depth: 0 }.cut(0) }
 
 fn CutGraph.all_paths(self) -> List<Text> {
   var texts = List<Text>()

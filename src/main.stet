@@ -6,13 +6,17 @@ import io
 import system
 import ./coverage { Coverage }
 import ./cut_graph { CutGraph }
+import ./inlining { Inlined }
 import ./lines { Mistake }
 import ./program { Program }
 import ./report { Section }
 import ./traces { Trace }
 
 // Counts and numbers the paths through functions, and shows which ones the tests have never taken.
-data Options { command: Command }
+data Options {
+  depth: u8 = 0,  // number paths through calls, this many levels deep
+  command: Command,
+}
 
 type Command =
   // print each function's paths and coverage
@@ -37,7 +41,7 @@ data Listing {
 type TraceFiles = List<cli.FileOrDash> where it.size > 0
 type Numbers = List<Text> where it.size > 0
 
-Options is cli.Cli { command as "COMMAND" }
+Options is cli.Cli { depth as "--inline DEPTH", command as "COMMAND" }
 Reporting is cli.Cli { function as "-f --function NAME", top as "-n --top" }
 Listing is cli.Cli { from as "--from NUMBER", limit as "-n --limit" }
 
@@ -79,31 +83,27 @@ fn parse_number(text: Str) -> Nat {
 }
 
 // Returns the coverage of each of these functions.
-fn measure(program: Program, functions: [Size], files: [cli.FileOrDash]) -> Map<Size, Coverage> {
-  var coverages =
-    Map.of(functions, function => (function, Coverage(CutGraph(program.function(function)))))
-  read_traces(
-    program,
-    files,
-    trace => for call in trace.calls {
-      if edit coverages.get(call.function) is some(coverage) {
-        coverage.record(call.walk, trace.name)
-      }
-    },
-  )
+fn measure(inlined: Inlined, functions: [Size], files: [cli.FileOrDash]) -> Map<Size, Coverage> {
+  var coverages = Map.of(functions, function => (function, Coverage(inlined.cut(function))))
+  read_traces(inlined.program, files, trace => {
+    for call in trace.calls {
+      edit coverage = coverages.get(call.function) else continue
+      coverage.record(inlined.walk(trace, call), trace.name)
+    }
+  })
 
   coverages
 }
 
-fn report_on(program: Program, files: [cli.FileOrDash], reporting: Reporting) -> Text {
+fn report_on(inlined: Inlined, files: [cli.FileOrDash], reporting: Reporting) -> Text {
   functions: List<Size> = match reporting.function {
-    some(name) => [find_function(program, name)]
-    none => List.filled_by(program.functions.size, function => Size(function))
+    some(name) => [find_function(inlined.program, name)]
+    none => List.filled_by(inlined.program.functions.size, function => Size(function))
   }
 
   var sections = List<Section>()
-  for function, coverage in take measure(program, functions, files) {
-    sections.push(Section { name: program.name(function), coverage })
+  for function, coverage in take measure(inlined, functions, files) {
+    sections.push(Section { name: inlined.program.name(function), coverage })
   }
 
   report.report(sections, reporting.top)
@@ -111,14 +111,14 @@ fn report_on(program: Program, files: [cli.FileOrDash], reporting: Reporting) ->
 
 // Lists the paths that none of these traces took.
 fn list(
-  program: Program,
+  inlined: Inlined,
   name: Str,
   files: [cli.FileOrDash],
   listing: Listing,
   print: fn([u8]) fails io.Error,
 ) {
   var number = parse_number(listing.from), listed = 0
-  coverages = measure(program, [find_function(program, name)], files)
+  coverages = measure(inlined, [find_function(inlined.program, name)], files)
   coverage = coverages.value_at(0)
   while coverage.cut.numbering.decode(number) is some(path) {
     if not coverage.tested.has(number) {
@@ -135,8 +135,8 @@ fn list(
   }
 }
 
-fn decode(program: Program, name: Str, numbers: [Text], print: fn([u8]) fails io.Error) {
-  cut = CutGraph(program.function(find_function(program, name)))
+fn decode(inlined: Inlined, name: Str, numbers: [Text], print: fn([u8]) fails io.Error) {
+  cut = inlined.cut(find_function(inlined.program, name))
   decoded = numbers.map(text => {
     number = parse_number(text)
     path = cut.numbering.decode(number) else {
@@ -150,18 +150,18 @@ fn decode(program: Program, name: Str, numbers: [Text], print: fn([u8]) fails io
   print(decoded.join(""))
 }
 
-fn encode(program: Program, files: [cli.FileOrDash], print: fn([u8]) fails io.Error) {
-  cuts = program.functions.map((_, function) => CutGraph(function))
+fn encode(inlined: Inlined, files: [cli.FileOrDash], print: fn([u8]) fails io.Error) {
+  var cuts = Map<Size, CutGraph>()
 
   // Nothing is printed until every trace has been accepted.
   var output = ""
-  read_traces(program, files, trace => {
+  read_traces(inlined.program, files, trace => {
     output.add("trace {trace.name}\n")
     for call in trace.calls {
-      cut = cuts[call.function]
-      cut.split(call.walk, path => {
+      cut = cuts.get_or_insert_by(call.function, () => inlined.cut(call.function))
+      cut.split(inlined.walk(trace, call), path => {
         number = cut.number_of(path)
-        output.add("  {program.name(call.function)} {number}  {cut.describe(path)}\n")
+        output.add("  {inlined.program.name(call.function)} {number}  {cut.describe(path)}\n")
       })
     }
   })
@@ -170,12 +170,18 @@ fn encode(program: Program, files: [cli.FileOrDash], print: fn([u8]) fails io.Er
 }
 
 fn run(options: Options, print: fn([u8]) fails io.Error) {
+  program = match options.command {
+    :report(graph, _, _) | :untested(graph, _, _, _) | :list(graph, _, _) => read_program(graph)
+    :decode(graph, _, _) | :encode(graph, _) => read_program(graph)
+  }
+
+  inlined = Inlined { program, depth: options.depth }
   match options.command {
-    :report(graph, files, reporting) => print(report_on(read_program(graph), files, reporting))
-    :untested(graph, name, files, listing) => list(read_program(graph), name, files, listing, print)
-    :list(graph, name, listing) => list(read_program(graph), name, [], listing, print)
-    :decode(graph, name, numbers) => decode(read_program(graph), name, numbers, print)
-    :encode(graph, files) => encode(read_program(graph), files, print)
+    :report(_, files, reporting) => print(report_on(inlined, files, reporting))
+    :untested(_, name, files, listing) => list(inlined, name, files, listing, print)
+    :list(_, name, listing) => list(inlined, name, [], listing, print)
+    :decode(_, name, numbers) => decode(inlined, name, numbers, print)
+    :encode(_, files) => encode(inlined, files, print)
   }
 }
 

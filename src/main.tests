@@ -176,6 +176,23 @@ test "encode prints the paths of each call" with scenarios {
   })
 }
 
+test "with --inline, a function's paths run through its calls" with scenarios {
+  with_tool(() => {
+    expect run_command("report graph runs --inline 1 -n 0") == printed([
+      "main: 3 of 10 paths tested (30.00%)",
+      "",
+      "clamp: 1 of 4 paths tested (25.00%)",
+      "",
+      "In all, 4 of 14 paths tested (28.57%)",
+    ])
+
+    through_clamp = "body/clamp:low body/clamp:raise body/clamp:high body/clamp:out"
+    line = "1  entry check body {through_clamp} body+1 (back to check)"
+    expect run_command("encode graph runs --inline 1").stdout.contains("\n  main {line}\n")
+    expect run_command("--inline 1 decode graph main 1") == printed([line])
+  })
+}
+
 test "nothing is printed if any trace uses an edge that doesn't exist" with scenarios {
   with_tool(() => {
     write_file("bad", "trace skips\nclamp:low\nout\n")

@@ -1,12 +1,13 @@
 import random
-import ./cut_graph { CutGraph, Walk }
+import ./cut_graph { Walk }
+import ./inlining { Inlined }
 import ./model { Model, ModelPath, random_model }
 import ./program
 import ./traces
 
 fn measured(graph: Str, runs: Str) -> Coverage {
   parsed = program.parse(graph)
-  var coverage = Coverage(CutGraph(parsed.function(0)))
+  var coverage = Coverage(Inlined { program: parsed, depth: 0 }.cut(0))
   traces.parse(parsed, runs, trace => coverage.record(trace.calls[0].walk, trace.name))
   coverage
 }

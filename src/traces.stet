@@ -10,7 +10,8 @@ import ./program { Block, Program, entry }
 // `calls` is in the order that they began, so the first is the one that the test made.
 pub data Trace { name: Text, calls: List<Call> }
 
-pub data Call { function: Size, walk: Walk }
+// `callees` are the calls that this one made, as positions in the trace's list.
+pub data Call { function: Size, walk: Walk, callees: List<Size> = [] }
 
 // Ends a trace that stopped before its function returned, as a test that crashes does.
 const stopped_early = "..."
@@ -134,6 +135,7 @@ fn Replay.advance(edit self, program: Program, word: Str) {
   match move {
     :enter_callee => {
       @stack[top].calls_made += 1
+      @trace.calls[frame.call].callees.push(@trace.calls.size)
       @enter(next)
     }
     :leave_by(arm) => {

@@ -1,0 +1,98 @@
+// Expands calls in place, so that a function's paths run through the functions that it calls.
+//
+// When block `b` calls `f`, the copy of f's block `x` is named `b/f:x`, and what's left of `b`
+// after its first call is a block named `b+1`.
+import ./cut_graph { CutGraph, FlowBlock, Walk }
+import ./program { Program, entry }
+import ./traces { Call, Trace }
+
+// A program whose calls are expanded `depth` levels deep. With 0, each function stands alone.
+pub data Inlined { program: Program, depth: u8 }
+
+// `enclosing` is the function that's being numbered, and those that are expanded around the call.
+// A recursive call is left alone, since expanding it would never end.
+fn Inlined.is_expanded(self, callee: Size, enclosing: [Size]) -> Bool {
+  enclosing.size <= @depth and not enclosing.has(callee)
+}
+
+pub fn Inlined.cut(self, function: Size) -> CutGraph {
+  var blocks = List<FlowBlock>()
+  @add_copy([function], "", [], edit blocks)
+  CutGraph(blocks)
+}
+
+// Adds a copy of the last of `enclosing`, entry first. Where it would return, it goes to
+// `on_return`, which is empty for the outermost function.
+fn Inlined.add_copy(
+  self,
+  enclosing: [Size],
+  prefix: Str,
+  on_return: [Size],
+  edit blocks: List<FlowBlock>,
+) {
+  function = @program.function(enclosing[enclosing.size - 1])
+  first = blocks.size
+  for name, _ in function.blocks {
+    blocks.push(FlowBlock { name: prefix + name, successors: [] })
+  }
+
+  for position in 0..function.blocks.size {
+    block = function.block(position)
+    var part = first + position
+    for calls_before, callee in block.calls {
+      if not @is_expanded(callee, enclosing) { continue }
+      name = prefix + function.name(position)
+      site = if calls_before == 0 { copy name } else { "{name}+{calls_before}" }
+      next_part = blocks.size
+      blocks.push(FlowBlock { name: "{name}+{calls_before + 1}", successors: [] })
+      blocks[part].successors = [blocks.size + entry]
+      @add_copy(enclosing + [callee], "{site}/{@program.name(callee)}:", [next_part], edit blocks)
+      part = next_part
+    }
+
+    blocks[part].successors = if block.successors.is_empty() {
+      on_return
+    } else {
+      block.successors.map(next => Size(first + next))
+    }
+  }
+}
+
+// How one of a trace's calls went through the graph that `cut` makes of its function.
+pub fn Inlined.walk(self, trace: Trace, call: Call) -> Walk {
+  var arms = List<Size>()
+  has_returned = @add_arms(trace, call, [call.function], edit arms)
+  Walk { arms, has_returned }
+}
+
+// The edges into a copy and out of it are their blocks' only arms.
+const only_arm: Size = 0
+
+// Returns false if the trace stopped before this call returned.
+fn Inlined.add_arms(
+  self,
+  trace: Trace,
+  call: Call,
+  enclosing: [Size],
+  edit arms: List<Size>,
+) -> Bool {
+  function = @program.function(call.function)
+  var position = entry, calls_made = 0
+  for step in 0..=call.walk.arms.size {
+    block = function.block(position)
+    for callee in block.calls {
+      inner = call.callees.get(calls_made) else return false
+      calls_made += 1
+      if not @is_expanded(callee, enclosing) { continue }
+      arms.push(only_arm)
+      if not @add_arms(trace, trace.calls[inner], enclosing + [callee], edit arms) { return false }
+      arms.push(only_arm)
+    }
+
+    arm = call.walk.arms.get(step) else break
+    arms.push(arm)
+    position = block.successors[arm]
+  }
+
+  call.walk.has_returned
+}
