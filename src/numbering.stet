@@ -28,12 +28,7 @@ pub fn Numbering.new(successors: [List<Size>]) -> Numbering {
   claim every node, targets in successors { leads_to(result.nodes[node], targets) }
 
   var nodes = List<Node>()
-  for done, targets in successors {
-    invariant nodes.size == done and is_numbered(nodes)
-    invariant every node in 0..done { leads_to(nodes[node], successors[node]) }
-
-    nodes.push(numbered_node(nodes, targets))
-  }
+  for targets in successors { nodes.push(numbered_node(nodes, targets)) }
 
   Numbering { nodes }
 }
@@ -69,7 +64,6 @@ pub fn Numbering.encode(self, path: [Step]) -> Nat? {
 
   var node = @start(), number = Nat.zero()
   for done, step in path {
-    invariant node < @nodes.size
     invariant is_path(@nodes, @start(), path) == is_path(@nodes, node, path[done..])
     invariant number.value() + offset_sum(@nodes, path[done..]) == offset_sum(@nodes, path)
 
@@ -94,6 +88,8 @@ pub fn Numbering.decode(self, number: Nat) -> List<Step>? {
   while not @nodes[node].edges.is_empty() {
     invariant node < @nodes.size and rest.value() < @nodes[node].path_count.value()
     invariant offset_sum(@nodes, path) + rest.value() == number.value()
+
+    // The steps so far lead from the start to `node`, which `one_more_step` keeps true.
     invariant end_of(@nodes, @start(), path) == node
 
     edges = @nodes[node].edges

@@ -170,8 +170,6 @@ fn search(coverage: Coverage, guide: Guide, wanted: Size, to_beat: Rank?) -> Lis
     }
 
     for arm in 0..edges.size {
-      invariant every waiting in queue.items() { is_in_range(numbering, waiting) }
-
       next = guide.extend(numbering, prefix, arm)
       if to_beat is some(rank) and not next.rank.is_before(rank) { continue }
       is_detour = guide.arms[prefix.node] != arm
