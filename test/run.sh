@@ -26,5 +26,15 @@ diff expected out
 expect_exit 2 "$PROGRAM" list missing f
 expect_text err 'no such file or folder'
 
+printf 'trace t\nf:a b b c\n' > traces
+expect_exit 1 "$PROGRAM" report graph traces
+expect_text err "traces:2: trace t: there's no edge from f:b to b"
+[ ! -s out ]
+
+if [ -w /dev/full ]; then
+  expect_exit 3 sh -c '"$PROGRAM" report graph > /dev/full'
+  expect_text err 'the output is incomplete'
+fi
+
 expect_exit 0 "$PROGRAM" --help
 expect_text out usage
