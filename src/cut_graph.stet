@@ -28,12 +28,13 @@ pub type CutGraph {
 }
 
 pub fn CutGraph.new(blocks: [FlowBlock]) -> CutGraph {
-  order = Graph
-    .filled_by(blocks.size, (edges, block) => {
-      for next in blocks[block].successors { edges.add(next) }
-    })
-    .postorder([entry])
-    .map(block => Size(block))
+  require blocks.size > 0
+
+  flow = Graph.filled_by(blocks.size, (edges, block) => {
+    for next in blocks[block].successors { edges.add(next) }
+  })
+
+  order = flow.postorder([entry]).map(block => Size(block))
 
   // A search finishes a block after all its successors, except those that back edges lead to.
   var is_finished = List.filled(blocks.size, false), is_header = List.filled(blocks.size, false)

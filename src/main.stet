@@ -1,5 +1,5 @@
 // pathnum counts and numbers the paths through functions. This module reads the command line and
-// the files, and prints. No other uses a port.
+// the files, and prints. No other module uses a port.
 import big { Nat }
 import cli
 import io
