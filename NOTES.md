@@ -18,3 +18,24 @@
 4. A path counts as tested only if a trace took all of it, and it counts once.
 5. A suggested path is never one that the traces already cover, and no closer one is passed over.
 6. Coverage never reads 100% while a path is untested, or 0% once one is tested.
+
+## Other rules
+- A back edge is one that leads to a block that a depth-first search is still inside. The search
+  takes arms in the file's order, which decides where a loop with several entries is cut.
+- Paths from the entry are numbered first, then those from each loop header in the file's order, and
+  earlier arms get lower numbers. So editing a graph, or changing `--inline`, renumbers its paths.
+- Back edges to one header share their `(again)` paths.
+- Two edges from one block to another count as one, since a trace can't tell them apart.
+- Blocks that can't be reached add no paths, and the report names them.
+- Every block and every callee has to be defined. Leave calls to libraries out of the graph.
+- A block's name can't be `function`, `calls`, `trace` or `...`, or contain `:` or `->`. No name can
+  have a control character.
+- A trace is one call: it starts at a function's first block, and nothing follows its return. Traces
+  may share a name.
+- One wrong trace stops the whole command, even if it's for a function that wasn't asked about.
+- A trace that ends with `...` covers the paths that it finished, and not those that it was still on.
+- A share that's above 0 but below 0.01% is shown as `<0.01%`. A branch's factor is rounded down.
+- Suggestions that are equally close go by number, and each names the first of its nearest tested
+  paths in the traces. With nothing tested, they're the paths with the fewest decisions.
+- `--inline` goes up to 255, and never expands a recursive call. A callee is still reported by itself
+  too, and a loop in it cuts its caller's paths.
