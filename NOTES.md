@@ -10,6 +10,9 @@
   remain if the branch always took the arm with the most paths.
 - **What about a test that crashed?** A trace that stops early is rejected unless it says so, since
   it looks just like a log that was cut off.
+- **Did a test that stopped in a function's last block finish that path?** We say no, since the
+  trace doesn't show how much of the block ran. The cost is that a path which always exits, such as
+  `x die`, stays untested until a trace of that call alone lists it without `...`.
 
 ## Rules that must always hold
 1. A function's path numbers run from zero with no gaps, and no two paths share one.
@@ -33,7 +36,9 @@
 - A trace is one call: it starts at a function's first block, and nothing follows its return. Traces
   may share a name.
 - One wrong trace stops the whole command, even if it's for a function that wasn't asked about.
-- A trace that ends with `...` covers the paths that it finished, and not those that it was still on.
+- A trace that ends with `...` stopped inside its last block. It has finished a path only if it lists
+  a block after that path's end: the loop's header, or a block that ran after the return. So neither
+  the last block's call nor any call around it has returned, with or without `--inline`.
 - A share that's above 0 but below 0.01% is shown as `<0.01%`. A branch's factor is rounded down.
 - Suggestions that are equally close go by number, and each names the first of its nearest tested
   paths in the traces. With nothing tested, they're the paths with the fewest decisions.

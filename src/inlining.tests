@@ -97,7 +97,8 @@ test "a walk's paths pass through just the blocks that ran in expanded calls" (s
   inlined = Inlined { program: program.parse(world.file()), depth: u8(world.depth) }
   cut = inlined.cut(0)
   var described = List<Text>()
-  traces.parse(inlined.program, "trace t\n{run.trace.join(" ")} ...", trace => {
+  ending = if has_returned { "" } else { " ..." }
+  traces.parse(inlined.program, "trace t\n{run.trace.join(" ")}{ending}", trace => {
     cut.split(inlined.walk(trace, trace.calls[0]), path => {
       described.push(cut.describe(path).trim_prefix("(again) "))
     })

@@ -193,6 +193,17 @@ test "with --inline, a function's paths run through its calls" with scenarios {
   })
 }
 
+test "a test that died in a call finished neither that call's path nor its caller's"
+    with scenarios {
+  with_tool(() => {
+    write_file("graph", "function f\na calls g\nfunction g\nx -> ok die\nok\ndie")
+    write_file("runs", "trace dies\nf:a g:x die ...\ntrace lives\nf:a g:x ok")
+    expect run_command("encode graph runs")
+      == printed(["trace dies", "trace lives", "  f 0  a", "  g 0  x ok"])
+    expect run_command("untested graph f runs --inline 1") == printed(["1  a a/g:x a/g:die a+1"])
+  })
+}
+
 test "nothing is printed if any trace uses an edge that doesn't exist" with scenarios {
   with_tool(() => {
     write_file("bad", "trace skips\nclamp:low\nout\n")

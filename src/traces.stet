@@ -110,10 +110,9 @@ fn Replay.follow(edit self, program: Program, word: Str) {
   } else if @trace.calls.is_empty() {
     @begin(program, word)
   } else {
+    @return_from_finished_calls(program)
     @advance(program, word)
   }
-
-  @return_from_finished_calls(program)
 }
 
 fn Replay.begin(edit self, program: Program, word: Str) {
@@ -157,6 +156,8 @@ fn Replay.enter(edit self, at: Location) {
   @trace.calls.push(Call { function: at.function, walk: Walk { arms: [], has_returned: false } })
 }
 
+// Only call this once the trace shows that the test got past its latest block, by naming another or
+// by ending normally. A test that stopped early may have done so inside that block.
 fn Replay.return_from_finished_calls(edit self, program: Program) {
   while @stack.last() is some(frame) {
     if frame.callee(program) is not none or not frame.block(program).successors.is_empty() { break }
@@ -167,7 +168,10 @@ fn Replay.return_from_finished_calls(edit self, program: Program) {
 
 fn Replay.finish(take self, program: Program) -> Trace {
   if @trace.calls.is_empty() { fail @mistake("it has no blocks") }
-  if not @has_stopped and @stack.last() is some(frame) {
+  if @has_stopped { return @trace }
+
+  @return_from_finished_calls(program)
+  if @stack.last() is some(frame) {
     at = frame.at.text(program)
     fail @mistake("it stops in {at} before returning. If the test did, end it with {stopped_early}")
   }

@@ -44,7 +44,13 @@ test "calls are followed, with or without their functions' names" {
 test "a trace that says it stopped early keeps the calls that returned" {
   expect outcome("trace t\nmain:a a x a ...") == "main[]! leaf[0] leaf[]!"
   expect outcome("trace t\nmain:a a x a x b ...") == "main[0]! leaf[0] leaf[0]"
-  expect outcome("trace t\nleaf:a x ...") == "leaf[0]"
+}
+
+test "a trace that stopped early didn't return from its last block" {
+  expect outcome("trace t\nleaf:a x ...") == "leaf[0]!"
+  expect outcome("trace t\nmain:a a x ...") == "main[]! leaf[0]!"
+  expect outcome("trace t\nmain:a a x a x b a a y a y c ...")
+    == "main[0]! leaf[0] leaf[0] main[1]! leaf[1] leaf[1]"
 }
 
 test outcome {
