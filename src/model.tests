@@ -9,8 +9,8 @@ pub data ModelPath { is_again: Bool, blocks: List<Int>, back_to: Int? }
 
 // Most edges lead a little way forward, so that branches join again. The others lead anywhere,
 // which makes loops with several entries, loops with no exit and blocks that nothing reaches.
-pub fn random_model(edit rng: random.Rng) -> Model {
-  size = 1 + rng.below(9)
+pub fn random_model(edit rng: random.Rng, most_blocks: Int = 9) -> Model {
+  size = 1 + rng.below(most_blocks)
   var successors = List<List<Int>>()
   for block in 0..size {
     var targets = List<Int>()
