@@ -75,10 +75,12 @@ pub fn Model.paths(self) -> List<ModelPath> {
   paths
 }
 
-pub fn ModelPath.text(self) -> Text {
+pub fn ModelPath.text(self) -> Text { @text_by(block => "b{block}") }
+
+pub fn ModelPath.text_by(self, name: fn(Int) -> Text) -> Text {
   before = if @is_again { "(again) " } else { "" }
-  after = if @back_to is some(header) { " (back to b{header})" } else { "" }
-  "{before}{@blocks.map(block => "b{block}").join(" ")}{after}"
+  after = if @back_to is some(header) { " (back to {name(header)})" } else { "" }
+  "{before}{@blocks.map(name).join(" ")}{after}"
 }
 
 // The blocks that one call runs. It's stopped after 30, in case it's in a loop with no exit.
@@ -93,13 +95,17 @@ pub fn Model.random_run(self, edit rng: random.Rng) -> List<Int> {
 
 pub fn Model.returns(self, run: [Int]) -> Bool { @successors[run[run.size - 1]].is_empty() }
 
-// The paths that a run finished.
+// The paths that a run finished, if it returned from any exit that it got to.
 pub fn Model.paths_taken(self, run: [Int]) -> List<ModelPath> {
+  @paths_finished(run, @returns(run))
+}
+
+pub fn Model.paths_finished(self, run: [Int], has_returned: Bool) -> List<ModelPath> {
   back_edges = @back_edges()
   var paths = List<ModelPath>(), first = 0
   for at, block in run {
     next = run.get(at + 1)
-    is_end = if next is some(target) { back_edges.has((block, target)) } else { @returns(run) }
+    is_end = if next is some(target) { back_edges.has((block, target)) } else { has_returned }
     if is_end {
       paths.push(ModelPath { is_again: first > 0, blocks: run[first..at + 1], back_to: next })
       first = at + 1

@@ -92,3 +92,8 @@ pub fn Run.blocks(self) -> List<Frame> {
 }
 
 pub fn Frame.word(self) -> Text { "f{@function}:b{@block}" }
+
+pub fn Run.trace(self, name: Str) -> Text {
+  ending = if @has_returned { "" } else { " ..." }
+  "trace {name}\n{@blocks().map(frame => frame.word()).join(" ")}{ending}\n"
+}
