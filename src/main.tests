@@ -1,7 +1,9 @@
 // These tests run the real main on a simulated machine.
 import random
 import server/scenarios { CommandResult, run_command, start_command, write_file }
+import ./expansion { expand, paths_of_calls }
 import ./model { random_model }
+import ./world { World, random_world }
 
 const graph = """
   function main
@@ -190,6 +192,69 @@ test "with --inline, a function's paths run through its calls" with scenarios {
     line = "1  entry check body {through_clamp} body+1 (back to check)"
     expect run_command("encode graph runs --inline 1").stdout.contains("\n  main {line}\n")
     expect run_command("--inline 1 decode graph main 1") == printed([line])
+  })
+}
+
+// Draws programs until one has a call to expand, and few enough paths for the model to list.
+fn small_world(edit rng: random.Rng, depth: Int) -> World {
+  loop {
+    world = random_world(edit rng, most_blocks: 4)
+    sizes = List.filled_by(world.models.size, at => expand(world, at, depth).stacks.size)
+    if sizes[0] > expand(world, 0, 0).stacks.size and sizes.all(size => size <= 24) { return world }
+  }
+}
+
+// A report's suggestions, without the decisions to change.
+fn suggestions_in(report: Str) -> List<Text> {
+  list = report.cut_text("  Untested paths").1 else return []
+  list.lines()[1..].map(line => copy line.trim().cut_text(", but take").0)
+}
+
+test "with --inline, the paths, coverage and suggestions are the model's" (seed: u64)
+    with scenarios {
+  var rng = random.new(seed)
+  depth = 1 + rng.below(3)
+  world = small_world(edit rng, depth)
+  expansions = List.filled_by(world.models.size, function => expand(world, function, depth))
+  runs = List.filled_by(rng.below(8), _ => world.random_run(edit rng, 1 + rng.below(40)))
+  limit = 1 + rng.below(12)
+
+  with_tool(() => {
+    write_file("graph", world.file())
+    write_file("runs", List.filled_by(runs.size, at => runs[at].trace("t{at}")).join(""))
+    for function, expansion in expansions {
+      paths = expansion.model.paths()
+      listed = List.filled_by(paths.size, number => "{number}  {expansion.text(paths[number])}")
+
+      // Each tested path's number, and the first run that took it.
+      var tested = Map<Int, Int>()
+      for at, run in runs {
+        for call in paths_of_calls(expansions, run).filter(call => call.function == function) {
+          for path in call.paths {
+            _ = tested.get_or_insert(paths.find(path) else panic("a run takes listed paths"), at)
+          }
+        }
+      }
+
+      var untested = "", suggested = List<Text>()
+      for number, line in listed {
+        if not tested.has(number) { untested.add("{line}\n") }
+      }
+
+      for path in expansion.model.ranked_untested(tested.keys()).first_items(limit) {
+        suggested.push(listed[path.number])
+        if path.nearest is some(near) { suggested.push("like {near} (trace t{tested[near]})") }
+      }
+
+      expect run_command("list graph f{function} -n 100000 --inline {depth}")
+        == CommandResult { stdout: listed.join("\n") + "\n" }
+      expect run_command("untested graph f{function} runs -n 100000 --inline {depth}")
+        == CommandResult { stdout: untested }
+
+      report = run_command("report graph runs -f f{function} -n {limit} --inline {depth}").stdout
+      expect report.starts_with("f{function}: {tested.size} of {paths.size} path")
+      expect suggestions_in(report) == suggested
+    }
   })
 }
 

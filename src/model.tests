@@ -125,3 +125,34 @@ pub fn Model.trace_file(self, runs: [List<Int>]) -> Text {
 
   file
 }
+
+// Each choice that a path makes. Where to start is one, if the function has a loop.
+fn Model.decisions(self, path: ModelPath) -> List<Text> {
+  var made = List<Text>()
+  if not @back_edges().is_empty() { made.push("start {path.is_again} {path.blocks[0]}") }
+  for at, block in path.blocks {
+    next = path.blocks.get(at + 1) else path.back_to else continue
+    if @successors[block].size > 1 { made.push("{block} to {next}") }
+  }
+
+  made
+}
+
+// `nearest` is the earliest of the tested paths at that distance.
+pub data Untested { number: Int, distance: Int, nearest: Int? }
+
+// Every path whose number isn't among `tested`, closest first.
+pub fn Model.ranked_untested(self, tested: [Int]) -> List<Untested> {
+  made = @paths().map(path => @decisions(path))
+  var ranked = List<Untested>()
+  for number in 0..made.size {
+    if tested.has(number) { continue }
+    distances = tested.map(other => made[number].count(choice => not made[other].has(choice)))
+    ranked.push(match distances.find_min_by(distance => distance) {
+      some(at) => Untested { number, distance: distances[at], nearest: tested[at] }
+      none => Untested { number, distance: made[number].size, nearest: none }
+    })
+  }
+
+  ranked.sorted_by(path => (path.distance, path.number))
+}

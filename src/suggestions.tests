@@ -1,7 +1,7 @@
 import random
 import ./cut_graph { Walk }
 import ./inlining { Inlined }
-import ./model { Model, ModelPath, random_model }
+import ./model { random_model }
 import ./program
 import ./traces
 
@@ -12,44 +12,22 @@ fn measured(graph: Str, runs: Str) -> Coverage {
   coverage
 }
 
-// Each choice that a path makes. Where to start is one, if the function has a loop.
-fn decisions(model: Model, path: ModelPath) -> List<Text> {
-  var made = List<Text>()
-  if not model.back_edges().is_empty() { made.push("start {path.is_again} {path.blocks[0]}") }
-  for at, block in path.blocks {
-    next = path.blocks.get(at + 1) else path.back_to else continue
-    if model.successors[block].size > 1 { made.push("{block} to {next}") }
-  }
-
-  made
-}
-
 test "the suggestions are the best of all paths, measured from all tested ones" (seed: u64) {
   var rng = random.new(seed)
   model = random_model(edit rng)
   runs = List.filled_by(rng.below(1 + rng.below(40)), _ => model.random_run(edit rng))
   limit = Size(rng.below(1 + rng.below(30)))
   paths = model.paths()
-  made = paths.map(path => decisions(model, path))
   tested = runs.flat_map(run => model.paths_taken(run)).filter_map(path => paths.find(path))
-
-  // A path's distance, its number, and the earliest tested path at that distance, or -1.
-  var expected = List<(Int, Int, Int)>()
-  for number in 0..paths.size {
-    if tested.has(number) { continue }
-    distances = tested.map(other => made[number].count(choice => not made[other].has(choice)))
-    expected.push(match distances.find_min_by(distance => distance) {
-      some(at) => (distances[at], number, tested[at])
-      none => (made[number].size, number, -1)
-    })
-  }
 
   found = closest(measured(model.file(), model.trace_file(runs)), limit).map(suggestion => {
     nearest = if suggestion.nearest is some(number) { "{number}" } else { "-1" }
     "({suggestion.rank.distance}, {suggestion.rank.number}, {nearest})"
   })
 
-  expect found == expected.sorted().first_items(limit).map(row => "{row}")
+  expect found == model.ranked_untested(tested)
+    .first_items(limit)
+    .map(row => { "({row.distance}, {row.number}, {row.nearest else -1})" })
 }
 
 // A function of `count` ifs in a row. Arm 0 of each runs an extra block, and arm 1 skips it.
