@@ -4,12 +4,9 @@
 // is a loop's header. A path starts at the entry, or at a header just after a back edge. It ends by
 // returning, or by taking a back edge.
 import big { Nat }
-import graph { Graph }
+import ./flow { FlowBlock, Search }
 import ./numbering { Numbering, Step }
 import ./program { entry }
-
-// `successors` are positions in a list of these, whose first is the entry.
-pub data FlowBlock { name: Text, successors: List<Size> }
 
 // What a node of the numbered graph stands for.
 pub type Place =
@@ -30,11 +27,7 @@ pub type CutGraph {
 pub fn CutGraph.new(blocks: [FlowBlock]) -> CutGraph {
   require blocks.size > 0
 
-  flow = Graph.filled_by(blocks.size, (edges, block) => {
-    for next in blocks[block].successors { edges.add(next) }
-  })
-
-  order = flow.postorder([entry]).map(block => Size(block))
+  order = Search(blocks).order
 
   // A search finishes a block after all its successors, except those that back edges lead to.
   var is_finished = List.filled(blocks.size, false), is_header = List.filled(blocks.size, false)

@@ -2,7 +2,8 @@
 //
 // When block `b` calls `f`, the copy of f's block `x` is named `b/f:x`, and what's left of `b`
 // after its first call is a block named `b+1`.
-import ./cut_graph { CutGraph, FlowBlock, Walk }
+import ./cut_graph { CutGraph, Walk }
+import ./flow { FlowBlock }
 import ./program { Program, entry }
 import ./traces { Call, Trace }
 
