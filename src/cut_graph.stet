@@ -4,8 +4,8 @@
 // is a loop's header. A path starts at the entry, or at a header just after a back edge. It ends by
 // returning, or by taking a back edge.
 import big { Nat }
-import ./flow { FlowBlock, Search }
-import ./numbering { Numbering, Step }
+import ./flow { FlowBlock, Search, is_rising }
+import ./numbering { Node, Numbering, Step }
 import ./program { entry }
 
 // What a node of the numbered graph stands for.
@@ -17,58 +17,113 @@ pub type Place =
   // The end that the back edges to one header lead to. The next path begins with `start_arm`.
   | back_to(header: Text, start_arm: Size)
 
-// `places` has an item for each of the numbering's nodes.
+// `places` has an item for each of the numbering's nodes. An edge has to lead to an earlier node.
+// So the back edges' ends come first, one for each of `headers`, then the blocks in the order that
+// the search finished them, and then the start.
 pub type CutGraph {
   pub readonly numbering: Numbering,
   pub readonly places: List<Place>,
   pub readonly unreachable: List<Text>,
+  pub readonly search: ProofOnly<Search>,
+  pub readonly headers: ProofOnly<List<Size>>,
 }
+  claim @places.size == @numbering.nodes.size
+  claim @places.size == @headers.size + @search.order.size + 1
+
+  // The headers are the blocks that back edges lead to, each listed once.
+  claim every block: Size { @headers.has(block) == @search.is_header(block) }
+  claim is_rising(@headers)
+
+  // Each has an end.
+  claim every end, header in @headers {
+    @places[end] is :back_to(name, start_arm)
+      and name == @search.blocks[header].name
+      and start_arm == end + 1
+      and @numbering.nodes[end].edges.size == 0
+  }
+
+  // Each block in reach keeps its name and its arms. An arm is cut exactly if it's a back edge.
+  claim every position, block in @search.order {
+    @places[@headers.size + position] is :block(name)
+      and name == @search.blocks[block].name
+      and has_arms(@search, @headers, block, targets_of(@numbering.nodes[@headers.size + position]))
+  }
+
+  // Paths start at the entry and at the headers.
+  claim @places[@places.size - 1] is :start
+    and has_starts(@search, @headers, targets_of(@numbering.nodes[@places.size - 1]))
 
 pub fn CutGraph.new(blocks: [FlowBlock]) -> CutGraph {
   require blocks.size > 0
+  claim result.search.blocks == blocks
 
-  order = Search(blocks).order
+  search = Search(blocks)
+  headers = search.headers(blocks)
+  var places = List<Place>(), successors = List<List<Size>>()
+  for end, header in headers {
+    places.push(:back_to(blocks[header].name, end + 1))
+    successors.push([])
+  }
 
-  // A search finishes a block after all its successors, except those that back edges lead to.
-  var is_finished = List.filled(blocks.size, false), is_header = List.filled(blocks.size, false)
-  for block in order {
-    for next in blocks[block].successors {
-      if not is_finished[next] { is_header[next] = true }
+  for done, block in search.order {
+    invariant places.size == headers.size + done and successors.size == places.size
+    invariant every end, header in headers {
+      places[end] is :back_to(name, start_arm)
+        and name == blocks[header].name
+        and start_arm == end + 1
+        and successors[end].size == 0
     }
 
-    is_finished[block] = true
-  }
+    invariant every position in 0..done {
+      places[headers.size + position] is :block(name)
+        and name == blocks[search.order[position]].name
+    }
 
-  // An edge has to lead to an earlier node. So the back edges' ends come first, then the blocks in
-  // the order that they were finished, and then the start.
-  var places = List<Place>(), successors = List<List<Size>>()
-  var node_of = Map<Size, Size>(), end_of = Map<Size, Size>(), starts: List<Size> = [entry]
-  for header in 0..blocks.size {
-    if not is_header[header] { continue }
-    end_of[header] = places.size
-    places.push(:back_to(blocks[header].name, starts.size))
-    successors.push([])
-    starts.push(header)
-  }
+    invariant every position in 0..done {
+      has_arms(search, headers, search.order[position], successors[headers.size + position])
+    }
 
-  for block in order {
-    successors.push(blocks[block].successors.map(next => {
-      node_of.get(next) else end_of.get(next) else panic("an unfinished successor is a header")
-    }))
-
-    node_of[block] = places.size
     places.push(:block(blocks[block].name))
+    successors.push(blocks[block].successors.map(next => cut_edge(search, headers, block, next)))
   }
 
   places.push(:start)
-  successors.push(starts.map(block => node_of.get(block) else panic("a path starts in reach")))
+  starts = [entry] + headers
+  successors.push(starts.map(block => Size(headers.size + search.position(block))))
 
   var unreachable = List<Text>()
-  for block in 0..blocks.size {
-    if not is_finished[block] { unreachable.push(blocks[block].name) }
+  for block, rank in search.rank {
+    if rank is none { unreachable.push(blocks[block].name) }
   }
 
-  CutGraph { numbering: Numbering(successors), places, unreachable }
+  numbering = Numbering(successors)
+  prove every node, targets in successors { targets_of(numbering.nodes[node]) == targets }
+  CutGraph {
+    numbering,
+    places,
+    unreachable,
+    search: proof_only(search),
+    headers: proof_only(headers),
+  }
+}
+
+// The node that the edge from `block` to `next` leads to once loops are cut.
+fn cut_edge(search: Search, headers: [Size], block: Size, next: Size) -> Size {
+  proved require every other: Size { headers.has(other) == search.is_header(other) }
+  proved require is_rising(headers)
+  proved require search.order.has(block) and search.blocks[block].successors.has(next)
+  claim is_target(search, headers, block, next, result)
+
+  if search.position(next) < search.position(block) { return headers.size + search.position(next) }
+  prove search.is_header(next)
+  end_node(headers, next)
+}
+
+fn end_node(headers: [Size], header: Size) -> Size {
+  proved require is_rising(headers) and headers.has(header)
+  claim headers.get(result) == header
+
+  headers.partition_point(other => other < header)
 }
 
 // The number of a path that `split` gave.
@@ -122,4 +177,120 @@ pub fn CutGraph.split<E>(self, walk: Walk, on_path: fn([Step]) fails E) {
   }
 
   if walk.has_returned { on_path(path) }
+}
+
+// ## What the claims mean
+
+pub spec fn targets_of(node: Node) -> [Size] { node.edges.map(edge => edge.target) }
+
+// The node that stands for a block, or -1 if the block is out of reach.
+pub spec fn node_of(search: Search, headers: [Size], block: Size) -> Int {
+  if search.rank.get(block) is some(some(position)) { headers.size + position } else { -1 }
+}
+
+// An edge leads to its successor's node, or if it's a back edge, to that header's end.
+pub spec fn is_target(
+  search: Search,
+  headers: [Size],
+  block: Size,
+  next: Size,
+  target: Size,
+) -> Bool {
+  if search.is_on_route(block, next) {
+    headers.get(target) == next
+  } else {
+    target == node_of(search, headers, next)
+  }
+}
+
+pub spec fn has_arms(search: Search, headers: [Size], block: Size, targets: [Size]) -> Bool {
+  successors = search.blocks.get(block)?.successors else return false
+  targets.size == successors.size
+    and every arm, next in successors { is_target(search, headers, block, next, targets[arm]) }
+}
+
+pub spec fn has_starts(search: Search, headers: [Size], targets: [Size]) -> Bool {
+  targets.size == headers.size + 1
+    and targets[0] == node_of(search, headers, entry)
+    and every end, header in headers { targets[end + 1] == node_of(search, headers, header) }
+}
+
+pub spec fn CutGraph.node(self, block: Size) -> Int { node_of(@search, @headers, block) }
+
+// True if some edges, or none, lead from one node to the other.
+pub spec fn reaches(nodes: [Node], from: Int, to: Int) -> Bool {
+  decreases max(nodes.size - to, 0)
+
+  from == to or any before in max(to + 1, 0)..nodes.size {
+    nodes[before].edges.any(edge => edge.target == to) and reaches(nodes, from, before)
+  }
+}
+
+// ## The rules
+
+// Cutting loses no block and no edge but those that close loops. The entry still leads to each
+// block in reach. Each of its edges is either kept, or else goes back to a block that still leads
+// to it, and a path then starts there.
+pub proof fn only_loops_are_cut(cut: CutGraph, block: Size, arm: Size) {
+  spec nodes = cut.numbering.nodes
+
+  require cut.node(block) >= 0
+
+  claim reaches(nodes, cut.node(entry), cut.node(block))
+  claim nodes[cut.node(block)].edges.size == cut.search.blocks[block].successors.size
+  claim if cut.search.blocks[block].successors.get(arm) is some(next) {
+    target = nodes[cut.node(block)].edges[arm].target
+    cut.node(next) >= 0
+      and if cut.places[target] is :back_to(_, start_arm) {
+        reaches(nodes, cut.node(next), cut.node(block))
+          and nodes[target].edges.size == 0
+          and start_arm > 0
+          and nodes[nodes.size - 1].edges.get(start_arm)?.target == cut.node(next)
+      } else {
+        target == cut.node(next)
+      }
+  }
+
+  routes_are_kept(cut, block)
+  keeps_arm(cut, block, arm)
+}
+
+proof fn keeps_arm(cut: CutGraph, block: Size, arm: Size) {
+  spec nodes = cut.numbering.nodes
+
+  require cut.node(block) >= 0
+
+  claim cut.headers.size <= cut.node(block) < nodes.size - 1
+  claim cut.places[cut.node(block)] is :block(_)
+  claim nodes[cut.node(block)].edges.size == cut.search.blocks[block].successors.size
+  claim if cut.search.blocks[block].successors.get(arm) is some(next) {
+    target = nodes[cut.node(block)].edges[arm].target
+    cut.node(next) >= 0
+      and if cut.search.is_on_route(block, next) {
+        cut.places[target] is :back_to(_, start_arm)
+          and nodes[target].edges.size == 0
+          and start_arm > 0
+          and nodes[nodes.size - 1].edges.get(start_arm)?.target == cut.node(next)
+      } else {
+        target == cut.node(next) and cut.places[target] is :block(_)
+      }
+  }
+}
+
+proof fn routes_are_kept(cut: CutGraph, block: Size) {
+  require cut.node(block) >= 0
+  claim cut.search.routes[block].has(entry)
+  claim every earlier in cut.search.routes[block] {
+    reaches(cut.numbering.nodes, cut.node(earlier), cut.node(block))
+  }
+
+  decreases cut.search.routes[block].size
+
+  route = cut.search.routes[block]
+  if route.size > 1 {
+    parent = route[route.size - 2]
+    routes_are_kept(cut, parent)
+    keeps_arm(cut, block, 0)
+    if cut.search.blocks[parent].successors.find(block) is some(arm) { keeps_arm(cut, parent, arm) }
+  }
 }

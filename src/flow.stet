@@ -115,6 +115,62 @@ pub fn Search.new(blocks: [FlowBlock]) -> Search {
   Search { order, rank, blocks: proof_only(blocks), routes: proof_only(routes) }
 }
 
+// True if an edge from `block` to `next` would be a back edge.
+pub spec fn Search.is_on_route(self, block: Size, next: Size) -> Bool {
+  is_ranked(@rank, block) and @routes[block].has(next)
+}
+
+// True if a back edge leads to this block.
+pub spec fn Search.is_header(self, header: Size) -> Bool {
+  any block in @order {
+    @blocks[block].successors.has(header) and @is_on_route(block, header)
+  }
+}
+
+// The loops' headers, in the order of the blocks.
+pub fn Search.headers(self, blocks: [FlowBlock]) -> List<Size> {
+  proved require blocks == @blocks
+  claim every block: Size { result.has(block) == @is_header(block) }
+  claim is_rising(result)
+
+  var is_header = List.filled(blocks.size, false)
+  for position, block in @order {
+    invariant is_header.size == blocks.size
+    invariant every header in 0..blocks.size {
+      is_header[header] == any earlier in @order[..position] {
+        blocks[earlier].successors.has(header) and @is_on_route(earlier, header)
+      }
+    }
+
+    for arm, next in blocks[block].successors {
+      invariant is_header.size == blocks.size
+      invariant every header in 0..blocks.size {
+        is_header[header]
+          == ((blocks[block].successors[..arm].has(header) and @is_on_route(block, header))
+            or any earlier in @order[..position] {
+              blocks[earlier].successors.has(header) and @is_on_route(earlier, header)
+            })
+      }
+
+      if @position(next) >= position { is_header[next] = true }
+    }
+  }
+
+  var headers = List<Size>()
+  for block in 0..blocks.size {
+    invariant every other: Size { headers.has(other) == (other < block and is_header[other]) }
+    invariant is_rising(headers)
+
+    if is_header[block] { headers.push(block) }
+  }
+
+  headers
+}
+
+pub fn Search.position(self, block: Size) -> Size {
+  @rank[block] else panic("the block is in reach")
+}
+
 // ## What the claims mean
 
 pub spec fn is_ranked(rank: [Size?], block: Int) -> Bool {
@@ -143,4 +199,10 @@ pub spec fn has_route(blocks: [FlowBlock], routes: [List<Size>], block: Int) -> 
     and blocks[parent].successors.has(route[route.size - 1])
     and routes[parent] == route[..route.size - 1]
     and not routes[parent].has(route[route.size - 1])
+}
+
+pub spec fn is_rising(blocks: [Size]) -> Bool {
+  every later in 0..blocks.size {
+    every earlier in 0..later { blocks[earlier] < blocks[later] }
+  }
 }
