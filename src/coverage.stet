@@ -1,6 +1,7 @@
 // Which of a function's paths the traces have taken.
 import big { Nat }
-import ./cut_graph { CutGraph, Walk }
+import ./cut_graph { CutGraph }
+import ./walks { Walk }
 
 // `tested` has each tested path's number, and the name of the first trace that took it.
 pub type Coverage { pub readonly cut: CutGraph, pub readonly tested: Map<Nat, Text> }
@@ -9,10 +10,10 @@ pub type Coverage { pub readonly cut: CutGraph, pub readonly tested: Map<Nat, Te
 pub fn Coverage.new(take cut: CutGraph) -> Coverage { Coverage { cut, tested: Map() } }
 
 pub fn Coverage.record(edit self, walk: Walk, trace_name: Str) {
-  @cut.split(walk, path => {
+  for path in walks.split(@cut, walk) {
     number = @cut.number_of(path)
     if not @tested.has(number) { @tested[number] = trace_name }
-  })
+  }
 }
 
 pub fn Coverage.share(self) -> Share {

@@ -126,7 +126,7 @@ fn end_node(headers: [Size], header: Size) -> Size {
   headers.partition_point(other => other < header)
 }
 
-// The number of a path that `split` gave.
+// The number of a path that `walks.split` gave.
 pub fn CutGraph.number_of(self, path: [Step]) -> Nat {
   claim result.value() < @numbering.path_count().value()
 
@@ -156,27 +156,6 @@ pub fn CutGraph.describe_step(self, step: Step) -> Text {
 // Lists a path's blocks, as in "(again) check body (back to check)".
 pub fn CutGraph.describe(self, path: [Step]) -> Text {
   path.map(step => @describe_arm(step)).join(" ")
-}
-
-// How one call went through a function: the arm by which it left each block in turn, and whether it
-// then returned.
-pub data Walk { arms: List<Size>, has_returned: Bool }
-
-// Splits a walk at its back edges, and passes on each path that it finished.
-pub fn CutGraph.split<E>(self, walk: Walk, on_path: fn([Step]) fails E) {
-  start = @numbering.start()
-  var path: List<Step> = [Step { node: start, arm: 0 }]
-  for arm in walk.arms {
-    step = Step { node: @numbering.edge(path[path.size - 1]).target, arm }
-    path.push(step)
-    if @places[@numbering.edge(step).target] is :back_to(_, start_arm) {
-      on_path(path)
-      path.clear()
-      path.push(Step { node: start, arm: start_arm })
-    }
-  }
-
-  if walk.has_returned { on_path(path) }
 }
 
 // ## What the claims mean

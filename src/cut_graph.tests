@@ -2,6 +2,7 @@ import big { Nat }
 import random
 import ./inlining { Inlined }
 import ./model { random_model }
+import ./walks { Walk }
 
 fn cut(file: Str) -> CutGraph { Inlined { program: program.parse(file), depth: 0 }.cut(0) }
 
@@ -54,10 +55,7 @@ test "a walk splits into the model's paths" (seed: u64) {
   })
 
   cut_graph = cut(model.file())
-  var taken = List<Text>()
-  cut_graph.split(Walk { arms, has_returned: model.returns(run) }, path => {
-    taken.push(cut_graph.describe(path))
-  })
-
+  walk = Walk { arms, has_returned: model.returns(run) }
+  taken = walks.split(cut_graph, walk).map(path => cut_graph.describe(path))
   expect taken == model.paths_taken(run).map(path => path.text())
 }

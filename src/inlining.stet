@@ -2,10 +2,11 @@
 //
 // When block `b` calls `f`, the copy of f's block `x` is named `b/f:x`, and what's left of `b`
 // after its first call is a block named `b+1`.
-import ./cut_graph { CutGraph, Walk }
+import ./cut_graph { CutGraph }
 import ./flow { FlowBlock }
-import ./program { Program, entry }
+import ./program { Function, Program, entry }
 import ./traces { Call, Trace }
+import ./walks { Walk }
 
 // A program whose calls are expanded `depth` levels deep. With 0, each function stands alone.
 pub data Inlined { program: Program, depth: u8 }
@@ -17,6 +18,13 @@ fn Inlined.is_expanded(self, callee: Size, enclosing: [Size]) -> Bool {
 }
 
 pub fn Inlined.cut(self, function: Size) -> CutGraph {
+  require function < @program.functions.size
+
+  // With no calls to expand, the graph that's cut is the one that was read.
+  claim if @depth == 0 {
+    is_copy(result.search.blocks, @program.functions.value_at(function))
+  }
+
   var blocks = List<FlowBlock>()
   @add_copy([function], "", [], edit blocks)
   CutGraph(blocks)
@@ -31,16 +39,33 @@ fn Inlined.add_copy(
   on_return: [Size],
   edit blocks: List<FlowBlock>,
 ) {
+  spec is_alone = @depth == 0 and (old blocks).is_empty() and prefix == "" and on_return.is_empty()
+
+  claim if is_alone {
+    is_copy(blocks, @program.functions.value_at(enclosing[enclosing.size - 1]))
+  }
+
   function = @program.function(enclosing[enclosing.size - 1])
   first = blocks.size
-  for name, _ in function.blocks {
-    blocks.push(FlowBlock { name: prefix + name, successors: [] })
+  for position in 0..function.blocks.size {
+    invariant blocks.size == first + position
+    invariant if is_alone {
+      every at, block in blocks { block.name == function.blocks.entry_list()[at].key }
+    }
+
+    blocks.push(FlowBlock { name: prefix + function.name(position), successors: [] })
   }
 
   for position in 0..function.blocks.size {
+    invariant if is_alone { is_copy_up_to(blocks, function, position) }
+
     block = function.block(position)
     var part = first + position
     for calls_before, callee in block.calls {
+      invariant if is_alone {
+        part == position and is_copy_up_to(blocks, function, position)
+      }
+
       if not @is_expanded(callee, enclosing) { continue }
       name = prefix + function.name(position)
       site = if calls_before == 0 { copy name } else { "{name}+{calls_before}" }
@@ -96,4 +121,18 @@ fn Inlined.add_arms(
   }
 
   call.walk.has_returned
+}
+
+// ## What the claims mean
+
+pub spec fn is_copy(blocks: [FlowBlock], function: Function) -> Bool {
+  is_copy_up_to(blocks, function, blocks.size)
+}
+
+// All the names are the function's, and so are the successors of the first `done` blocks.
+pub spec fn is_copy_up_to(blocks: [FlowBlock], function: Function, done: Int) -> Bool {
+  blocks.size == function.blocks.size and every position, block in blocks {
+    block.name == function.blocks.entry_list()[position].key
+      and (position >= done or block.successors == function.blocks.value_at(position).successors)
+  }
 }

@@ -52,9 +52,7 @@ test "each call finishes just the model's paths, wherever the test stops" (seed:
       run.trace("t"),
       trace => for call in trace.calls {
         cut = cuts[call.function]
-        var paths = List<Text>()
-        cut.split(inlined.walk(trace, call), path => paths.push(cut.describe(path)))
-        found.push(paths)
+        found.push(walks.split(cut, inlined.walk(trace, call)).map(path => cut.describe(path)))
       },
     )
 

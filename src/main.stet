@@ -11,6 +11,7 @@ import ./lines { Mistake }
 import ./program { Program }
 import ./report { Section }
 import ./traces { Trace }
+import ./walks
 
 // Counts and numbers the paths through functions, and shows which ones the tests have never taken.
 data Options {
@@ -159,10 +160,10 @@ fn encode(inlined: Inlined, files: [cli.FileOrDash], print: fn([u8]) fails io.Er
     output.add("trace {trace.name}\n")
     for call in trace.calls {
       cut = cuts.get_or_insert_by(call.function, () => inlined.cut(call.function))
-      cut.split(inlined.walk(trace, call), path => {
+      for path in walks.split(cut, inlined.walk(trace, call)) {
         number = cut.number_of(path)
         output.add("  {inlined.program.name(call.function)} {number}  {cut.describe(path)}\n")
-      })
+      }
     }
   })
 

@@ -1,9 +1,9 @@
 import random
-import ./cut_graph { Walk }
 import ./inlining { Inlined }
 import ./model { random_model }
 import ./program
 import ./traces
+import ./walks { Walk }
 
 fn measured(graph: Str, runs: Str) -> Coverage {
   parsed = program.parse(graph)

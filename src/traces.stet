@@ -3,9 +3,9 @@
 //
 //     trace one item
 //       main:entry parse:start end main:work entry parse:start ...
-import ./cut_graph { Walk }
 import ./lines { Mistake }
 import ./program { Block, Program, entry }
+import ./walks { Walk }
 
 // `calls` is in the order that they began, so the first is the one that the test made.
 pub data Trace { name: Text, calls: List<Call> }
