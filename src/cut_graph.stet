@@ -234,7 +234,7 @@ pub proof fn only_loops_are_cut(cut: CutGraph, block: Size, arm: Size) {
   keeps_arm(cut, block, arm)
 }
 
-proof fn keeps_arm(cut: CutGraph, block: Size, arm: Size) {
+pub proof fn keeps_arm(cut: CutGraph, block: Size, arm: Size) {
   spec nodes = cut.numbering.nodes
 
   require cut.node(block) >= 0

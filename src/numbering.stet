@@ -181,7 +181,7 @@ pub proof fn numbers_decode_to_their_paths(numbering: Numbering, path: [Step]) {
   }
 }
 
-proof fn one_more_step(nodes: [Node], start: Int, steps: [Step], step: Step) {
+pub proof fn one_more_step(nodes: [Node], start: Int, steps: [Step], step: Step) {
   require end_of(nodes, start, steps) == step.node, is_edge(nodes, step)
   claim end_of(nodes, start, steps + [step]) == nodes[step.node].edges[step.arm].target
 
