@@ -1,19 +1,66 @@
 // Which of a function's paths the traces have taken.
 import big { Nat }
 import ./cut_graph { CutGraph }
-import ./walks { Walk }
+import ./numbering { Step, offset_sum }
+import ./walks { Walk, finished_paths }
 
 // `tested` has each tested path's number, and the name of the first trace that took it.
-pub type Coverage { pub readonly cut: CutGraph, pub readonly tested: Map<Nat, Text> }
+pub type Coverage {
+  pub readonly cut: CutGraph,
+  pub readonly tested: Map<Nat, Text>,
+  pub readonly recorded: ProofOnly<List<Walk>>,
+}
   claim every number, _ in @tested { number.value() < @cut.numbering.path_count().value() }
 
-pub fn Coverage.new(take cut: CutGraph) -> Coverage { Coverage { cut, tested: Map() } }
+  // A path counts as tested exactly if one of the recorded walks finished it.
+  claim every number: Nat {
+    @tested.has(number)
+      == any walk in @recorded { is_among(@cut, finished_paths(@cut, walk), number) }
+  }
+
+// True if one of the paths has this number.
+pub spec fn is_among(cut: CutGraph, paths: [List<Step>], number: Nat) -> Bool {
+  any path in paths { offset_sum(cut.numbering.nodes, path) == number.value() }
+}
+
+pub fn Coverage.new(take cut: CutGraph) -> Coverage {
+  claim identical(result.cut, old cut) and result.recorded.size == 0
+
+  Coverage { cut, tested: Map(), recorded: proof_only([]) }
+}
 
 pub fn Coverage.record(edit self, walk: Walk, trace_name: Str) {
+  claim identical(@cut, old @cut) and @recorded == old @recorded + [walk]
+
+  // The earlier paths stay, and just those that the walk finished are added.
+  claim every number: Nat {
+    @tested.has(number)
+      == ((old @tested).has(number) or is_among(@cut, finished_paths(@cut, walk), number))
+  }
+
+  // A path keeps the name of the first trace that took it.
+  claim every number, name in @tested { name == ((old @tested).get(number) else trace_name) }
+
+  spec var done: List<List<Step>> = []
   for path in walks.split(@cut, walk) {
+    invariant finished_paths(@cut, walk) == done + _rest.remaining()
+    invariant every other, _ in @tested { other.value() < @cut.numbering.path_count().value() }
+    invariant every other: Nat {
+      @tested.has(other) == ((old @tested).has(other) or is_among(@cut, done, other))
+    }
+
+    invariant every other, name in @tested { name == ((old @tested).get(other) else trace_name) }
+
     number = @cut.number_of(path)
     if not @tested.has(number) { @tested[number] = trace_name }
+    prove every other: Nat { (other.value() == number.value()) == (other == number) } by {
+      number.equals_by_value(other)
+    }
+
+    spec done += [path]
   }
+
+  @recorded = proof_only(@recorded + [walk])
 }
 
 pub fn Coverage.share(self) -> Share {

@@ -5,7 +5,7 @@
 // returning, or by taking a back edge.
 import big { Nat }
 import ./flow { FlowBlock, Search, is_rising }
-import ./numbering { Node, Numbering, Step }
+import ./numbering { Node, Numbering, Step, offset_sum }
 import ./program { entry }
 
 // What a node of the numbered graph stands for.
@@ -129,6 +129,7 @@ fn end_node(headers: [Size], header: Size) -> Size {
 // The number of a path that `walks.split` gave.
 pub fn CutGraph.number_of(self, path: [Step]) -> Nat {
   claim result.value() < @numbering.path_count().value()
+  claim result.value() == offset_sum(@numbering.nodes, path)
 
   proof numbering.numbers_decode_to_their_paths(@numbering, path)
   @numbering.encode(path) else panic("a walk splits into whole paths")

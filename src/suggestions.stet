@@ -6,6 +6,7 @@
 import big { Nat }
 import ./coverage { Coverage }
 import ./numbering { Numbering, Step, numbers_have_no_gaps, offsets_rise }
+import ./walks { Walk, finished_paths }
 
 // Closer paths rank first, and then those with lower numbers.
 pub data Rank { distance: Int, number: Nat }
@@ -62,6 +63,21 @@ pub proof fn tested_paths_are_not_suggested(
 
   if closest(coverage, limit).get(at) is some(suggestion) {
     numbers_have_no_gaps(numbering, suggestion.rank.number)
+  }
+}
+
+// Nor is it one that any recorded walk finished.
+pub proof fn finished_paths_are_not_suggested(
+  coverage: Coverage,
+  limit: Size,
+  walk: Walk,
+  at: Size,
+) {
+  require coverage.recorded.has(walk)
+
+  claim if closest(coverage, limit).get(at) is some(suggestion) {
+    coverage.cut.numbering.decode(suggestion.rank.number) is some(suggested)
+      and not finished_paths(coverage.cut, walk).has(suggested)
   }
 }
 
