@@ -64,6 +64,32 @@ pub fn Coverage.record(edit self, walk: Walk, trace_name: Str) {
 }
 
 pub fn Coverage.share(self) -> Share {
+  claim result.tested.value() == @tested.size
+  claim result.total.value() == @cut.numbering.path_count().value()
+
+  // No path counts twice, so the share is whole only if every path is tested.
+  claim result.tested.value() <= result.total.value()
+  claim every number: Nat {
+    if number.value() < result.total.value() and not @tested.has(number) {
+      result.tested.value() < result.total.value()
+    }
+  }
+
+  prove every a: Nat {
+    every b: Nat {
+      if a.value() == b.value() { a == b }
+    }
+  } by {
+    a.equals_by_value(b)
+  }
+
+  proof pigeonhole_in_range(
+    @tested.keys(),
+    number => number.value(),
+    0,
+    @cut.numbering.path_count().value(),
+  )
+
   Share { tested: Nat.from_u64(u64(@tested.size)), total: @cut.numbering.path_count() }
 }
 
@@ -71,6 +97,9 @@ pub fn Coverage.share(self) -> Share {
 pub data Share { tested: Nat, total: Nat }
 
 pub fn Share.add(self, other: Share) -> Share {
+  claim result.tested.value() == @tested.value() + other.tested.value()
+  claim result.total.value() == @total.value() + other.total.value()
+
   Share { tested: @tested.add(other.tested), total: @total.add(other.total) }
 }
 
