@@ -47,3 +47,18 @@ printf 'function f\n  a -> b c\n  b calls f\n  c\n' > deep.graph
 awk 'BEGIN { print "trace deep\nf:a"; for (i = 0; i < 1000000; i++) print "b a"; print "c" }' > deep.traces
 "$PROGRAM" report deep.graph deep.traces --inline 255 > out
 grep -q '^f: 2 of 2 paths tested (100.00%)$' out
+
+# 100,000 loops in a row, which the search for back edges is inside all at once. The trace goes
+# round each of them, and dies in the last block, so its last path isn't finished.
+awk 'BEGIN {
+  print "function f"
+  for (i = 0; i < 100000; i++) print "h" i " -> h" i " h" i + 1
+  print "h100000"
+}' > loops.graph
+awk 'BEGIN {
+  printf "trace loops\nf:"
+  for (i = 0; i < 100000; i++) print "h" i " h" i
+  print "h100000 ..."
+}' > loops.traces
+"$PROGRAM" report loops.graph loops.traces -n 0 > out
+grep -q '^f: 100000 of 5000250001 paths tested (<0.01%)$' out
