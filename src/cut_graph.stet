@@ -115,6 +115,8 @@ fn cut_edge(search: Search, headers: [Size], block: Size, next: Size) -> Size {
   claim is_target(search, headers, block, next, result)
 
   if search.position(next) < search.position(block) { return headers.size + search.position(next) }
+
+  // The search hadn't finished `next`, so it was still inside it.
   prove search.is_header(next)
   end_node(headers, next)
 }
@@ -270,7 +272,6 @@ proof fn routes_are_kept(cut: CutGraph, block: Size) {
   if route.size > 1 {
     parent = route[route.size - 2]
     routes_are_kept(cut, parent)
-    keeps_arm(cut, block, 0)
     if cut.search.blocks[parent].successors.find(block) is some(arm) { keeps_arm(cut, parent, arm) }
   }
 }

@@ -53,6 +53,8 @@ pub fn Search.new(blocks: [FlowBlock]) -> Search {
     invariant is_seen.size == blocks.size and arms_done.size == blocks.size
     invariant is_ranking(order, rank)
     invariant is_seen[entry]
+
+    // The stack is the route to its top, and has the blocks that are seen but not finished.
     invariant every at, inside in stack {
       inside < blocks.size and routes[inside] == stack[..at + 1]
     }
@@ -66,6 +68,7 @@ pub fn Search.new(blocks: [FlowBlock]) -> Search {
       }
     }
 
+    // A block gets its route when it's first seen.
     invariant every other in 0..blocks.size {
       if is_seen[other] { has_route(blocks, routes, other) }
     }
@@ -76,6 +79,7 @@ pub fn Search.new(blocks: [FlowBlock]) -> Search {
       }
     }
 
+    // An arm is done once it leads to a block that's finished, or back along the route.
     invariant every other in 0..blocks.size {
       every arm, next in blocks[other].successors {
         if arm < arms_done[other] {
@@ -135,15 +139,7 @@ pub fn Search.headers(self, blocks: [FlowBlock]) -> List<Size> {
 
   var is_header = List.filled(blocks.size, false)
   for position, block in @order {
-    invariant is_header.size == blocks.size
-    invariant every header in 0..blocks.size {
-      is_header[header] == any earlier in @order[..position] {
-        blocks[earlier].successors.has(header) and @is_on_route(earlier, header)
-      }
-    }
-
     for arm, next in blocks[block].successors {
-      invariant is_header.size == blocks.size
       invariant every header in 0..blocks.size {
         is_header[header]
           == ((blocks[block].successors[..arm].has(header) and @is_on_route(block, header))
@@ -159,7 +155,6 @@ pub fn Search.headers(self, blocks: [FlowBlock]) -> List<Size> {
   var headers = List<Size>()
   for block in 0..blocks.size {
     invariant every other: Size { headers.has(other) == (other < block and is_header[other]) }
-    invariant is_rising(headers)
 
     if is_header[block] { headers.push(block) }
   }

@@ -57,8 +57,6 @@ fn Inlined.add_copy(
   }
 
   for position in 0..function.blocks.size {
-    invariant if is_alone { is_copy_up_to(blocks, function, position) }
-
     block = function.block(position)
     var part = first + position
     for calls_before, callee in block.calls {

@@ -61,6 +61,7 @@ pub proof fn tested_paths_are_not_suggested(
     numbering.decode(suggestion.rank.number) is some(suggested) and suggested != taken
   }
 
+  // The suggested path encodes to its own number, which isn't a tested one.
   if closest(coverage, limit).get(at) is some(suggestion) {
     numbers_have_no_gaps(numbering, suggestion.rank.number)
   }

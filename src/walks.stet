@@ -37,7 +37,6 @@ pub Paths is Iterator {
     numbering = @cut.numbering
     var path: List<Step> = [Step { node: numbering.start(), arm: @start_arm }]
     for done, arm in @arms {
-      invariant path.size > 0
       invariant @remaining() == paths_from(@cut, path, @arms[done..], @has_returned)
 
       step = Step { node: numbering.edge(path[path.size - 1]).target, arm }
@@ -169,11 +168,8 @@ proof fn splits_from(cut: CutGraph, begun: [Step], block: Size, arms: [Size], ha
       again = Step { node: nodes.size - 1, arm: start_arm }
       splits_from(cut, [again], next, arms[1..], has_returned)
       prove paths == [begun + [step]] + paths_from(cut, [again], arms[1..], has_returned)
-      prove joined(paths)
-        == begun[1..] + [step] + joined(paths_from(cut, [again], arms[1..], has_returned))
     } else {
       splits_from(cut, begun + [step], next, arms[1..], has_returned)
-      prove paths == paths_from(cut, begun + [step], arms[1..], has_returned)
     }
   }
 }
