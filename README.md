@@ -50,6 +50,7 @@ has no `->`.
 A **trace** lists the blocks that one call from a test ran, as `FUNCTION:BLOCK`, on any number of
 lines. After the first block, `FUNCTION:` can be left out. Don't repeat a block when its call
 returns. If the test crashed or exited before the function returned, end the trace with `...`.
+The paths that it was still on in its last block then don't count as tested.
 
     trace one item
       main:entry add price:start total main:entry done
@@ -67,18 +68,37 @@ returns. If the test crashed or exited before the function returned, end the tra
 
 ## What's proved, and what's tested
 These are proved, for calls that return:
-- Once loops are cut, every path has a number below the count, every number below the count has a
-  path, and a number decodes to the path that produced it.
-- A trace's next block is accepted exactly if it's the entry of the call that's due, or else one of
-  the current block's successors, and the edge that's recorded is that one. Looking up names, and
-  keeping track of calls and returns, are only tested.
-- A suggestion is a path, and never one that's recorded as tested. Recording a trace's paths is only
-  tested.
-- The percentage is rounded down, and isn't 100 while a path is untested, or 0 once one is tested.
+- **Cutting loops.** The graph that's numbered has each block that the entry reaches, with its name
+  and its arms, and no other block. An edge is cut only if it closes a loop, the entry still reaches
+  every one of those blocks, and paths start at the entry and at just the blocks that cut edges lead
+  to. Without `--inline`, the graph that's cut is the function as it was read. Reading the file,
+  expanding calls, and which edge is cut in a loop with several entries are only tested.
+- **Numbering.** Every path has a number below the count, every number below the count has a path,
+  and a number decodes to the path that produced it.
+- **Checking a trace.** Its next block is accepted exactly if it's the entry of the call that's due,
+  or else one of the current block's successors, and the edge that's chosen is that one. Looking up
+  names, keeping track of calls and returns, and what `...` leaves unfinished are only tested.
+- **Splitting a call into paths.** A call that follows the graph's edges finishes one whole path for
+  each back edge that it takes, and one more exactly if it returns. End to end, those paths are the
+  edges that it took, in order, apart from those of a path that it was still on. Working out each
+  call's edges from a trace, and whether it returned, is only tested.
+- **Coverage.** A path counts as tested exactly if a recorded call finished it. It counts once, and
+  keeps the name of the first trace that took it. That each call in the traces gets recorded, under
+  its own function, is only tested.
+- **Suggestions.** Each is a path, and never one that a recorded call finished. That enough are
+  found, and that no closer one is passed over, is only tested.
+- **A function's percentage** is rounded down, and isn't 100 while a path is untested, or 0 once one
+  is tested. Writing it out, and adding up the report's total, are only tested.
 
-The rest is only tested. Cutting loops, coverage, the branches' factors, that no closer suggestion
-is passed over, and `--inline` are compared with slow, plain models on random graphs. Reading files
-and printing are tested by examples.
+The rest is only tested. These are compared with slow, plain models on random graphs:
+- the paths and their order, coverage, the untested paths and the suggestions, with and without
+  `--inline`, for traces that return and traces that stop early
+- which traces are accepted, and the line where the others are rejected, when a trace with calls is
+  cut off or has a word added, dropped or changed
+- the branches' factors, without `--inline`
+
+Reading graph files, the wording of messages, and the list of blocks that no path reaches are tested
+by examples. Nothing is proved about panics, time or memory.
 
 A report on 20,000 ifs in a row with 100 traces takes about 6 seconds, and one on 60 ifs with
 100,000 traces about 2. Suggestions take time in proportion to the tested paths times the function's
