@@ -36,9 +36,9 @@
 - A trace is one call: it starts at a function's first block, and nothing follows its return. Traces
   may share a name.
 - One wrong trace stops the whole command, even if it's for a function that wasn't asked about.
-- A trace that ends with `...` stopped inside its last block. It has finished a path only if it lists
-  a block after that path's end: the loop's header, or a block that ran after the return. So neither
-  the last block's call nor any call around it has returned, with or without `--inline`.
+- A trace that ends with `...` stopped inside its last block. It has finished a path only if it
+  lists a block after that path's end: the loop's header, or a block that ran after the return. So
+  neither the last block's call nor any call around it has returned, with or without `--inline`.
 - A share that's above 0 but below 0.01% is shown as `<0.01%`. A branch's factor is rounded down.
 - Suggestions that are equally close go by number, and each names the first of its nearest tested
   paths in the traces. With nothing tested, they're the paths with the fewest decisions.
