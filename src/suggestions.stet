@@ -20,6 +20,9 @@ fn Rank.is_before(self, other: Rank) -> Bool {
   @number.compare(other.number) < 0
 }
 
+// The paths that rank before this are those within `distance`.
+fn Rank.beyond(distance: Int) -> Rank { Rank { distance: distance + 1, number: Nat.zero() } }
+
 // The number is a path's, and no trace took that path.
 pub spec fn is_untested(coverage: Coverage, number: Nat) -> Bool {
   number.value() < coverage.cut.numbering.path_count().value() and not coverage.tested.has(number)
@@ -32,14 +35,24 @@ pub fn closest(coverage: Coverage, limit: Size) -> List<Suggestion> {
   numbering = coverage.cut.numbering
   wanted = count_to_find(coverage, limit)
   if wanted == 0 { return [] }
-  if coverage.tested.is_empty() {
-    return search(coverage, Guide(numbering, none), wanted, none)
-  }
+
+  // No path makes more decisions than there are nodes.
+  anywhere = Rank.beyond(numbering.nodes.size)
+  if coverage.tested.is_empty() { return search(coverage, none, wanted, anywhere) }
+
+  // There are usually enough paths one decision away, and those are much quicker to search for.
+  nearby = search_from_tested(coverage, wanted, Rank.beyond(1))
+  if nearby.size == wanted { nearby } else { search_from_tested(coverage, wanted, anywhere) }
+}
+
+// Returns up to `wanted` untested paths, best first, that rank before `bound`.
+fn search_from_tested(coverage: Coverage, wanted: Size, bound: Rank) -> List<Suggestion> {
+  claim every suggestion in result { is_untested(coverage, suggestion.rank.number) }
 
   var best = List<Suggestion>()
   for number, _ in coverage.tested {
-    to_beat = best.get(wanted - 1)?.rank
-    found = search(coverage, Guide(numbering, number), wanted, to_beat)
+    to_beat = best.get(wanted - 1)?.rank else bound
+    found = search(coverage, number, wanted, to_beat)
     if not found.is_empty() { best = best_of(best + found, wanted) }
   }
 
@@ -101,58 +114,60 @@ fn best_of(take suggestions: List<Suggestion>, wanted: Size) -> List<Suggestion>
   best
 }
 
-// A tested path, laid out for measuring distances from it. Each list has an item for every node.
+// A tested path, laid out for measuring distances from it.
 type Guide {
-  number: Nat?,
-  // The arm by which the path leaves the node.
-  arms: List<Size?>,
-  // For a node on the path, what the rest of the path adds to its number.
-  rest: List<Nat?>,
-  // The fewest new decisions that lead from the node to an end.
-  least_cost: List<Int>,
+  // The arm by which the path leaves each of its nodes.
+  arms: Map<Size, Size> = Map(),
+  // For each node on the path, what the rest of the path adds to its number.
+  rest: Map<Size, Nat> = Map(),
+  // For every node, the fewest new decisions that lead to an end, once `look_ahead` has found them.
+  least_costs: List<Int>? = none,
 }
 
 fn Guide.new(numbering: Numbering, number: Nat?) -> Guide {
-  size = numbering.nodes.size
-  var guide = Guide {
-    number,
-    arms: List.filled(size, none),
-    rest: List.filled(size, none),
-    least_cost: [],
-  }
-
-  if number is some(tested) {
-    path = numbering.decode(tested) else panic("a tested number is a path's")
-    var rest = Nat.zero()
-    for _, step in reverse path {
-      edge = numbering.edge(step)
-      guide.arms[step.node] = step.arm
-      guide.rest[edge.target] = rest
-      if step.arm > 0 { rest = rest.add(edge.offset) }
-    }
-  }
-
-  for at, node in numbering.nodes {
-    var least = if node.edges.is_empty() { 0 } else { Int.max_value() }
-    for arm, edge in node.edges {
-      least =
-        min(least, guide.cost(numbering, Step { node: at, arm }) + guide.least_cost[edge.target])
-    }
-
-    guide.least_cost.push(least)
+  var guide = Guide {}
+  tested = number else return guide
+  path = numbering.decode(tested) else panic("a tested number is a path's")
+  var rest = Nat.zero()
+  for _, step in reverse path {
+    edge = numbering.edge(step)
+    guide.arms[step.node] = step.arm
+    guide.rest[edge.target] = rest
+    if step.arm > 0 { rest = rest.add(edge.offset) }
   }
 
   guide
 }
 
+// This visits the whole graph, but without it a search would try every shorter series of detours
+// before it got to a distant path.
+fn Guide.look_ahead(edit self, numbering: Numbering) {
+  var costs = List.filled(numbering.nodes.size, Int.max_value())
+  for node, _ in @arms { costs[node] = 0 }
+  for at, node in numbering.nodes {
+    if node.edges.is_empty() { costs[at] = 0 }
+    for arm, edge in node.edges {
+      cost = if numbering.is_decision(Step { node: at, arm }) { 1 } else { 0 }
+      costs[at] = min(costs[at], cost + costs[edge.target])
+    }
+  }
+
+  @least_costs = costs
+}
+
+// No way from the node to an end makes fewer new decisions than this.
+fn Guide.least_cost(self, node: Size) -> Int {
+  if @least_costs is some(costs) { costs[node] } else { 0 }
+}
+
 fn Guide.cost(self, numbering: Numbering, step: Step) -> Int {
-  if numbering.is_decision(step) and @arms[step.node] != step.arm { 1 } else { 0 }
+  if numbering.is_decision(step) and @arms.get(step.node) != step.arm { 1 } else { 0 }
 }
 
 // True if a detour has just rejoined the guide at `node`, and another tested path takes the same
 // detours and then goes on as the guide does. That one is closer to every path that begins so.
 fn Guide.has_closer_rival(self, coverage: Coverage, node: Size, number: Nat) -> Bool {
-  @rest[node] is some(rest) and coverage.tested.has(number.add(rest))
+  @rest.get(node) is some(rest) and coverage.tested.has(number.add(rest))
 }
 
 // The beginning of a path, as far as `node`. No path that begins so ranks before `rank`, whose
@@ -166,32 +181,43 @@ spec fn is_in_range(numbering: Numbering, prefix: Prefix) -> Bool {
       <= numbering.path_count().value()
 }
 
-// Returns up to `wanted` untested paths near one guide, best first, that rank before `to_beat`.
-fn search(coverage: Coverage, guide: Guide, wanted: Size, to_beat: Rank?) -> List<Suggestion> {
+// Returns up to `wanted` untested paths near one tested path, best first, that rank before
+// `to_beat`.
+fn search(coverage: Coverage, nearest: Nat?, wanted: Size, to_beat: Rank) -> List<Suggestion> {
   claim every suggestion in result { is_untested(coverage, suggestion.rank.number) }
 
   numbering = coverage.cut.numbering
+  var guide = Guide(numbering, nearest)
+  if Rank.beyond(1).is_before(to_beat) { guide.look_ahead(numbering) }
+
   start = numbering.start()
   var found = List<Suggestion>(), queue = Heap<Prefix>()
   queue.push(
-    Prefix { node: start, rank: Rank { distance: guide.least_cost[start], number: Nat.zero() } },
+    Prefix { node: start, rank: Rank { distance: guide.least_cost(start), number: Nat.zero() } },
     is_first,
   )
   while found.size < wanted {
     invariant every prefix in queue.items() { is_in_range(numbering, prefix) }
 
     prefix = queue.pop(is_first) else break
+    if not prefix.rank.is_before(to_beat) { break }
     edges = numbering.nodes[prefix.node].edges
     if edges.is_empty() and not coverage.tested.has(prefix.rank.number) {
-      found.push(Suggestion { rank: prefix.rank, nearest: guide.number })
+      found.push(Suggestion { rank: prefix.rank, nearest })
     }
 
+    own_arm = guide.arms.get(prefix.node)
+    if own_arm is some(arm) { queue.push(guide.extend(numbering, prefix, arm), is_first) }
     for arm in 0..edges.size {
+      if arm == own_arm { continue }
       next = guide.extend(numbering, prefix, arm)
-      if to_beat is some(rank) and not next.rank.is_before(rank) { continue }
-      is_detour = guide.arms[prefix.node] != arm
-      if is_detour and guide.has_closer_rival(coverage, next.node, next.rank.number) { continue }
-      queue.push(next, is_first)
+      if next.rank.is_before(to_beat) {
+        if guide.has_closer_rival(coverage, next.node, next.rank.number) { continue }
+        queue.push(next, is_first)
+      } else if guide.least_cost(next.node) == 0 {
+        // No later arm is closer, and they all have higher numbers.
+        break
+      }
     }
   }
 
@@ -208,8 +234,8 @@ fn Guide.extend(self, numbering: Numbering, prefix: Prefix, arm: Size) -> Prefix
   spec node = numbering.nodes[prefix.node]
   proof offsets_rise(numbering.nodes, node, arm + 1, node.edges.size)
 
-  cost_so_far = prefix.rank.distance - @least_cost[prefix.node] + @cost(numbering, step)
-  distance = cost_so_far + @least_cost[edge.target]
+  cost_so_far = prefix.rank.distance - @least_cost(prefix.node) + @cost(numbering, step)
+  distance = cost_so_far + @least_cost(edge.target)
   Prefix { node: edge.target, rank: Rank { distance, number: prefix.rank.number.add(edge.offset) } }
 }
 
