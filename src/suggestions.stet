@@ -38,21 +38,27 @@ pub fn closest(coverage: Coverage, limit: Size) -> List<Suggestion> {
 
   // No path makes more decisions than there are nodes.
   anywhere = Rank.beyond(numbering.nodes.size)
-  if coverage.tested.is_empty() { return search(coverage, none, wanted, anywhere) }
+  runs = TestedRuns(coverage)
+  if coverage.tested.is_empty() { return search(coverage, runs, none, wanted, anywhere) }
 
   // There are usually enough paths one decision away, and those are much quicker to search for.
-  nearby = search_from_tested(coverage, wanted, Rank.beyond(1))
-  if nearby.size == wanted { nearby } else { search_from_tested(coverage, wanted, anywhere) }
+  nearby = search_from_tested(coverage, runs, wanted, Rank.beyond(1))
+  if nearby.size == wanted { nearby } else { search_from_tested(coverage, runs, wanted, anywhere) }
 }
 
 // Returns up to `wanted` untested paths, best first, that rank before `bound`.
-fn search_from_tested(coverage: Coverage, wanted: Size, bound: Rank) -> List<Suggestion> {
+fn search_from_tested(
+  coverage: Coverage,
+  runs: TestedRuns,
+  wanted: Size,
+  bound: Rank,
+) -> List<Suggestion> {
   claim every suggestion in result { is_untested(coverage, suggestion.rank.number) }
 
   var best = List<Suggestion>()
   for number, _ in coverage.tested {
     to_beat = best.get(wanted - 1)?.rank else bound
-    found = search(coverage, number, wanted, to_beat)
+    found = search(coverage, runs, number, wanted, to_beat)
     if not found.is_empty() { best = best_of(best + found, wanted) }
   }
 
@@ -174,6 +180,36 @@ fn Guide.has_closer_rival(self, coverage: Coverage, node: Size, number: Nat) -> 
 // number is the sum of the offsets so far.
 data Prefix { node: Size, rank: Rank }
 
+// Lets a search jump over a run of tested numbers. `ends` has the first untested number after each
+// tested one, but for the last of its run.
+type TestedRuns { ends: Map<Nat, Nat> }
+
+fn TestedRuns.new(coverage: Coverage) -> TestedRuns {
+  one = Nat.from_u64(1)
+  var numbers = List<Nat>(), ends = Map<Nat, Nat>()
+  for number, _ in coverage.tested {
+    if coverage.tested.has(number.add(one)) { numbers.push(number) }
+  }
+
+  numbers.sort_with((a, b) => a.compare(b) > 0)
+  for number in numbers {
+    next = number.add(one)
+    ends[number] = ends.get(next) else next.add(one)
+  }
+
+  TestedRuns { ends }
+}
+
+// If `number` is in a run, returns the arm by which the prefix leads to that run's end, or one past
+// the last arm if none does.
+fn TestedRuns.end_arm(self, numbering: Numbering, prefix: Prefix, number: Nat) -> Size? {
+  end = try @ends.get(number)
+  node = numbering.nodes[prefix.node]
+  rest = end.checked_sub(prefix.rank.number) else panic("the number is one of the prefix's")
+  if rest.compare(node.path_count) >= 0 { return node.edges.size }
+  node.edges.partition_point(edge => edge.offset.compare(rest) <= 0) - 1
+}
+
 // All the numbers of the paths that begin so are below the count.
 spec fn is_in_range(numbering: Numbering, prefix: Prefix) -> Bool {
   prefix.node < numbering.nodes.size
@@ -183,7 +219,13 @@ spec fn is_in_range(numbering: Numbering, prefix: Prefix) -> Bool {
 
 // Returns up to `wanted` untested paths near one tested path, best first, that rank before
 // `to_beat`.
-fn search(coverage: Coverage, nearest: Nat?, wanted: Size, to_beat: Rank) -> List<Suggestion> {
+fn search(
+  coverage: Coverage,
+  runs: TestedRuns,
+  nearest: Nat?,
+  wanted: Size,
+  to_beat: Rank,
+) -> List<Suggestion> {
   claim every suggestion in result { is_untested(coverage, suggestion.rank.number) }
 
   numbering = coverage.cut.numbering
@@ -208,15 +250,19 @@ fn search(coverage: Coverage, nearest: Nat?, wanted: Size, to_beat: Rank) -> Lis
 
     own_arm = guide.arms.get(prefix.node)
     if own_arm is some(arm) { queue.push(guide.extend(numbering, prefix, arm), is_first) }
-    for arm in 0..edges.size {
+    var untried: Size = 0
+    while untried < edges.size {
+      arm = untried
+      untried += 1
       if arm == own_arm { continue }
       next = guide.extend(numbering, prefix, arm)
-      if next.rank.is_before(to_beat) {
-        if guide.has_closer_rival(coverage, next.node, next.rank.number) { continue }
+      if not next.rank.is_before(to_beat) {
+        // The later arms have higher numbers, and none can be closer than one with nothing ahead.
+        if guide.least_cost(next.node) == 0 { break }
+      } else if runs.end_arm(numbering, prefix, next.rank.number) is some(open) and open > arm {
+        untried = open
+      } else if not guide.has_closer_rival(coverage, next.node, next.rank.number) {
         queue.push(next, is_first)
-      } else if guide.least_cost(next.node) == 0 {
-        // No later arm is closer, and they all have higher numbers.
-        break
       }
     }
   }
