@@ -55,14 +55,19 @@ fn search_from_tested(
 ) -> List<Suggestion> {
   claim every suggestion in result { is_untested(coverage, suggestion.rank.number) }
 
-  var best = List<Suggestion>()
+  var found = List<Suggestion>(), sorted_count = 0, to_beat = bound
   for number, _ in coverage.tested {
-    to_beat = best.get(wanted - 1)?.rank else bound
-    found = search(coverage, runs, number, wanted, to_beat)
-    if not found.is_empty() { best = best_of(best + found, wanted) }
+    found += search(coverage, runs, number, wanted, to_beat)
+
+    // A long list would be slow to sort after every search, so wait until it has doubled.
+    if found.size > 2 * sorted_count {
+      found = best_of(found, wanted)
+      sorted_count = found.size
+      to_beat = found.get(wanted - 1)?.rank else bound
+    }
   }
 
-  best
+  best_of(found, wanted)
 }
 
 // Every suggestion decodes to a path, and never to one that's recorded as tested.

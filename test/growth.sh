@@ -1,7 +1,7 @@
 #!/bin/sh
 # Checks that the suggestions of the built program, $PROGRAM, stay quick when a large function has
-# many tested paths, whatever its shape. Each report here needs a second or two, but would need
-# minutes if its time grew with the product of two of its sizes. It runs in an empty folder.
+# many tested paths, whatever its shape. Each report here needs a few seconds at most, but would
+# need minutes if its time grew with the product of two of its sizes. It runs in an empty folder.
 set -eu
 
 # Writes a function with this many statements in a row, each drawn from the kinds that are named.
