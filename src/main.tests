@@ -195,6 +195,16 @@ test "with --inline, a function's paths run through its calls" with scenarios {
   })
 }
 
+test "with --inline, a block named a+1 isn't printed like the rest of a" with scenarios {
+  with_tool(() => {
+    write_file("graph", "function f\ns -> a a+1\na calls g g\na+1 calls g\nfunction g\nx -> x y\ny")
+    expect run_command("decode graph f 8 10 --inline 1") == printed([
+      "8  (again) a+1/g:x (back to a+1/g:x)",
+      `10  (again) "a+1"/g:x (back to "a+1"/g:x)`,
+    ])
+  })
+}
+
 // Draws programs until one has a call to expand, and few enough paths for the model to list.
 fn small_world(edit rng: random.Rng, depth: Int) -> World {
   loop {
