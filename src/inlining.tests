@@ -60,3 +60,47 @@ test "each call finishes just the model's paths, wherever the test stops" (seed:
       .map(call => { call.paths.map(path => expansions[call.function].text(path)) })
   }
 }
+
+// Every name of up to three parts that look like those of the names that `--inline` makes.
+fn confusing_names() -> List<Text> {
+  parts: List<Text> = ["a", "/a", "+1", `"`]
+  endings = parts + [""]
+  names = parts.flat_map(first => {
+    endings.flat_map(second => endings.map(third => "{first}{second}{third}"))
+  })
+
+  Set.of(names).into_list()
+}
+
+test "no two blocks are named alike, whatever the names in the file" {
+  blocks = confusing_names()
+  var graph = ""
+  for function in ["f", "a", "a/a"] {
+    graph.add("function {function}\nstart -> {blocks.join(" ")}\n")
+    for block in blocks {
+      graph.add("{block} calls {if block == "a" { "a/a a" } else { "a" }}\n")
+    }
+  }
+
+  cut = Inlined { program: program.parse(graph), depth: u8(each(1, 2)) }.cut(0)
+  var names = Set<Text>(), repeated = List<Text>()
+  for place in cut.places {
+    if place is :block(name) and not names.add(name) { repeated.push(name) }
+  }
+
+  expect repeated == []
+}
+
+test "no two paths are printed alike, even if blocks are named like the words for a loop" {
+  (entry_name, exit_name) = (each("s", "(again)", "(start)"), each("t", "(back"))
+  graph = "function f\n{entry_name} -> a\na -> a {exit_name}\n{exit_name} -> to\nto -> a)\na)"
+
+  // It's fine to refuse such a name.
+  parsed = program.parse(graph) catch _ { return }
+  cut = Inlined { program: parsed, depth: 0 }.cut(0)
+  paths = List.filled_by(4, number => {
+    cut.describe(cut.numbering.decode(Nat.from_u64(u64(number))) else panic("there are four paths"))
+  })
+
+  expect Set.of(paths).size == 4
+}
