@@ -16,7 +16,7 @@
 
 ## Rules that must always hold
 1. A function's path numbers run from zero with no gaps, and no two paths share one.
-2. A number decodes to the path that produced it.
+2. A number decodes to the path that produced it, and no two of a function's paths print alike.
 3. A trace that uses an edge that doesn't exist is rejected, and nothing is reported from it.
 4. A path counts as tested only if a trace took all of it, and it counts once.
 5. A suggested path is never one that the traces already cover, and no closer one is passed over.
@@ -31,8 +31,8 @@
 - Two edges from one block to another count as one, since a trace can't tell them apart.
 - Blocks that can't be reached add no paths, and the report names them.
 - Every block and every callee has to be defined. Leave calls to libraries out of the graph.
-- A block's name can't be `function`, `calls`, `trace` or `...`, or contain `:` or `->`. No name can
-  have a control character.
+- A block's name can't be `function`, `calls`, `trace`, `...`, `(again)` or `(back`, or contain `:`
+  or `->`. No name can have a control character.
 - A trace is one call: it starts at a function's first block, and nothing follows its return. Traces
   may share a name.
 - One wrong trace stops the whole command, even if it's for a function that wasn't asked about.
@@ -43,4 +43,4 @@
 - Suggestions that are equally close go by number, and each names the first of its nearest tested
   paths in the traces. With nothing tested, they're the paths with the fewest decisions.
 - `--inline` goes up to 255, and never expands a recursive call. A callee is still reported by itself
-  too, and a loop in it cuts its caller's paths.
+  too, and a loop in it cuts its caller's paths. In a block's name that it quotes, `"` is doubled.

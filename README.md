@@ -64,7 +64,8 @@ The paths that it was still on in its last block then don't count as tested.
   to start counts as a decision. The graph doesn't say which paths are feasible, so a suggestion may
   be one that no input can cause.
 - With `--inline`, `add/price:sale` is the block `sale` in the call from `add`, and `add+1` is the
-  rest of `add` after its first call. Each level can multiply the graph's size and the memory needed.
+  rest of `add` after its first call. So a block of yours with `+`, `/` or `"` in its name is put in
+  quotes, as in `"main+4"`. Each level can multiply the graph's size and the memory needed.
 
 ## What's proved, and what's tested
 These are proved, for calls that return:

@@ -17,6 +17,17 @@ fn Inlined.is_expanded(self, callee: Size, enclosing: [Size]) -> Bool {
   enclosing.size <= @depth and not enclosing.has(callee)
 }
 
+// Puts a block's name in quotes if it could be mistaken for one that expanding a call makes. A
+// callee's name needs none, since the block before it says which function is called.
+fn Inlined.quoted(self, name: Str) -> Text {
+  claim if @depth == 0 { result == name }
+
+  if @depth == 0 or name.find_in(name_syntax) is none { return name }
+  `"` + name.replace(`"`, `""`) + `"`
+}
+
+const name_syntax = ascii_set(`+/"`)
+
 pub fn Inlined.cut(self, function: Size) -> CutGraph {
   require function < @program.functions.size
 
@@ -53,7 +64,7 @@ fn Inlined.add_copy(
       every at, block in blocks { block.name == function.blocks.entry_list()[at].key }
     }
 
-    blocks.push(FlowBlock { name: prefix + function.name(position), successors: [] })
+    blocks.push(FlowBlock { name: prefix + @quoted(function.name(position)), successors: [] })
   }
 
   for position in 0..function.blocks.size {
@@ -65,7 +76,7 @@ fn Inlined.add_copy(
       }
 
       if not @is_expanded(callee, enclosing) { continue }
-      name = prefix + function.name(position)
+      name = prefix + @quoted(function.name(position))
       site = if calls_before == 0 { copy name } else { "{name}+{calls_before}" }
       next_part = blocks.size
       blocks.push(FlowBlock { name: "{name}+{calls_before + 1}", successors: [] })

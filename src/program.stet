@@ -74,9 +74,11 @@ fn read_drafts(file: [u8]) -> Map<Text, FunctionDraft> {
   drafts
 }
 
-// The others would be mistaken for a part of a graph's or a trace's syntax.
+// The others would be mistaken for a part of a graph's, a trace's or a printed path's syntax.
 fn is_block_name(name: Str) -> Bool {
-  name is not ("calls" | "trace" | "...") and not name.contains(":") and not name.contains("->")
+  name is not ("calls" | "trace" | "..." | "(again)" | "(back")
+    and not name.contains(":")
+    and not name.contains("->")
 }
 
 // Reads the words after a block's name.

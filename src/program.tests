@@ -48,4 +48,5 @@ test mistake_in {
   "function f\na->b"                  => "2: a block can't be named a->b"
   "function f\nf:a"                   => "2: a block can't be named f:a"
   "function f\ntrace"                 => "2: a block can't be named trace"
+  "function f\n(again)"               => "2: a block can't be named (again)"
 }
