@@ -31,6 +31,16 @@ test "a copy is named after the call that it stands for" {
   expect cut.describe(path) == "a a/middle:a a/middle:b a+1 a+1/middle:a a+1/middle:c a+2"
 }
 
+test "a block's own name is quoted only if calls are expanded and it could be mistaken" {
+  parsed = program.parse("function f\nf+4 calls net/get -> \"b\"\n\"b\"\nfunction net/get\nx/y")
+  described = [0, 1].map(depth => {
+    cut = Inlined { program: parsed, depth: u8(depth) }.cut(0)
+    cut.describe(cut.numbering.decode(Nat.zero()) else panic("there's one path"))
+  })
+
+  expect described == [`f+4 "b"`, `"f+4" "f+4"/net/get:"x/y" "f+4"+1 """b"""`]
+}
+
 test "a call that never returns cuts off what follows it" {
   graph = "function f\na calls spin -> b\nb\nfunction spin\nx -> x"
   expect Inlined { program: program.parse(graph), depth: 1 }.cut(0).unreachable == ["b", "a+1"]

@@ -1,6 +1,6 @@
 import random
 import ./inlining { Inlined }
-import ./model { random_model }
+import ./model { Model, random_model }
 import ./program
 import ./traces
 import ./walks { Walk }
@@ -12,11 +12,8 @@ fn measured(graph: Str, runs: Str) -> Coverage {
   coverage
 }
 
-test "the suggestions are the best of all paths, measured from all tested ones" (seed: u64) {
-  var rng = random.new(seed)
-  model = random_model(edit rng)
-  runs = List.filled_by(rng.below(1 + rng.below(40)), _ => model.random_run(edit rng))
-  limit = Size(rng.below(1 + rng.below(30)))
+// The program's suggestions and then the model's, as each one's distance, number and nearest path.
+fn found_and_expected(model: Model, runs: [List<Int>], limit: Size) -> (List<Text>, List<Text>) {
   paths = model.paths()
   tested = runs.flat_map(run => model.paths_taken(run)).filter_map(path => paths.find(path))
 
@@ -25,20 +22,59 @@ test "the suggestions are the best of all paths, measured from all tested ones" 
     "({suggestion.rank.distance}, {suggestion.rank.number}, {nearest})"
   })
 
-  expect found == model.ranked_untested(tested)
-    .first_items(limit)
-    .map(row => { "({row.distance}, {row.number}, {row.nearest else -1})" })
+  best = model.ranked_untested(tested)
+  (
+    found,
+    best.first_items(limit).map(row => "({row.distance}, {row.number}, {row.nearest else -1})"),
+  )
 }
 
-// A function of `count` ifs in a row. Arm 0 of each runs an extra block, and arm 1 skips it.
-fn ifs(count: Int) -> Coverage {
-  var graph = "function f\n"
+test "the suggestions are the best of all paths, measured from all tested ones" (seed: u64) {
+  var rng = random.new(seed)
+  model = random_model(edit rng)
+  runs = List.filled_by(rng.below(1 + rng.below(40)), _ => model.random_run(edit rng))
+  (found, expected) = found_and_expected(model, runs, Size(rng.below(1 + rng.below(30))))
+  expect found == expected
+}
+
+// A function with no loops, whose blocks have up to five arms in any order.
+fn wide_model(edit rng: random.Rng) -> Model {
+  size = 4 + rng.below(8)
+  successors = List.filled_by(size, block => {
+    var later = List.filled_by(size - block - 1, step => block + 1 + step)
+    rng.shuffle(edit later)
+    copy later.first_items(if block == 0 { 5 } else { rng.below(5) })
+  })
+
+  Model { successors }
+}
+
+test "the suggestions are the best, when all but a few parts are covered" (seed: u64) {
+  var rng = random.new(seed)
+  model = wide_model(edit rng)
+  avoided = List.filled_by(rng.below(5), _ => 1 + rng.below(model.successors.size - 1))
+  var runs = model.paths()
+    .map(path => path.blocks)
+    .filter(run => rng.below(10) > 0 and not run.any(block => avoided.has(block)))
+  rng.shuffle(edit runs)
+
+  for limit in 1..=8 {
+    (found, expected) = found_and_expected(model, runs, Size(limit))
+    expect found == expected
+  }
+}
+
+// The blocks of `count` ifs in a row. Arm 0 of each runs an extra block, and arm 1 skips it.
+fn if_blocks(count: Int) -> Text {
+  var graph = ""
   for at in 0..count {
     graph.add("if{at} -> then{at} if{at + 1}\nthen{at} -> if{at + 1}\n")
   }
 
-  measured("{graph}if{count}", "")
+  "{graph}if{count}"
 }
+
+fn ifs(count: Int) -> Coverage { measured("function f\n{if_blocks(count)}", "") }
 
 test "the one untested path among 1,024 is found, and then there are none" {
   var coverage = ifs(10)
@@ -64,4 +100,9 @@ test "among 2 to the 300 paths, the closest differ by one decision" {
   found = closest(coverage, 301)
   expect found[299].rank == Rank { distance: 1, number: Nat.from_u64(2).pow(299) }
   expect found[300].rank == Rank { distance: 2, number: Nat.from_u64(3) }
+}
+
+test "a path that's 61 decisions away is found without trying the ways to it" {
+  coverage = measured("function f\nguard -> out if0\nout\n{if_blocks(60)}", "trace t\nf:guard out")
+  expect closest(coverage, 2).map(it => "{it.rank.number} {it.rank.distance}") == ["1 61", "2 61"]
 }
