@@ -7,7 +7,13 @@
 - **What makes a path close to a tested one?** We count the decisions that it makes and the tested
   path doesn't, since each is something that a copy of that test would have to arrange.
 - **How much does a branch multiply paths?** We divide the function's paths by those that would
-  remain if the branch always took the arm with the most paths.
+  remain if the branch always took the arm with the most paths. A loop's `(again)` paths count as
+  remaining even if that arm never goes round the loop. So in example/, `items` is x1.33, though
+  deleting its edge to `add` would halve the paths.
+- **Should `--inline` refuse an expansion that's too large?** The spec gives no limit, so there's
+  none, and a run can use all of the machine's memory. For 200 functions of 60 blocks, `--inline 4`
+  took 23 GB, or 72 MB with `-f`. A report could expand one function at a time, but it would then
+  have to keep every trace in memory.
 - **What about a test that crashed?** A trace that stops early is rejected unless it says so, since
   it looks just like a log that was cut off.
 - **Did a test that stopped in a function's last block finish that path?** We say no, since the
@@ -33,6 +39,7 @@
 - Every block and every callee has to be defined. Leave calls to libraries out of the graph.
 - A block's name can't be `function`, `calls`, `trace`, `...`, `(again)` or `(back`, or contain `:`
   or `->`. No name can have a control character.
+- A line ends with LF or CR LF. A lone CR is a space, so it doesn't end a comment.
 - A trace is one call: it starts at a function's first block, and nothing follows its return. Traces
   may share a name.
 - One wrong trace stops the whole command, even if it's for a function that wasn't asked about.
@@ -43,4 +50,4 @@
 - Suggestions that are equally close go by number, and each names the first of its nearest tested
   paths in the traces. With nothing tested, they're the paths with the fewest decisions.
 - `--inline` goes up to 255, and never expands a recursive call. A callee is still reported by itself
-  too, and a loop in it cuts its caller's paths. In a block's name that it quotes, `"` is doubled.
+  too, and a loop in it cuts its caller's paths. In a quoted block name, `"` is doubled.

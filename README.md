@@ -65,7 +65,7 @@ The paths that it was still on in its last block then don't count as tested.
   be one that no input can cause.
 - With `--inline`, `add/price:sale` is the block `sale` in the call from `add`, and `add+1` is the
   rest of `add` after its first call. So a block of yours with `+`, `/` or `"` in its name is put in
-  quotes, as in `"main+4"`. Each level can multiply the graph's size and the memory needed.
+  quotes, as in `"main+4"`.
 
 ## What's proved, and what's tested
 These are proved, for calls that return:
@@ -75,7 +75,8 @@ These are proved, for calls that return:
   to. Without `--inline`, the graph that's cut is the function as it was read. Reading the file,
   expanding calls, and which edge is cut in a loop with several entries are only tested.
 - **Numbering.** Every path has a number below the count, every number below the count has a path,
-  and a number decodes to the path that produced it.
+  and a number decodes to the path that produced it. Writing a path out as its blocks' names is only
+  tested.
 - **Checking a trace.** Its next block is accepted exactly if it's the entry of the call that's due,
   or else one of the current block's successors, and the edge that's chosen is that one. Looking up
   names, keeping track of calls and returns, and what `...` leaves unfinished are only tested.
@@ -87,7 +88,8 @@ These are proved, for calls that return:
   keeps the name of the first trace that took it. That each call in the traces gets recorded, under
   its own function, is only tested.
 - **Suggestions.** Each is a path, and never one that a recorded call finished. That enough are
-  found, and that no closer one is passed over, is only tested.
+  found, that none is repeated, that no closer one is passed over, and the line that says which test
+  to start from are only tested.
 - **A function's percentage** is rounded down, and isn't 100 while a path is untested, or 0 once one
   is tested. Writing it out, and adding up the report's total, are only tested.
 
@@ -101,6 +103,10 @@ The rest is only tested. These are compared with slow, plain models on random gr
 Reading graph files, the wording of messages, and the list of blocks that no path reaches are tested
 by examples. Nothing is proved about panics, time or memory.
 
-A report on 20,000 ifs in a row with 100 traces takes about 6 seconds, and one on 60 ifs with
-100,000 traces about 2. Suggestions take time in proportion to the tested paths times the function's
-size, and up to the square of the tested paths if large parts are fully covered. `-n 0` skips them.
+A report on 20,000 ifs in a row with 100 traces takes about 5 seconds, and one on 60 ifs with
+100,000 traces about 2. Suggestions are quick if enough untested paths are one decision from tested
+ones, as is usual. Otherwise they take time in proportion to the tested paths times the function's
+size, or more: a half-covered switch with 20,000 arms can take over a minute. `-n 0` skips them.
+
+Each level of `--inline` can multiply the memory needed, and nothing limits it. A report holds every
+function's expansion at once, so on a large program choose one with `-f`.
