@@ -59,7 +59,9 @@ The paths that it was still on in its last block then don't count as tested.
 - A path ends by returning, or at a back edge: `(back to items)`. The next one then starts at that
   loop's header: `(again) items`.
 - A branch's factor is the function's paths, divided by those that would be left if the branch
-  always took its arm with the most paths.
+  always took its arm with the most paths. A loop's `(again)` paths count as remaining, even if that
+  arm never goes round the loop. So in example/, `items` is x1.33, though deleting its edge to `add`
+  would halve the paths.
 - A path is closer to a tested one the fewer decisions it makes that the tested one doesn't. Where
   to start counts as a decision. The graph doesn't say which paths are feasible, so a suggestion may
   be one that no input can cause.
