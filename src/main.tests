@@ -288,6 +288,20 @@ test "nothing is printed if any trace uses an edge that doesn't exist" with scen
   })
 }
 
+const price_graph = "function price\n  entry -> sale total\n  sale -> total\n  total\n"
+
+test "a lone CR ends a line, and the comment on it" with scenarios {
+  with_tool(() => {
+    write_file("graph", price_graph)
+    write_file(
+      "runs",
+      "# run 7\rtrace plain\r  price:entry total # no sale\rtrace sale\r  price:entry sale total\r",
+    )
+    expect run_command("report graph runs -n 0")
+      == printed(["price: 2 of 2 paths tested (100.00%)"])
+  })
+}
+
 test "a graph that's wrong or missing is reported" with scenarios {
   with_tool(() => {
     write_file("typo", "function f\n  a -> b\n")
