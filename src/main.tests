@@ -302,6 +302,58 @@ test "a lone CR ends a line, and the comment on it" with scenarios {
   })
 }
 
+// A file's lines, with comments and blank lines among them, and sometimes a mistake.
+fn untidy_lines(file: Str, edit rng: random.Rng) -> List<Text> {
+  var untidy = List<Text>()
+  for line in file.lines() {
+    while rng.below(3) == 0 {
+      untidy.push(if rng.below(2) == 0 { "" } else { "# a note" })
+    }
+
+    untidy.push(if rng.below(3) == 0 { "  {line} # why" } else { "{line}" })
+  }
+
+  if rng.below(4) == 0 { untidy.insert(rng.below(untidy.size + 1), "a mistake") }
+  untidy
+}
+
+// Draws a graph and traces, and expects the same output, messages and exit code from the files that
+// `write` makes of their lines as from plain ones.
+fn expect_same_answers(seed: u64, write: fn([Text], edit random.Rng) -> Text) {
+  var rng = random.new(seed)
+  world = random_world(edit rng)
+  runs = List.filled_by(1 + rng.below(4), at => world.random_run(edit rng, 20).trace("t{at}"))
+  graph_lines = untidy_lines(world.file(), edit rng)
+  trace_lines = untidy_lines(runs.join(""), edit rng)
+  commands = ["report graph runs", "encode graph runs"]
+
+  with_tool(() => {
+    write_file("graph", graph_lines.join("\n"))
+    write_file("runs", trace_lines.join("\n"))
+    plain = commands.map(command => run_command(command))
+
+    write_file("graph", write(graph_lines, edit rng))
+    write_file("runs", write(trace_lines, edit rng))
+    expect commands.map(command => run_command(command)) == plain
+  })
+}
+
+fn with_mixed_endings(lines: [Text], edit rng: random.Rng) -> Text {
+  var file = ""
+  for line in lines {
+    file.add(line)
+
+    // An LF straight after a lone CR would join it, and make one ending of two.
+    file.add(["\r", "\r\n", "\n"][rng.below(if file.ends_with("\r") { 2 } else { 3 })])
+  }
+
+  file
+}
+
+test "how a file's lines end never changes an answer" (seed: u64) with scenarios {
+  expect_same_answers(seed, with_mixed_endings)
+}
+
 test "a graph that's wrong or missing is reported" with scenarios {
   with_tool(() => {
     write_file("typo", "function f\n  a -> b\n")
