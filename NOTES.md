@@ -10,6 +10,7 @@ None.
 4. A path counts as tested only if a trace took all of it, and it counts once.
 5. A suggested path is never one that the traces already cover, and no closer one is passed over.
 6. Coverage never reads 100% while a path is untested, or 0% once one is tested.
+7. How a file's lines end never changes an answer.
 
 ## Other rules
 - Without `--inline`, calls don't multiply a caller's paths. Each function is numbered by itself, and
@@ -24,7 +25,6 @@ None.
 - Every block and every callee has to be defined. Leave calls to libraries out of the graph.
 - A block's name can't be `function`, `calls`, `trace`, `...`, `(again)` or `(back`, or contain `:`
   or `->`. No name can have a control character.
-- A line ends with LF or CR LF. A lone CR is a space, so it doesn't end a comment.
 - A trace is one call: it starts at a function's first block, and nothing follows its return. Traces
   may share a name.
 - One wrong trace stops the whole command, even if it's for a function that wasn't asked about.

@@ -3,7 +3,23 @@
 // Something wrong with a file. Lines are numbered from 1.
 pub data Mistake { line: Int, message: Text }
 
-pub fn without_byte_order_mark(file: [u8]) -> [u8] { file.strip_prefix("\u{feff}") else file }
+// Yields a file's lines without their endings. LF, CR LF and a lone CR each end one.
+pub fn split(file: [u8]) -> Lines { Lines { rest: file.strip_prefix("\u{feff}") else file } }
+
+pub type Lines { rest: [u8] }
+
+const line_ends = ascii_set("\r\n")
+
+pub Lines is Iterator {
+  fn next(edit self) -> [u8]? {
+    if @rest.is_empty() { return none }
+    (line, after) = @rest.cut_in(line_ends)
+    @rest = @rest[line.size..].strip_prefix("\r\n") else after else ""
+    line
+  }
+}
+
+expect split("a\nb\r\nc\rd\n\r\r\ne").list().join("|") == "a|b|c|d|||e"
 
 // Returns the words before any comment, which starts at a word that begins with #.
 pub fn words(bytes: [u8], line: Int) -> List<Str> {

@@ -42,7 +42,7 @@ pub fn parse(file: [u8]) -> Program {
 
 fn read_drafts(file: [u8]) -> Map<Text, FunctionDraft> {
   var drafts = Map<Text, FunctionDraft>(), line = 0
-  for bytes in lines.without_byte_order_mark(file).split('\n') {
+  for bytes in lines.split(file) {
     line += 1
     words = lines.words(bytes, line)
     match words[..] {

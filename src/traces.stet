@@ -19,7 +19,7 @@ const stopped_early = "..."
 // Passes on each trace in a file, or fails with a Mistake at the first one that's wrong.
 pub fn parse(program: Program, file: [u8], on_trace: fn(Trace)) {
   var replay: Replay? = none, line = 0
-  for bytes in lines.without_byte_order_mark(file).split('\n') {
+  for bytes in lines.split(file) {
     line += 1
     words = lines.words(bytes, line)
     match words[..] {
