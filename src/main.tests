@@ -302,6 +302,29 @@ test "a lone CR ends a line, and the comment on it" with scenarios {
   })
 }
 
+test "trace files that begin with byte-order marks can be joined" with scenarios {
+  with_tool(() => {
+    write_file("graph", price_graph)
+    first = "\u{feff}trace plain\r\nprice:entry total\r\n"
+    second = "\u{feff}\u{feff}# second run\r\n\u{feff}trace sale\r\nprice:entry sale total\r\n"
+    expect run_command("encode graph -", input: first + second) == printed([
+      "trace plain",
+      "  price 1  entry total",
+      "trace sale",
+      "  price 0  entry sale total",
+    ])
+  })
+}
+
+test "a message counts lines however they begin and end" with scenarios {
+  with_tool(() => {
+    write_file("graph", "# shop\r\u{feff}" + price_graph.replace("\n", "\r"))
+    write_file("runs", "trace good\r\n\nprice:entry total # fine\rtrace bad\rprice:entry entry\n")
+    expect run_command("report graph runs")
+      == refused(1, "runs:5: trace bad: there's no edge from price:entry to entry")
+  })
+}
+
 // A file's lines, with comments and blank lines among them, and sometimes a mistake.
 fn untidy_lines(file: Str, edit rng: random.Rng) -> List<Text> {
   var untidy = List<Text>()
