@@ -377,6 +377,16 @@ test "how a file's lines end never changes an answer" (seed: u64) with scenarios
   expect_same_answers(seed, with_mixed_endings)
 }
 
+fn with_byte_order_marks(lines: [Text], edit rng: random.Rng) -> Text {
+  marked = lines.map(line => "\u{feff}".repeat(rng.below(4)) + line)
+  with_mixed_endings(marked, edit rng)
+}
+
+test "byte-order marks at the start of any lines never change an answer" (seed: u64)
+    with scenarios {
+  expect_same_answers(seed, with_byte_order_marks)
+}
+
 test "a graph that's wrong or missing is reported" with scenarios {
   with_tool(() => {
     write_file("typo", "function f\n  a -> b\n")
