@@ -32,7 +32,8 @@ a graph or a trace, 2 for a wrong argument or a file that can't be read, and 3 i
 
 ## The files
 Both are words separated by spaces, and a word that starts with `#` begins a comment. LF, CR LF and
-a lone CR each end one line, and any comment on it, in any mix.
+a lone CR each end one line, and any comment on it, in any mix. Byte-order marks at the start of a
+line are skipped, so files that have them can be joined.
 
 A **graph** has a line for each block: its name, the functions that it calls in order, and the
 blocks that it may go to next. A function starts at its first block, and returns from any block that

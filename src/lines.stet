@@ -4,7 +4,7 @@
 pub data Mistake { line: Int, message: Text }
 
 // Yields a file's lines without their endings. LF, CR LF and a lone CR each end one.
-pub fn split(file: [u8]) -> Lines { Lines { rest: file.strip_prefix("\u{feff}") else file } }
+pub fn split(file: [u8]) -> Lines { Lines { rest: file } }
 
 pub type Lines { rest: [u8] }
 
@@ -15,8 +15,15 @@ pub Lines is Iterator {
     if @rest.is_empty() { return none }
     (line, after) = @rest.cut_in(line_ends)
     @rest = @rest[line.size..].strip_prefix("\r\n") else after else ""
-    line
+    without_byte_order_marks(line)
   }
+}
+
+// Any line may have begun a file, before several were joined.
+fn without_byte_order_marks(line: [u8]) -> [u8] {
+  var rest = line
+  while rest.strip_prefix("\u{feff}") is some(after) { rest = after }
+  rest
 }
 
 expect split("a\nb\r\nc\rd\n\r\r\ne").list().join("|") == "a|b|c|d|||e"
