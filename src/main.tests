@@ -1,5 +1,6 @@
 // These tests run the real main on a simulated machine.
 import random
+import tasks
 import server/scenarios { CommandResult, run_command, start_command, write_file }
 import ./expansion { expand, paths_of_calls }
 import ./model { random_model }
@@ -265,6 +266,32 @@ test "with --inline, the paths, coverage and suggestions are the model's" (seed:
       expect report.starts_with("f{function}: {tested.size} of {paths.size} path")
       expect suggestions_in(report) == suggested
     }
+  })
+}
+
+// Functions named f0, f1 and so on, each of which calls the next twice. The last has these blocks.
+fn doubling_calls(last: Int, blocks: Str) -> Text {
+  callers = List.filled_by(last, at => "function f{at}\n  a calls f{at + 1} f{at + 1}\n")
+  "{callers.join("")}function f{last}\n{blocks}\n"
+}
+
+// Exits with 102, as a program that's out of memory does, if it needs over 4 MB.
+fn main_in_little_memory() -> u8 {
+  tasks.isolated(limits: tasks.Limits { memory: 4 << 20 }, () => main()) catch tasks.StopReport(_) {
+    102
+  }
+}
+
+fn with_little_memory(graph_file: Str, scene: fn()) {
+  scenarios.run(main_in_little_memory, autostart: false, files: [("graph", graph_file)], scene)
+}
+
+test "twenty large functions fit in the memory that one does" with scenarios {
+  callers = List.filled_by(20, at => "function w{at}\n  a calls f0\n").join("")
+  runs = List.filled_by(20, at => "trace t\nw{at}:a ...\n").join("")
+  with_little_memory(doubling_calls(7, "a -> b c\nb\nc") + callers, () => {
+    command = each("report graph -n 0 -f w0", "report graph -n 0", "encode graph -")
+    expect run_command("{command} --inline 8", input: runs).exit_code == 0
   })
 }
 
