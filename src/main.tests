@@ -295,6 +295,27 @@ test "twenty large functions fit in the memory that one does" with scenarios {
   })
 }
 
+test "no command's memory grows with the functions that it numbers" (seed: u64) with scenarios {
+  var rng = random.new(seed)
+
+  // Each w calls f0 and another w, which makes it need about 1 MB. The traces come in any order.
+  count = 16 + rng.below(8)
+  blocks = random_model(edit rng, most_blocks: 5).file().trim_prefix("function f\n")
+  callers = List.filled_by(count, at => "function w{at}\na calls w{rng.below(count)} f0\n")
+  runs = List.filled_by(2 * count, _ => "trace t\nw{rng.below(count)}:a a ...\n").join("")
+  with_little_memory(doubling_calls(7, blocks) + callers.join(""), () => {
+    for command in [
+      "list graph w0 -n 1",
+      "decode graph w0 0",
+      "untested graph w0 - -n 1",
+      "encode graph -",
+      "report graph - -n 1",
+    ] {
+      expect run_command("{command} --inline 8", input: runs).exit_code == 0
+    }
+  })
+}
+
 test "a test that died in a call finished neither that call's path nor its caller's"
     with scenarios {
   with_tool(() => {
