@@ -112,5 +112,5 @@ A report on 20,000 ifs in a row with 100 traces takes about 5 seconds, and one o
 ones, as is usual. Otherwise they take time in proportion to the tested paths times the function's
 size, or more: a half-covered switch with 20,000 arms can take over a minute. `-n 0` skips them.
 
-Each level of `--inline` can multiply the memory needed, and nothing limits it. A report holds every
-function's expansion at once, so on a large program choose one with `-f`.
+Each level of `--inline` can multiply the memory needed, and nothing limits it. A whole report and
+`encode` expand one function at a time, and keep the traces in memory to do so.

@@ -9,9 +9,10 @@ import ./cut_graph { CutGraph }
 import ./inlining { Inlined }
 import ./lines { Mistake }
 import ./program { Program }
+import ./recording { Recording }
 import ./report { Section }
 import ./traces { Trace }
-import ./walks
+import ./walks { Walk }
 
 // Counts and numbers the paths through functions, and shows which ones the tests have never taken.
 data Options {
@@ -64,12 +65,18 @@ fn read_program(file: cli.File) -> Program {
   }
 }
 
-fn read_traces(program: Program, files: [cli.FileOrDash], on_trace: fn(Trace)) {
+fn read_traces(program: Program, files: [cli.FileOrDash], on_trace: fn(take Trace)) {
   for file in files {
     traces.parse(program, read_file(file.path()), on_trace) catch Mistake(mistake) {
       fail rejection(file.text(), mistake)
     }
   }
+}
+
+fn read_recording(program: Program, files: [cli.FileOrDash]) -> Recording {
+  var recording = Recording(program.functions.size)
+  read_traces(program, files, trace => recording.add(trace))
+  recording
 }
 
 fn find_function(program: Program, name: Str) -> Size {
@@ -83,7 +90,7 @@ fn parse_number(text: Str) -> Nat {
     else fail Failure.bad_argument("{text} isn't a path number")
 }
 
-// Returns the coverage of each of these functions.
+// Returns the coverage of each of these functions, so it needs the memory of them all together.
 fn measure(inlined: Inlined, functions: [Size], files: [cli.FileOrDash]) -> Map<Size, Coverage> {
   var coverages = Map.of(functions, function => (function, Coverage(inlined.cut(function))))
   read_traces(inlined.program, files, trace => {
@@ -96,6 +103,16 @@ fn measure(inlined: Inlined, functions: [Size], files: [cli.FileOrDash]) -> Map<
   coverages
 }
 
+fn measure_recorded(inlined: Inlined, function: Size, recording: Recording) -> Coverage {
+  var coverage = Coverage(inlined.cut(function))
+  for at in recording.calls_of(function) {
+    trace = recording.traces[at.trace]
+    coverage.record(inlined.walk(trace, trace.calls[at.call]), trace.name)
+  }
+
+  coverage
+}
+
 fn report_on(inlined: Inlined, files: [cli.FileOrDash], reporting: Reporting) -> Text {
   functions: List<Size> = match reporting.function {
     some(name) => [find_function(inlined.program, name)]
@@ -103,11 +120,20 @@ fn report_on(inlined: Inlined, files: [cli.FileOrDash], reporting: Reporting) ->
   }
 
   var sections = List<Section>()
-  for function, coverage in take measure(inlined, functions, files) {
-    sections.push(Section { name: inlined.program.name(function), coverage })
+  if inlined.depth == 0 or functions.size == 1 {
+    for function, coverage in measure(inlined, functions, files) {
+      sections.push(Section(inlined.program.name(function), coverage, reporting.top))
+    }
+  } else {
+    // Each expansion is dropped before the next is made.
+    recording = read_recording(inlined.program, files)
+    for function in functions {
+      coverage = measure_recorded(inlined, function, recording)
+      sections.push(Section(inlined.program.name(function), coverage, reporting.top))
+    }
   }
 
-  report.report(sections, reporting.top)
+  report.join(sections)
 }
 
 // Lists the paths that none of these traces took.
@@ -151,7 +177,18 @@ fn decode(inlined: Inlined, name: Str, numbers: [Text], print: fn([u8]) fails io
   print(decoded.join(""))
 }
 
+// Adds a line for each path that one call of a function finished.
+fn add_paths(edit output: Text, name: Str, cut: CutGraph, walk: Walk) {
+  for path in walks.split(cut, walk) {
+    output.add("  {name} {cut.number_of(path)}  {cut.describe(path)}\n")
+  }
+}
+
 fn encode(inlined: Inlined, files: [cli.FileOrDash], print: fn([u8]) fails io.Error) {
+  if inlined.depth > 0 {
+    return encode_recorded(inlined, read_recording(inlined.program, files), print)
+  }
+
   var cuts = Map<Size, CutGraph>()
 
   // Nothing is printed until every trace has been accepted.
@@ -160,14 +197,29 @@ fn encode(inlined: Inlined, files: [cli.FileOrDash], print: fn([u8]) fails io.Er
     output.add("trace {trace.name}\n")
     for call in trace.calls {
       cut = cuts.get_or_insert_by(call.function, () => inlined.cut(call.function))
-      for path in walks.split(cut, inlined.walk(trace, call)) {
-        number = cut.number_of(path)
-        output.add("  {inlined.program.name(call.function)} {number}  {cut.describe(path)}\n")
-      }
+      add_paths(edit output, inlined.program.name(call.function), cut, inlined.walk(trace, call))
     }
   })
 
   print(output)
+}
+
+// Expands one function at a time, and then prints the calls' lines in the traces' order.
+fn encode_recorded(inlined: Inlined, recording: Recording, print: fn([u8]) fails io.Error) {
+  var outputs = recording.traces.map(trace => List.filled(trace.calls.size, Text()))
+  for function in recording.functions() {
+    cut = inlined.cut(function)
+    for at in recording.calls_of(function) {
+      trace = recording.traces[at.trace]
+      walk = inlined.walk(trace, trace.calls[at.call])
+      add_paths(edit outputs[at.trace][at.call], inlined.program.name(function), cut, walk)
+    }
+  }
+
+  for position, trace in recording.traces {
+    print("trace {trace.name}\n")
+    for output in outputs[position] { print(output) }
+  }
 }
 
 fn run(options: Options, print: fn([u8]) fails io.Error) {

@@ -269,6 +269,41 @@ test "with --inline, the paths, coverage and suggestions are the model's" (seed:
   })
 }
 
+test "encode keeps the calls' order, and a whole report is its functions' reports" (seed: u64)
+    with scenarios {
+  var rng = random.new(seed)
+  depth = rng.below(4)
+  world = small_world(edit rng, max(depth, 1))
+  expansions = List.filled_by(world.models.size, function => expand(world, function, depth))
+  paths = expansions.map(expansion => expansion.model.paths())
+  runs = List.filled_by(rng.below(8), _ => world.random_run(edit rng, 1 + rng.below(40)))
+  var trace_file = "", encoded = ""
+  for at, run in runs {
+    trace_file.add(run.trace("t{at}"))
+    encoded.add("trace t{at}\n")
+    for call in paths_of_calls(expansions, run) {
+      for path in call.paths {
+        number = paths[call.function].find(path) else panic("a run takes listed paths")
+        encoded.add("  f{call.function} {number}  {expansions[call.function].text(path)}\n")
+      }
+    }
+  }
+
+  with_tool(() => {
+    write_file("graph", world.file())
+    write_file("runs", trace_file)
+    expect run_command("encode graph runs - --inline {depth}", input: trace_file)
+      == CommandResult { stdout: encoded.repeat(2) }
+
+    sections = List.filled_by(world.models.size, function => {
+      run_command("report graph runs -f f{function} --inline {depth}").stdout
+    })
+
+    whole = run_command("report graph - --inline {depth}", input: trace_file).stdout
+    expect whole.cut_text("\nIn all, ").0 == sections.join("\n")
+  })
+}
+
 // Functions named f0, f1 and so on, each of which calls the next twice. The last has these blocks.
 fn doubling_calls(last: Int, blocks: Str) -> Text {
   callers = List.filled_by(last, at => "function f{at}\n  a calls f{at + 1} f{at + 1}\n")

@@ -1,21 +1,26 @@
 // Words the report on each function.
 import ./branches
-import ./coverage { Coverage, hundredths_text }
+import ./coverage { Coverage, Share, hundredths_text }
 import ./cut_graph { CutGraph }
 import ./suggestions { Suggestion }
 
-pub data Section { name: Text, coverage: Coverage }
+// One function's part of the report. It doesn't keep the function's graph, which may be large.
+pub type Section { text: Text, share: Share }
 
 // `top` is the most items that each list has.
-pub fn report(sections: [Section], top: Size) -> Text {
-  var parts = sections.map(section => function_report(section.name, section.coverage, top))
+pub fn Section.new(name: Str, coverage: Coverage, top: Size) -> Section {
+  Section { text: function_report(name, coverage, top), share: coverage.share() }
+}
+
+pub fn join(sections: [Section]) -> Text {
+  var text = sections.map(section => section.text[..]).join("\n")
   if sections.size > 1 {
-    var total = sections[0].coverage.share()
-    for section in sections[1..] { total = total.add(section.coverage.share()) }
-    parts.push("In all, {total.describe()}\n")
+    var total = sections[0].share
+    for section in sections[1..] { total = total.add(section.share) }
+    text.add("\nIn all, {total.describe()}\n")
   }
 
-  parts.join("\n")
+  text
 }
 
 fn function_report(name: Str, coverage: Coverage, top: Size) -> Text {
