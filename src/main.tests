@@ -351,6 +351,67 @@ test "no command's memory grows with the functions that it numbers" (seed: u64) 
   })
 }
 
+fn too_large(depth: Int, function: Str, deepest: Int) -> CommandResult {
+  excess = "--inline {depth} would add more than 100000 blocks to {function}"
+  refused(2, "{excess}; the most that fits is --inline {deepest}")
+}
+
+const vast_graph = "function main\n  a calls f0\n" + doubling_calls(70, "a")
+
+test "a vast expansion is refused in little memory" with scenarios {
+  with_little_memory(vast_graph, () => {
+    expect run_command("report graph --inline 255") == too_large(255, "main", 14)
+  })
+}
+
+test "only the functions that the traces enter can be too large to encode" with scenarios {
+  with_little_memory(vast_graph, () => {
+    expect run_command("encode graph - --inline 255", input: "trace small\nf69:a f70:a f70:a\n")
+      == printed([
+        "trace small",
+        "  f69 0  a a/f70:a a+1 a+1/f70:a a+2",
+        "  f70 0  a",
+        "  f70 0  a",
+      ])
+  })
+}
+
+test "a mistake in a trace is reported in place of a refusal" with scenarios {
+  with_little_memory(vast_graph, () => {
+    write_file("runs", "trace crash\nmain:a ...\ntrace wrong\nf69:a nowhere\n")
+    command = each("report graph", "report graph -f main", "untested graph main", "encode graph")
+    mistake = "there's no edge from f69:a to nowhere, as the call to f70:a comes next"
+    expect run_command("{command} runs --inline 255")
+      == refused(1, "runs:4: trace wrong: {mistake}")
+  })
+}
+
+test "an expansion may add 100,000 blocks, but not one more, even out of reach" with scenarios {
+  with_tool(() => {
+    write_file(
+      "graph",
+      """
+        function fits
+          a calls {"g ".repeat(20)}
+        function over
+          a calls {"g ".repeat(19)} g2
+        function g
+          a calls {"h ".repeat(51)}
+        function g2
+          a calls {"h ".repeat(51)}
+          dead
+        function h
+          a calls {"i ".repeat(48)}
+        function i
+          a
+        """,
+    )
+    expect run_command("report graph -f fits -n 0 --inline 3")
+      == printed(["fits: 0 of 1 path tested (0.00%)"])
+    expect run_command("list graph over --inline 3") == too_large(3, "over", 2)
+  })
+}
+
 test "a test that died in a call finished neither that call's path nor its caller's"
     with scenarios {
   with_tool(() => {
