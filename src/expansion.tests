@@ -88,3 +88,25 @@ fn Expansion.paths_of_call(self, run: Run, first: Int, depth: Int) -> List<Model
 
   @model.paths_finished(blocks, false)
 }
+
+// The greatest depth, up to 255, at which a function's expansion adds no more than `limit` blocks.
+// It lists every chain of calls that's expanded, one level after another.
+pub fn deepest_fit(world: World, function: Int, limit: Int) -> Int {
+  callees = world.calls.map(blocks => blocks.flat_map(calls => calls))
+  var chains: List<List<Int>> = [[function]], added = 0
+  for depth in 0..255 {
+    var longer = List<List<Int>>()
+    for chain in chains {
+      for callee in callees[chain[chain.size - 1]] {
+        if chain.has(callee) { continue }
+        added += world.models[callee].successors.size + 1
+        if added > limit { return depth }
+        longer.push(chain + [callee])
+      }
+    }
+
+    chains = longer
+  }
+
+  255
+}

@@ -2,9 +2,9 @@
 import random
 import tasks
 import server/scenarios { CommandResult, run_command, start_command, write_file }
-import ./expansion { expand, paths_of_calls }
+import ./expansion { deepest_fit, expand, paths_of_calls }
 import ./model { random_model }
-import ./world { World, random_world }
+import ./world { World, random_world, tangled_world }
 
 const graph = """
   function main
@@ -409,6 +409,37 @@ test "an expansion may add 100,000 blocks, but not one more, even out of reach" 
     expect run_command("report graph -f fits -n 0 --inline 3")
       == printed(["fits: 0 of 1 path tested (0.00%)"])
     expect run_command("list graph over --inline 3") == too_large(3, "over", 2)
+  })
+}
+
+test "every command refuses what's too large, and names the model's function and depth" (seed: u64)
+    with scenarios {
+  var rng = random.new(seed), world = tangled_world(edit rng, 12, 100)
+  while deepest_fit(world, 0, 100_000) == 255 { world = tangled_world(edit rng, 12, 100) }
+  functions = List.filled_by(12, function => Int(function))
+  fits = functions.map(function => deepest_fit(world, function, 100_000))
+  depth = if rng.below(2) == 0 { fits[0] + 1 + rng.below(3) } else { 255 }
+
+  // Each command, with the functions that it has to number.
+  entered = functions.filter(_ => rng.below(2) == 0)
+  runs = entered.reversed().map(function => "trace t\nf{function}:b0 ...\n").join("")
+  named = rng.below(12)
+  commands: List<(Text, List<Int>)> = [
+    ("report graph -", functions),
+    ("encode graph -", entered),
+    ("report graph - -f f{named}", [named]),
+    ("untested graph f{named} -", [named]),
+    ("list graph f{named}", [named]),
+    ("decode graph f{named} 0", [named]),
+  ]
+
+  with_little_memory(world.file(), () => {
+    for (command, numbered) in commands {
+      first = numbered.first_where(function => fits[function] < depth) else continue
+      deepest = numbered.map(function => fits[function]).sorted()[0]
+      expect run_command("{command} --inline {depth}", input: runs)
+        == too_large(depth, "f{first}", deepest)
+    }
   })
 }
 

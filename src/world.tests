@@ -15,6 +15,25 @@ pub fn random_world(edit rng: random.Rng, most_blocks: Int = 9) -> World {
   World { models, calls }
 }
 
+// Functions that call each other freely, and often one callee several times. No block leads to
+// another, so most are out of reach.
+pub fn tangled_world(edit rng: random.Rng, count: Int, most_blocks: Int) -> World {
+  var world = World { models: [], calls: [] }
+  for _ in 0..count {
+    size = 1 + rng.below(most_blocks)
+    var calls = List.filled(size, List<Int>())
+    for _ in 0..rng.below(5) {
+      callee = rng.below(count)
+      for _ in 0..=rng.below(3) { calls[rng.below(size)].push(callee) }
+    }
+
+    world.models.push(Model { successors: List.filled(size, List<Int>()) })
+    world.calls.push(calls)
+  }
+
+  world
+}
+
 pub fn World.file(self) -> Text {
   var file = ""
   for function, model in @models {
