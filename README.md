@@ -30,6 +30,14 @@ Build it with `stet build -o tmp/pathnum`, and put that on your PATH. Then, in e
 Give as many trace files as you like, or `-` for standard input. The exit code is 1 for a mistake in
 a graph or a trace, 2 for a wrong argument or a file that can't be read, and 3 if output was lost.
 
+`--inline` may add up to 100,000 blocks to a function. Each call that's expanded, at any level, adds
+all of its callee's blocks, reachable or not, and one for the rest of the calling block. The limit
+applies to the functions that a command numbers: the one that it names, all of them for `report`
+without `-f`, and those that the traces enter for `encode`. If one is too large, and the files have
+no mistake, the command exits with 2 and only says:
+
+    pathnum: --inline 255 would add more than 100000 blocks to main; the most that fits is --inline 14
+
 ## The files
 Both are words separated by spaces, and a word that starts with `#` begins a comment. LF, CR LF and
 a lone CR each end one line, and any comment on it, in any mix. Byte-order marks at the start of a
@@ -112,5 +120,6 @@ A report on 20,000 ifs in a row with 100 traces takes about 5 seconds, and one o
 ones, as is usual. Otherwise they take time in proportion to the tested paths times the function's
 size, or more: a half-covered switch with 20,000 arms can take over a minute. `-n 0` skips them.
 
-Each level of `--inline` can multiply the memory needed, and nothing limits it. A whole report and
-`encode` expand one function at a time, and keep the traces in memory to do so.
+A function near `--inline`'s limit takes about 200 MB, or more if its names are long or its calls
+very deep. A whole report and `encode` expand one function at a time, and keep the traces in memory
+to do so, at about 150 bytes for each call.

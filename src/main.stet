@@ -11,6 +11,7 @@ import ./lines { Mistake }
 import ./program { Program }
 import ./recording { Recording }
 import ./report { Section }
+import ./size_limit { max_added_blocks }
 import ./traces { Trace }
 import ./walks { Walk }
 
@@ -90,6 +91,17 @@ fn parse_number(text: Str) -> Nat {
     else fail Failure.bad_argument("{text} isn't a path number")
 }
 
+// Fails if any of these functions is too large to expand. A mistake in a trace comes first, so it
+// then reads any trace files that are still `unread`.
+fn check_sizes(inlined: Inlined, functions: [Size], unread: [cli.FileOrDash]) {
+  excess =
+    size_limit.find_excess(inlined.program, functions, inlined.depth, max_added_blocks) else return
+  read_traces(inlined.program, unread, _ => {})
+  name = inlined.program.name(excess.function)
+  problem = "--inline {inlined.depth} would add more than {max_added_blocks} blocks to {name}"
+  fail Failure.bad_argument("{problem}; the most that fits is --inline {excess.deepest_fit}")
+}
+
 // Returns the coverage of each of these functions, so it needs the memory of them all together.
 fn measure(inlined: Inlined, functions: [Size], files: [cli.FileOrDash]) -> Map<Size, Coverage> {
   var coverages = Map.of(functions, function => (function, Coverage(inlined.cut(function))))
@@ -119,6 +131,7 @@ fn report_on(inlined: Inlined, files: [cli.FileOrDash], reporting: Reporting) ->
     none => List.filled_by(inlined.program.functions.size, function => Size(function))
   }
 
+  check_sizes(inlined, functions, files)
   var sections = List<Section>()
   if inlined.depth == 0 or functions.size == 1 {
     for function, coverage in measure(inlined, functions, files) {
@@ -145,7 +158,9 @@ fn list(
   print: fn([u8]) fails io.Error,
 ) {
   var number = parse_number(listing.from), listed = 0
-  coverages = measure(inlined, [find_function(inlined.program, name)], files)
+  function = find_function(inlined.program, name)
+  check_sizes(inlined, [function], files)
+  coverages = measure(inlined, [function], files)
   coverage = coverages.value_at(0)
   while coverage.cut.numbering.decode(number) is some(path) {
     if not coverage.tested.has(number) {
@@ -163,7 +178,9 @@ fn list(
 }
 
 fn decode(inlined: Inlined, name: Str, numbers: [Text], print: fn([u8]) fails io.Error) {
-  cut = inlined.cut(find_function(inlined.program, name))
+  function = find_function(inlined.program, name)
+  check_sizes(inlined, [function], [])
+  cut = inlined.cut(function)
   decoded = numbers.map(text => {
     number = parse_number(text)
     path = cut.numbering.decode(number) else {
@@ -206,8 +223,10 @@ fn encode(inlined: Inlined, files: [cli.FileOrDash], print: fn([u8]) fails io.Er
 
 // Expands one function at a time, and then prints the calls' lines in the traces' order.
 fn encode_recorded(inlined: Inlined, recording: Recording, print: fn([u8]) fails io.Error) {
+  functions = recording.functions()
+  check_sizes(inlined, functions, [])
   var outputs = recording.traces.map(trace => List.filled(trace.calls.size, Text()))
-  for function in recording.functions() {
+  for function in functions {
     cut = inlined.cut(function)
     for at in recording.calls_of(function) {
       trace = recording.traces[at.trace]
