@@ -5,6 +5,7 @@
 import ./cut_graph { CutGraph }
 import ./flow { FlowBlock }
 import ./program { Function, Program, entry }
+import ./size_limit { added_blocks, added_by_call, max_added_blocks }
 import ./traces { Call, Trace }
 import ./walks { Walk }
 
@@ -30,6 +31,12 @@ const name_syntax = ascii_set(`+/"`)
 
 pub fn Inlined.cut(self, function: Size) -> CutGraph {
   require function < @program.functions.size
+  proved require @fits(function)
+
+  // It's expanded to the full depth, with just the blocks that the limit counts.
+  claim result.search.blocks.size
+    == @program.functions.value_at(function).blocks.size
+      + added_blocks(@program, [], function, @depth)
 
   // With no calls to expand, the graph that's cut is the one that was read.
   claim if @depth == 0 {
@@ -51,7 +58,13 @@ fn Inlined.add_copy(
   edit blocks: List<FlowBlock>,
 ) {
   spec is_alone = @depth == 0 and (old blocks).is_empty() and prefix == "" and on_return.is_empty()
+  spec level = enclosing.size - 1
+  spec depth_left = @depth - level
 
+  claim blocks.size
+    == (old blocks).size
+      + @program.functions.value_at(enclosing[level]).blocks.size
+      + added_blocks(@program, enclosing[..level], enclosing[level], depth_left)
   claim if is_alone {
     is_copy(blocks, @program.functions.value_at(enclosing[enclosing.size - 1]))
   }
@@ -67,10 +80,18 @@ fn Inlined.add_copy(
     blocks.push(FlowBlock { name: prefix + @quoted(function.name(position)), successors: [] })
   }
 
+  spec var calls_done: List<Size> = []
   for position in 0..function.blocks.size {
+    invariant calls_done == function.blocks.values()[..position].flat_map(it => it.calls)
+    invariant blocks.size == first + function.blocks.size + @added_by(enclosing, calls_done)
+
     block = function.block(position)
     var part = first + position
     for calls_before, callee in block.calls {
+      invariant blocks.size
+        == first
+          + function.blocks.size
+          + @added_by(enclosing, calls_done + block.calls[..calls_before])
       invariant if is_alone {
         part == position and is_copy_up_to(blocks, function, position)
       }
@@ -85,6 +106,7 @@ fn Inlined.add_copy(
       part = next_part
     }
 
+    spec calls_done += block.calls
     blocks[part].successors = if block.successors.is_empty() {
       on_return
     } else {
@@ -133,6 +155,16 @@ fn Inlined.add_arms(
 }
 
 // ## What the claims mean
+
+pub spec fn Inlined.fits(self, function: Size) -> Bool {
+  added_blocks(@program, [], function, @depth) <= max_added_blocks
+}
+
+// The blocks that these calls from the last of `enclosing` add.
+spec fn Inlined.added_by(self, enclosing: [Size], calls: [Size]) -> Int {
+  if enclosing.size > @depth { return 0 }
+  calls.sum(callee => added_by_call(@program, enclosing, callee, @depth - enclosing.size))
+}
 
 pub spec fn is_copy(blocks: [FlowBlock], function: Function) -> Bool {
   is_copy_up_to(blocks, function, blocks.size)

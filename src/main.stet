@@ -94,6 +94,8 @@ fn parse_number(text: Str) -> Nat {
 // Fails if any of these functions is too large to expand. A mistake in a trace comes first, so it
 // then reads any trace files that are still `unread`.
 fn check_sizes(inlined: Inlined, functions: [Size], unread: [cli.FileOrDash]) {
+  claim succeeds == every function in functions { inlined.fits(function) }
+
   excess =
     size_limit.find_excess(inlined.program, functions, inlined.depth, max_added_blocks) else return
   read_traces(inlined.program, unread, _ => {})
@@ -104,6 +106,8 @@ fn check_sizes(inlined: Inlined, functions: [Size], unread: [cli.FileOrDash]) {
 
 // Returns the coverage of each of these functions, so it needs the memory of them all together.
 fn measure(inlined: Inlined, functions: [Size], files: [cli.FileOrDash]) -> Map<Size, Coverage> {
+  proved require every function in functions { inlined.fits(function) }
+
   var coverages = Map.of(functions, function => (function, Coverage(inlined.cut(function))))
   read_traces(inlined.program, files, trace => {
     for call in trace.calls {
@@ -116,6 +120,8 @@ fn measure(inlined: Inlined, functions: [Size], files: [cli.FileOrDash]) -> Map<
 }
 
 fn measure_recorded(inlined: Inlined, function: Size, recording: Recording) -> Coverage {
+  proved require inlined.fits(function)
+
   var coverage = Coverage(inlined.cut(function))
   for at in recording.calls_of(function) {
     trace = recording.traces[at.trace]
