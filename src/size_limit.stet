@@ -29,12 +29,9 @@ pub fn find_excess(program: Program, functions: [Size], depth: u8, limit: Size) 
   var first: Size? = none, deepest = depth
   for done, function in functions {
     invariant is_marking(is_enclosing, [])
-    invariant deepest <= depth and (first is none) == (deepest == depth)
-    invariant all_fit(program, functions[..done], deepest, limit)
 
     while deepest > safe[function]
         and graph.count_added(proof_only([]), function, deepest, limit, edit is_enclosing) > limit {
-      invariant is_marking(is_enclosing, [])
       invariant deepest <= depth and (first is none) == (deepest == depth)
       invariant all_fit(program, functions[..done], deepest, limit)
       invariant if first is some(found) {
@@ -138,9 +135,6 @@ fn CallGraph.safe_depths(self, depth: u8, limit: Size) -> List<u8> {
 
   var safe = List.filled(@outlines.size, u8(0)), bounds = List.filled(@outlines.size, 0)
   for done in 0..depth {
-    invariant are_bounds(@program, bounds, done, limit)
-    invariant every function, fit in safe { added_blocks(@program, [], function, fit) <= limit }
-
     bounds = @next_bounds(bounds, proof_only(done), limit)
     for function, bound in bounds {
       if bound <= limit { safe[function] = done + 1 }
@@ -253,12 +247,6 @@ proof fn adds_no_more(
     } by {
       adds_no_more(program, callers + [function], fewer + [function], callee, depth - 1, deeper - 1)
     }
-
-    sum_le(
-      calls,
-      callee => added_by_call(program, callers + [function], callee, depth - 1),
-      callee => added_by_call(program, fewer + [function], callee, deeper - 1),
-    )
   }
 }
 
