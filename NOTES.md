@@ -15,8 +15,8 @@ None.
 9. The depth that a refusal names is accepted, and one more is refused.
 
 ## Other rules
-- Without `--inline`, calls don't multiply a caller's paths. Each function is numbered by itself, and
-  its calls only say how a trace moves between functions.
+- Without `--inline`, calls don't multiply a caller's paths. Each function is numbered by itself,
+  and its calls only say how a trace moves between functions.
 - A back edge is one that leads to a block that a depth-first search is still inside. The search
   takes arms in the file's order, which decides where a loop with several entries is cut.
 - Paths from the entry are numbered first, then those from each loop header in the file's order, and

@@ -85,7 +85,13 @@ These are proved, for calls that return:
   and its arms, and no other block. An edge is cut only if it closes a loop, the entry still reaches
   every one of those blocks, and paths start at the entry and at just the blocks that cut edges lead
   to. Without `--inline`, the graph that's cut is the function as it was read. Reading the file,
-  expanding calls, and which edge is cut in a loop with several entries are only tested.
+  the names and edges of expanded calls, and which edge is cut in a loop with several entries are
+  only tested.
+- **The limit on `--inline`.** No command expands a function that's over the limit, and an expansion
+  has exactly as many blocks as the full depth gives. The check refuses exactly if one of the
+  functions that it's given is too large. It finds the first of those, and a depth at which they all
+  fit, though they don't at one more. That the limit is 100,000, which functions each command gives
+  the check, writing the message, and reporting a mistake in its place are only tested.
 - **Numbering.** Every path has a number below the count, every number below the count has a path,
   and a number decodes to the path that produced it. Writing a path out as its blocks' names is only
   tested.
@@ -111,7 +117,10 @@ The rest is only tested. These are compared with slow, plain models on random gr
 - which traces are accepted, and the line where the others are rejected, when a trace with calls is
   cut off or has a word added, dropped or changed
 - the branches' factors, without `--inline`
+- each command's refusal of an `--inline` that's too deep
 
+Line endings and byte-order marks are tested by comparing the answers for random files with those
+for plain ones, and memory by running each command on many functions in the room that a few take.
 Reading graph files, the wording of messages, and the list of blocks that no path reaches are tested
 by examples. Nothing is proved about panics, time or memory.
 
@@ -120,6 +129,8 @@ A report on 20,000 ifs in a row with 100 traces takes about 5 seconds, and one o
 ones, as is usual. Otherwise they take time in proportion to the tested paths times the function's
 size, or more: a half-covered switch with 20,000 arms can take over a minute. `-n 0` skips them.
 
-A function near `--inline`'s limit takes about 200 MB, or more if its names are long or its calls
-very deep. A whole report and `encode` expand one function at a time, and keep the traces in memory
-to do so, at about 150 bytes for each call.
+A function near `--inline`'s limit has taken from 60 to 500 MB. A whole report and `encode` expand
+one function at a time, and keep the traces in memory to do so, at about 150 bytes for each call and
+20 for each block. A refusal usually takes under a second, even for 100,000 functions. But those
+that fit only because calls in a cycle aren't expanded have to be counted one by one, and 5,000 of
+them near the limit take about 2 seconds.
