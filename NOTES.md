@@ -8,11 +8,16 @@ None.
 2. A number decodes to the path that produced it, and no two of a function's paths print alike.
 3. A trace that uses an edge that doesn't exist is rejected, and nothing is reported from it.
 4. A path counts as tested only if a trace took all of it, and it counts once.
-5. A suggested path is never one that the traces already cover, and no closer one is passed over.
-6. Coverage never reads 100% while a path is untested, or 0% once one is tested.
+5. A suggested path is never one that the traces already cover, and no closer one that remains is
+   passed over.
+6. Coverage never reads 100% while a path that remains is untested, or 0% once one is tested.
 7. How a file's lines end never changes an answer.
 8. A command expands to the full depth that was asked for, or refuses. It never quietly expands less.
 9. The depth that a refusal names is accepted, and one more is refused.
+10. The rules of `--never` never change a path's number.
+11. Every path is exactly one of tested, untested and ruled out, and counts once, however many rules
+    it meets. So a path that a trace took is never ruled out.
+12. A ruled-out path is never suggested or listed as untested, and no path that remains is hidden.
 
 ## Other rules
 - Without `--inline`, calls don't multiply a caller's paths. Each function is numbered by itself,
@@ -48,3 +53,13 @@ None.
 - For `encode`, a trace enters each function that it lists a block of, even if it finishes no path.
 - An unknown function, a wrong `--from` or a file that can't be read is reported in place of a
   refusal of `--inline`. The numbers given to `decode` are only looked at once the function fits.
+- A rule names blocks as the graph file does, so `add+1` and quoted names aren't items. An item may
+  repeat. A block out of reach, or `(again)` in a function with no loop, just rules nothing out.
+- The rules file is read straight after the graph, so its mistakes come before a wrong argument.
+- Traces are checked in order, so whichever comes first of a wrong trace and one that disproves a
+  rule is reported. Either is reported in place of a refusal, of `--inline` or of tangled rules.
+- Expanding a call that can never return may move where a loop with several entries is cut. A trace
+  then also disproves a rule on the expanded paths of any function that fits `--inline`, asked about
+  or not. That's only looked for once the traces are read, so a later wrong trace comes first.
+- Only `report` and `untested` count paths, and only those of the functions that they're asked
+  about. So `list`, `decode` and `encode` never refuse rules as too tangled.
