@@ -11,13 +11,15 @@ import ./lines { Mistake }
 import ./program { Program }
 import ./recording { Recording }
 import ./report { Section }
+import ./rules { Rules }
 import ./size_limit { max_added_blocks }
 import ./traces { Trace }
 import ./walks { Walk }
 
 // Counts and numbers the paths through functions, and shows which ones the tests have never taken.
 data Options {
-  depth: u8 = 0,  // number paths through calls, this many levels deep
+  depth: u8 = 0,     // number paths through calls, this many levels deep
+  rules: cli.File?,  // rule out the paths that this file says can't happen
   command: Command,
 }
 
@@ -44,7 +46,10 @@ data Listing {
 type TraceFiles = List<cli.FileOrDash> where it.size > 0
 type Numbers = List<Text> where it.size > 0
 
-Options is cli.Cli { depth as "--inline DEPTH", command as "COMMAND" }
+Options is cli.Cli {
+  depth as "--inline DEPTH", rules as "--never FILE", command as "COMMAND"
+}
+
 Reporting is cli.Cli { function as "-f --function NAME", top as "-n --top" }
 Listing is cli.Cli { from as "--from NUMBER", limit as "-n --limit" }
 
@@ -62,6 +67,12 @@ fn read_file(path: Path?) -> List<u8> {
 
 fn read_program(file: cli.File) -> Program {
   program.parse(read_file(file.path())) catch Mistake(mistake) {
+    fail rejection(file.text(), mistake)
+  }
+}
+
+fn read_rules(program: Program, file: cli.File) -> Rules {
+  rules.parse(program, read_file(file.path())) catch Mistake(mistake) {
     fail rejection(file.text(), mistake)
   }
 }
@@ -253,6 +264,7 @@ fn run(options: Options, print: fn([u8]) fails io.Error) {
     :decode(graph, _, _) | :encode(graph, _) => read_program(graph)
   }
 
+  if options.rules is some(file) { _ = read_rules(program, file) }
   inlined = Inlined { program, depth: options.depth }
   match options.command {
     :report(_, files, reporting) => print(report_on(inlined, files, reporting))

@@ -578,3 +578,58 @@ test "a reader that goes away ends the tool with 141" with scenarios {
     expect process.wait_for_exit(1m) == 141
   })
 }
+
+// ## --never
+
+const shop_graph = """
+  function checkout
+    entry -> member guest
+    member -> items
+    guest -> items
+    items -> add ship
+    add calls price -> items
+    ship -> post courier collect
+    post -> done
+    courier -> done
+    collect -> done
+    done
+  function price
+    entry -> sale total
+    sale -> total
+    total
+  """
+
+const shop_runs = """
+  trace member buys a sale item
+    checkout:entry member items add
+    price:entry sale total
+    checkout:items ship post done
+
+  trace guest buys nothing
+    checkout:entry guest items ship courier done
+  """
+
+// Runs a test's commands on a machine that has the files graph, runs and rules.
+fn with_rules(graph_file: Str, trace_file: Str, rule_file: Str, scene: fn()) {
+  with_tool(() => {
+    write_file("graph", graph_file)
+    write_file("runs", trace_file)
+    write_file("rules", rule_file)
+    scene()
+  })
+}
+
+test "every command rejects a wrong rule, even for a function that it isn't about" with scenarios {
+  with_rules(shop_graph, shop_runs, "price sale\ncheckout guest member->ship\n", () => {
+    command = each(
+      "report graph -f price",
+      "untested graph price runs",
+      "list graph price",
+      "decode graph price 0",
+      "encode graph runs",
+    )
+    expect run_command("{command} --never rules")
+      == refused(1, "rules:2: checkout has no edge member->ship")
+    expect run_command("{command} --never missing") == refused(2, "missing: no such file or folder")
+  })
+}
