@@ -4,7 +4,7 @@
 // is a loop's header. A path starts at the entry, or at a header just after a back edge. It ends by
 // returning, or by taking a back edge.
 import big { Nat }
-import ./flow { FlowBlock, Search, is_rising }
+import ./flow { FlowBlock, Origin, Search, is_rising }
 import ./numbering { Node, Numbering, Step, offset_sum }
 import ./program { entry }
 
@@ -13,7 +13,7 @@ pub type Place =
   // Its first arm leads to the entry, and the others to the loops' headers.
   | start
   // It has the same arms as the block has.
-  | block(name: Text)
+  | block(name: Text, origin: Origin)
   // The end that the back edges to one header lead to. The next path begins with `start_arm`.
   | back_to(header: Text, start_arm: Size)
 
@@ -44,8 +44,9 @@ pub type CutGraph {
 
   // Each block in reach keeps its name and its arms. An arm is cut exactly if it's a back edge.
   claim every position, block in @search.order {
-    @places[@headers.size + position] is :block(name)
+    @places[@headers.size + position] is :block(name, origin)
       and name == @search.blocks[block].name
+      and origin == @search.blocks[block].origin
       and has_arms(@search, @headers, block, targets_of(@numbering.nodes[@headers.size + position]))
   }
 
@@ -75,15 +76,16 @@ pub fn CutGraph.new(blocks: [FlowBlock]) -> CutGraph {
     }
 
     invariant every position in 0..done {
-      places[headers.size + position] is :block(name)
+      places[headers.size + position] is :block(name, origin)
         and name == blocks[search.order[position]].name
+        and origin == blocks[search.order[position]].origin
     }
 
     invariant every position in 0..done {
       has_arms(search, headers, search.order[position], successors[headers.size + position])
     }
 
-    places.push(:block(blocks[block].name))
+    places.push(:block(blocks[block].name, blocks[block].origin))
     successors.push(blocks[block].successors.map(next => cut_edge(search, headers, block, next)))
   }
 
@@ -137,10 +139,19 @@ pub fn CutGraph.number_of(self, path: [Step]) -> Nat {
   @numbering.encode(path) else panic("a walk splits into whole paths")
 }
 
+// The origin of a node's block, or of the header that a back edge's end stands for.
+pub fn CutGraph.origin(self, node: Size) -> Origin {
+  match @places[node] {
+    :block(_, origin) => origin
+    :back_to(_, arm) => @origin(@numbering.edge(Step { node: @numbering.start(), arm }).target)
+    :start => panic("the start stands for no block")
+  }
+}
+
 // Names what a step leads to.
 fn CutGraph.describe_arm(self, step: Step) -> Text {
   match @places[@numbering.edge(step).target] {
-    :block(name) => if step.node == @numbering.start() and step.arm > 0 {
+    :block(name, _) => if step.node == @numbering.start() and step.arm > 0 {
       "(again) {name}"
     } else {
       name
@@ -152,7 +163,7 @@ fn CutGraph.describe_arm(self, step: Step) -> Text {
 
 // Names the edge that a step takes, as in "check -> body".
 pub fn CutGraph.describe_step(self, step: Step) -> Text {
-  from = if @places[step.node] is :block(name) { name[..] } else { "(start)" }
+  from = if @places[step.node] is :block(name, _) { name[..] } else { "(start)" }
   "{from} -> {@describe_arm(step)}"
 }
 
@@ -243,7 +254,7 @@ pub proof fn keeps_arm(cut: CutGraph, block: Size, arm: Size) {
   require cut.node(block) >= 0
 
   claim cut.headers.size <= cut.node(block) < nodes.size - 1
-  claim cut.places[cut.node(block)] is :block(_)
+  claim cut.places[cut.node(block)] is :block(_, _)
   claim nodes[cut.node(block)].edges.size == cut.search.blocks[block].successors.size
   claim if cut.search.blocks[block].successors.get(arm) is some(next) {
     target = nodes[cut.node(block)].edges[arm].target
@@ -254,7 +265,7 @@ pub proof fn keeps_arm(cut: CutGraph, block: Size, arm: Size) {
           and start_arm > 0
           and nodes[nodes.size - 1].edges.get(start_arm)?.target == cut.node(next)
       } else {
-        target == cut.node(next) and cut.places[target] is :block(_)
+        target == cut.node(next) and cut.places[target] is :block(_, _)
       }
   }
 }

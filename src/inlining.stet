@@ -3,7 +3,7 @@
 // When block `b` calls `f`, the copy of f's block `x` is named `b/f:x`, and what's left of `b`
 // after its first call is a block named `b+1`.
 import ./cut_graph { CutGraph }
-import ./flow { FlowBlock }
+import ./flow { FlowBlock, Origin }
 import ./program { Function, Program, entry }
 import ./size_limit { added_blocks, added_by_call, max_added_blocks }
 import ./traces { Call, Trace }
@@ -77,7 +77,9 @@ fn Inlined.add_copy(
       every at, block in blocks { block.name == function.blocks.entry_list()[at].key }
     }
 
-    blocks.push(FlowBlock { name: prefix + @quoted(function.name(position)), successors: [] })
+    name = prefix + @quoted(function.name(position))
+    origin = Origin { instance: first, function: enclosing[enclosing.size - 1], block: position }
+    blocks.push(FlowBlock { name, origin, successors: [] })
   }
 
   spec var calls_done: List<Size> = []
@@ -100,7 +102,8 @@ fn Inlined.add_copy(
       name = prefix + @quoted(function.name(position))
       site = if calls_before == 0 { copy name } else { "{name}+{calls_before}" }
       next_part = blocks.size
-      blocks.push(FlowBlock { name: "{name}+{calls_before + 1}", successors: [] })
+      origin = blocks[part].origin
+      blocks.push(FlowBlock { name: "{name}+{calls_before + 1}", origin, successors: [] })
       blocks[part].successors = [blocks.size + entry]
       @add_copy(enclosing + [callee], "{site}/{@program.name(callee)}:", [next_part], edit blocks)
       part = next_part

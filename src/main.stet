@@ -8,6 +8,7 @@ import ./coverage { Coverage }
 import ./cut_graph { CutGraph }
 import ./inlining { Inlined }
 import ./lines { Mistake }
+import ./numbering { Step }
 import ./program { Program }
 import ./recording { Recording }
 import ./report { Section }
@@ -166,9 +167,16 @@ fn report_on(inlined: Inlined, files: [cli.FileOrDash], reporting: Reporting) ->
   report.join(sections)
 }
 
+// A path's line in a list, which names the first rule that rules it out, if any does.
+fn path_line(cut: CutGraph, rules: Rules, number: Nat, path: [Step]) -> Text {
+  rule = rules.first_met(cut, path) else return "{number}  {cut.describe(path)}\n"
+  "{number}  {cut.describe(path)}  # ruled out by line {rules.all[rule].line}\n"
+}
+
 // Lists the paths that none of these traces took.
 fn list(
   inlined: Inlined,
+  rules: Rules,
   name: Str,
   files: [cli.FileOrDash],
   listing: Listing,
@@ -186,7 +194,7 @@ fn list(
         return
       }
 
-      print("{number}  {coverage.cut.describe(path)}\n")
+      print(path_line(coverage.cut, rules, number, path))
       listed += 1
     }
 
@@ -194,7 +202,13 @@ fn list(
   }
 }
 
-fn decode(inlined: Inlined, name: Str, numbers: [Text], print: fn([u8]) fails io.Error) {
+fn decode(
+  inlined: Inlined,
+  rules: Rules,
+  name: Str,
+  numbers: [Text],
+  print: fn([u8]) fails io.Error,
+) {
   function = find_function(inlined.program, name)
   check_sizes(inlined, [function], [])
   cut = inlined.cut(function)
@@ -205,7 +219,7 @@ fn decode(inlined: Inlined, name: Str, numbers: [Text], print: fn([u8]) fails io
       fail Failure.bad_argument("{name} has no path {number}, since its numbers are below {count}")
     }
 
-    "{number}  {cut.describe(path)}\n"
+    path_line(cut, rules, number, path)
   })
 
   print(decoded.join(""))
@@ -264,13 +278,13 @@ fn run(options: Options, print: fn([u8]) fails io.Error) {
     :decode(graph, _, _) | :encode(graph, _) => read_program(graph)
   }
 
-  if options.rules is some(file) { _ = read_rules(program, file) }
+  rules = if options.rules is some(file) { read_rules(program, file) } else { Rules([]) }
   inlined = Inlined { program, depth: options.depth }
   match options.command {
     :report(_, files, reporting) => print(report_on(inlined, files, reporting))
-    :untested(_, name, files, listing) => list(inlined, name, files, listing, print)
-    :list(_, name, listing) => list(inlined, name, [], listing, print)
-    :decode(_, name, numbers) => decode(inlined, name, numbers, print)
+    :untested(_, name, files, listing) => list(inlined, rules, name, files, listing, print)
+    :list(_, name, listing) => list(inlined, rules, name, [], listing, print)
+    :decode(_, name, numbers) => decode(inlined, rules, name, numbers, print)
     :encode(_, files) => encode(inlined, files, print)
   }
 }

@@ -4,6 +4,7 @@ import tasks
 import server/scenarios { CommandResult, run_command, start_command, write_file }
 import ./expansion { deepest_fit, expand, paths_of_calls }
 import ./model { random_model }
+import ./ruling { first_line_met, random_rules, rule_file }
 import ./world { World, random_world, tangled_world }
 
 const graph = """
@@ -610,11 +611,11 @@ const shop_runs = """
   """
 
 // Runs a test's commands on a machine that has the files graph, runs and rules.
-fn with_rules(graph_file: Str, trace_file: Str, rule_file: Str, scene: fn()) {
+fn with_rules(graph_file: Str, trace_file: Str, rules_text: Str, scene: fn()) {
   with_tool(() => {
     write_file("graph", graph_file)
     write_file("runs", trace_file)
-    write_file("rules", rule_file)
+    write_file("rules", rules_text)
     scene()
   })
 }
@@ -631,5 +632,77 @@ test "every command rejects a wrong rule, even for a function that it isn't abou
     expect run_command("{command} --never rules")
       == refused(1, "rules:2: checkout has no edge member->ship")
     expect run_command("{command} --never missing") == refused(2, "missing: no such file or folder")
+  })
+}
+
+test "list and decode show a ruled-out path, and name the first rule that it meets" with scenarios {
+  rules_text = [
+    "checkout (again) add->items",
+    "",
+    "checkout collect guest",
+    "checkout entry ship->collect",
+    "checkout member guest",
+  ].join("\r\n")
+
+  with_rules(shop_graph, "", rules_text, () => {
+    expect run_command("list graph checkout --never rules") == printed([
+      "0  entry member items add (back to items)",
+      "1  entry member items ship post done",
+      "2  entry member items ship courier done",
+      "3  entry member items ship collect done  # ruled out by line 4",
+      "4  entry guest items add (back to items)",
+      "5  entry guest items ship post done",
+      "6  entry guest items ship courier done",
+      "7  entry guest items ship collect done  # ruled out by line 3",
+      "8  (again) items add (back to items)  # ruled out by line 1",
+      "9  (again) items ship post done",
+      "10  (again) items ship courier done",
+      "11  (again) items ship collect done",
+    ])
+    expect run_command("decode graph checkout 7 6 --never rules") == printed([
+      "7  entry guest items ship collect done  # ruled out by line 3",
+      "6  entry guest items ship courier done",
+    ])
+  })
+}
+
+test "any part of a block counts as it, but a callee's loop isn't its caller's" with scenarios {
+  looping = "function f\na calls g -> a b\nb\nfunction g\nx -> x y\ny"
+  with_rules(looping, "", "f (again) b\nf a a->b", () => {
+    expect run_command("list graph f --from 4 --inline 1 --never rules") == printed([
+      "4  (again) a a/g:x a/g:y a+1 (back to a)",
+      "5  (again) a a/g:x a/g:y a+1 b  # ruled out by line 1",
+      "6  (again) a/g:x (back to a/g:x)",
+      "7  (again) a/g:x a/g:y a+1 (back to a)",
+      "8  (again) a/g:x a/g:y a+1 b  # ruled out by line 2",
+    ])
+  })
+}
+
+test "list and decode keep each path's number, and mark the model's paths" (seed: u64)
+    with scenarios {
+  var rng = random.new(seed)
+  depth = rng.below(4)
+  world = small_world(edit rng, max(depth, 1))
+  drawn = random_rules(world, edit rng, rng.below(16))
+  with_rules(world.file(), "", rule_file(drawn), () => {
+    for function in 0..world.models.size {
+      expansion = expand(world, function, depth)
+      var listed = "", numbers = ""
+      for number, path in expansion.model.paths() {
+        listed.add("{number}  {expansion.text(path)}")
+        if first_line_met(drawn, expansion, path) is some(line) {
+          listed.add("  # ruled out by line {line}")
+        }
+
+        listed.add("\n")
+        numbers.add(" {number}")
+      }
+
+      for command in ["list graph f{function} -n 100000", "decode graph f{function}{numbers}"] {
+        expect run_command("{command} --inline {depth} --never rules")
+          == CommandResult { stdout: listed }
+      }
+    }
   })
 }

@@ -2,7 +2,10 @@
 //
 //     checkout member ship->courier
 //     checkout (again) add
+import ./cut_graph { CutGraph }
+import ./flow { Origin }
 import ./lines { Mistake }
+import ./numbering { Step }
 import ./program { Program }
 
 // The numbers are positions in the blocks of the rule's function.
@@ -11,10 +14,69 @@ pub type Item = block(Size) | edge(from: Size, to: Size) | again
 // No path meets all of these items in one copy of the function.
 pub data Rule { line: Int, function: Size, items: List<Item> } where items.size > 0
 
-// `all` is in the file's order.
-pub type Rules { pub readonly all: List<Rule> }
+// An item that a path meets, in one copy of a function.
+pub data Mark { instance: Size, function: Size, item: Item }
 
-pub fn Rules.new(take all: List<Rule>) -> Rules { Rules { all } }
+// Passes on what a path meets by taking this step, in the order that it meets them.
+pub fn each_mark(cut: CutGraph, step: Step, on_mark: fn(Mark)) {
+  target = cut.numbering.edge(step).target
+  Origin { instance, function, block } = cut.origin(target)
+  if cut.places[step.node] is :block(_, from) {
+    // An edge into a copy or out of one isn't an edge of either function.
+    if from.instance == instance {
+      on_mark(Mark { instance, function, item: :edge(from.block, block) })
+    }
+  } else if step.arm > 0 {
+    on_mark(Mark { instance, function, item: :again })
+  }
+
+  if cut.places[target] is :block(_, _) {
+    on_mark(Mark { instance, function, item: :block(block) })
+  }
+}
+
+// `all` is in the file's order. `filed` has each rule's position there, under its function and just
+// one of its items, so that a path is only compared with the rules that it may meet.
+pub type Rules { pub readonly all: List<Rule>, filed: Map<(Size, Item), List<Size>> }
+
+pub fn Rules.new(take all: List<Rule>) -> Rules {
+  var uses = Map<(Size, Item), Int>(), filed = Map<(Size, Item), List<Size>>()
+  for rule in all {
+    for item in rule.items { uses.increment((rule.function, item)) }
+  }
+
+  for position, rule in all {
+    rarest = rule.items.min_by(item => uses[(rule.function, item)]) else panic("a rule has an item")
+    filed.get_or_insert((rule.function, rarest), []).push(position)
+  }
+
+  Rules { all, filed }
+}
+
+// The positions of the rules that are filed under this mark's item.
+pub fn Rules.filed_under(self, mark: Mark) -> [Size] {
+  @filed.get((mark.function, mark.item)) else []
+}
+
+// Returns the position of the first rule whose items a path all meets. The path needn't be
+// finished.
+pub fn Rules.first_met(self, cut: CutGraph, path: [Step]) -> Size? {
+  if @all.is_empty() { return none }
+  var marks = Set<Mark>(), first: Size? = none
+  for step in path {
+    each_mark(cut, step, mark => { marks.add(mark) })
+  }
+
+  for mark in marks {
+    for position in @filed_under(mark) {
+      if @all[position].items.all(item => marks.has(Mark { ..mark, item })) {
+        first = min(position, first else position)
+      }
+    }
+  }
+
+  first
+}
 
 // Reads a rules file, or fails with a Mistake.
 pub fn parse(program: Program, file: [u8]) -> Rules {
