@@ -55,8 +55,9 @@ pub fn Expansion.name(self, block: Int) -> Text {
 
 pub fn Expansion.text(self, path: ModelPath) -> Text { path.text_by(block => @name(block)) }
 
-// One of a run's calls, and the paths that it finished.
-pub data CallPaths { function: Int, paths: List<ModelPath> }
+// One of a run's calls, the paths that it finished, and any that it was still on when the test
+// died.
+pub data CallPaths { function: Int, paths: List<ModelPath>, unfinished: ModelPath? }
 
 // Lists a run's calls in the order that they began. `expansions` has an item for each function.
 pub fn paths_of_calls(expansions: [Expansion], run: Run) -> List<CallPaths> {
@@ -65,8 +66,10 @@ pub fn paths_of_calls(expansions: [Expansion], run: Run) -> List<CallPaths> {
     :at(stack) = event else continue
     if stack.size > depth {
       function = stack[stack.size - 1].function
-      paths = expansions[function].paths_of_call(run, first, stack.size)
-      calls.push(CallPaths { function, paths })
+      (blocks, has_returned) = expansions[function].blocks_of_call(run, first, stack.size)
+      var paths = expansions[function].model.paths_finished(blocks, true)
+      unfinished = if has_returned { none } else { paths.pop() }
+      calls.push(CallPaths { function, paths, unfinished })
     }
 
     depth = stack.size
@@ -75,18 +78,19 @@ pub fn paths_of_calls(expansions: [Expansion], run: Run) -> List<CallPaths> {
   calls
 }
 
-// The call begins at the run's event number `first`, with `depth` frames on the stack.
-fn Expansion.paths_of_call(self, run: Run, first: Int, depth: Int) -> List<ModelPath> {
+// The call begins at the run's event number `first`, with `depth` frames on the stack. Returns its
+// blocks, and whether it returned.
+fn Expansion.blocks_of_call(self, run: Run, first: Int, depth: Int) -> (List<Int>, Bool) {
   var blocks = List<Int>()
   for event in run.events[first..] {
     match event {
       // A stack that isn't listed is in a call that's not expanded, or just after one.
       :at(stack) => if @stacks.find(copy stack[depth - 1..]) is some(block) { blocks.push(block) }
-      :returned(size) => if size == depth { return @model.paths_finished(blocks, true) }
+      :returned(size) => if size == depth { return (blocks, true) }
     }
   }
 
-  @model.paths_finished(blocks, false)
+  (blocks, false)
 }
 
 // The greatest depth, up to 255, at which a function's expansion adds no more than `limit` blocks.

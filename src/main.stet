@@ -6,6 +6,7 @@ import io
 import system
 import ./coverage { Coverage }
 import ./cut_graph { CutGraph }
+import ./disproof { Checker, Disproof }
 import ./inlining { Inlined }
 import ./lines { Mistake }
 import ./numbering { Step }
@@ -78,17 +79,22 @@ fn read_rules(program: Program, file: cli.File) -> Rules {
   }
 }
 
-fn read_traces(program: Program, files: [cli.FileOrDash], on_trace: fn(take Trace)) {
+// Fails with a Disproof if a trace disproves one of the rules.
+fn read_traces(inlined: Inlined, rules: Rules, files: [cli.FileOrDash], on_trace: fn(take Trace)) {
+  checker = Checker(inlined, rules)
   for file in files {
-    traces.parse(program, read_file(file.path()), on_trace) catch Mistake(mistake) {
+    traces.parse(inlined.program, read_file(file.path()), trace => {
+      checker.check(trace)
+      on_trace(trace)
+    }) catch Mistake(mistake) {
       fail rejection(file.text(), mistake)
     }
   }
 }
 
-fn read_recording(program: Program, files: [cli.FileOrDash]) -> Recording {
-  var recording = Recording(program.functions.size)
-  read_traces(program, files, trace => recording.add(trace))
+fn read_recording(inlined: Inlined, rules: Rules, files: [cli.FileOrDash]) -> Recording {
+  var recording = Recording(inlined.program.functions.size)
+  read_traces(inlined, rules, files, trace => recording.add(trace))
   recording
 }
 
@@ -105,23 +111,28 @@ fn parse_number(text: Str) -> Nat {
 
 // Fails if any of these functions is too large to expand. A mistake in a trace comes first, so it
 // then reads any trace files that are still `unread`.
-fn check_sizes(inlined: Inlined, functions: [Size], unread: [cli.FileOrDash]) {
+fn check_sizes(inlined: Inlined, rules: Rules, functions: [Size], unread: [cli.FileOrDash]) {
   claim succeeds == every function in functions { inlined.fits(function) }
 
   excess =
     size_limit.find_excess(inlined.program, functions, inlined.depth, max_added_blocks) else return
-  read_traces(inlined.program, unread, _ => {})
+  read_traces(inlined, rules, unread, _ => {})
   name = inlined.program.name(excess.function)
   problem = "--inline {inlined.depth} would add more than {max_added_blocks} blocks to {name}"
   fail Failure.bad_argument("{problem}; the most that fits is --inline {excess.deepest_fit}")
 }
 
 // Returns the coverage of each of these functions, so it needs the memory of them all together.
-fn measure(inlined: Inlined, functions: [Size], files: [cli.FileOrDash]) -> Map<Size, Coverage> {
+fn measure(
+  inlined: Inlined,
+  rules: Rules,
+  functions: [Size],
+  files: [cli.FileOrDash],
+) -> Map<Size, Coverage> {
   proved require every function in functions { inlined.fits(function) }
 
   var coverages = Map.of(functions, function => (function, Coverage(inlined.cut(function))))
-  read_traces(inlined.program, files, trace => {
+  read_traces(inlined, rules, files, trace => {
     for call in trace.calls {
       edit coverage = coverages.get(call.function) else continue
       coverage.record(inlined.walk(trace, call), trace.name)
@@ -143,21 +154,26 @@ fn measure_recorded(inlined: Inlined, function: Size, recording: Recording) -> C
   coverage
 }
 
-fn report_on(inlined: Inlined, files: [cli.FileOrDash], reporting: Reporting) -> Text {
+fn report_on(
+  inlined: Inlined,
+  rules: Rules,
+  files: [cli.FileOrDash],
+  reporting: Reporting,
+) -> Text {
   functions: List<Size> = match reporting.function {
     some(name) => [find_function(inlined.program, name)]
     none => List.filled_by(inlined.program.functions.size, function => Size(function))
   }
 
-  check_sizes(inlined, functions, files)
+  check_sizes(inlined, rules, functions, files)
   var sections = List<Section>()
   if inlined.depth == 0 or functions.size == 1 {
-    for function, coverage in measure(inlined, functions, files) {
+    for function, coverage in measure(inlined, rules, functions, files) {
       sections.push(Section(inlined.program.name(function), coverage, reporting.top))
     }
   } else {
     // Each expansion is dropped before the next is made.
-    recording = read_recording(inlined.program, files)
+    recording = read_recording(inlined, rules, files)
     for function in functions {
       coverage = measure_recorded(inlined, function, recording)
       sections.push(Section(inlined.program.name(function), coverage, reporting.top))
@@ -184,8 +200,8 @@ fn list(
 ) {
   var number = parse_number(listing.from), listed = 0
   function = find_function(inlined.program, name)
-  check_sizes(inlined, [function], files)
-  coverages = measure(inlined, [function], files)
+  check_sizes(inlined, rules, [function], files)
+  coverages = measure(inlined, rules, [function], files)
   coverage = coverages.value_at(0)
   while coverage.cut.numbering.decode(number) is some(path) {
     if not coverage.tested.has(number) {
@@ -210,7 +226,7 @@ fn decode(
   print: fn([u8]) fails io.Error,
 ) {
   function = find_function(inlined.program, name)
-  check_sizes(inlined, [function], [])
+  check_sizes(inlined, rules, [function], [])
   cut = inlined.cut(function)
   decoded = numbers.map(text => {
     number = parse_number(text)
@@ -232,16 +248,16 @@ fn add_paths(edit output: Text, name: Str, cut: CutGraph, walk: Walk) {
   }
 }
 
-fn encode(inlined: Inlined, files: [cli.FileOrDash], print: fn([u8]) fails io.Error) {
+fn encode(inlined: Inlined, rules: Rules, files: [cli.FileOrDash], print: fn([u8]) fails io.Error) {
   if inlined.depth > 0 {
-    return encode_recorded(inlined, read_recording(inlined.program, files), print)
+    return encode_recorded(inlined, rules, read_recording(inlined, rules, files), print)
   }
 
   var cuts = Map<Size, CutGraph>()
 
   // Nothing is printed until every trace has been accepted.
   var output = ""
-  read_traces(inlined.program, files, trace => {
+  read_traces(inlined, rules, files, trace => {
     output.add("trace {trace.name}\n")
     for call in trace.calls {
       cut = cuts.get_or_insert_by(call.function, () => inlined.cut(call.function))
@@ -253,9 +269,14 @@ fn encode(inlined: Inlined, files: [cli.FileOrDash], print: fn([u8]) fails io.Er
 }
 
 // Expands one function at a time, and then prints the calls' lines in the traces' order.
-fn encode_recorded(inlined: Inlined, recording: Recording, print: fn([u8]) fails io.Error) {
+fn encode_recorded(
+  inlined: Inlined,
+  rules: Rules,
+  recording: Recording,
+  print: fn([u8]) fails io.Error,
+) {
   functions = recording.functions()
-  check_sizes(inlined, functions, [])
+  check_sizes(inlined, rules, functions, [])
   var outputs = recording.traces.map(trace => List.filled(trace.calls.size, Text()))
   for function in functions {
     cut = inlined.cut(function)
@@ -280,12 +301,20 @@ fn run(options: Options, print: fn([u8]) fails io.Error) {
 
   rules = if options.rules is some(file) { read_rules(program, file) } else { Rules([]) }
   inlined = Inlined { program, depth: options.depth }
-  match options.command {
-    :report(_, files, reporting) => print(report_on(inlined, files, reporting))
+  carry_out(inlined, rules, options.command, print) catch Disproof(disproof) {
+    file = options.rules else panic("a rule comes from a rules file")
+    message = "this happens in trace {disproof.trace_name}"
+    fail rejection(file.text(), Mistake { line: disproof.line, message })
+  }
+}
+
+fn carry_out(inlined: Inlined, rules: Rules, command: Command, print: fn([u8]) fails io.Error) {
+  match command {
+    :report(_, files, reporting) => print(report_on(inlined, rules, files, reporting))
     :untested(_, name, files, listing) => list(inlined, rules, name, files, listing, print)
     :list(_, name, listing) => list(inlined, rules, name, [], listing, print)
     :decode(_, name, numbers) => decode(inlined, rules, name, numbers, print)
-    :encode(_, files) => encode(inlined, files, print)
+    :encode(_, files) => encode(inlined, rules, files, print)
   }
 }
 

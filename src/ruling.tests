@@ -1,9 +1,9 @@
 // A slow and obvious account of `--never`. Like the other models, it calls none of the program's
 // code, and it takes a rule's items as the words that they're written in.
 import random
-import ./expansion { Expansion }
+import ./expansion { Expansion, expand, paths_of_calls }
 import ./model { ModelPath }
-import ./world { Frame, World }
+import ./world { Frame, Run, World }
 
 pub data ModelRule { function: Int, items: List<Text> }
 
@@ -60,4 +60,26 @@ pub fn first_line_met(rules: [ModelRule], expansion: Expansion, path: ModelPath)
   }))
 
   at + 1
+}
+
+// The first run that disproves a rule, at this depth or with no calls expanded, and the line of the
+// first rule that it disproves.
+pub fn first_disproof(world: World, rules: [ModelRule], runs: [Run], depth: Int) -> (Int, Int)? {
+  var found = List<(Int, Int)>()
+  for level in [0, depth] {
+    expansions = List.filled_by(world.models.size, function => expand(world, function, level))
+    for at, run in runs {
+      for call in paths_of_calls(expansions, run) {
+        var paths = copy call.paths
+        if call.unfinished is some(path) { paths.push(path) }
+        for path in paths {
+          if first_line_met(rules, expansions[call.function], path) is some(line) {
+            found.push((at, line))
+          }
+        }
+      }
+    }
+  }
+
+  found.min()
 }

@@ -17,7 +17,7 @@ pub data Call { function: Size, walk: Walk, callees: List<Size> = [] }
 const stopped_early = "..."
 
 // Passes on each trace in a file, or fails with a Mistake at the first one that's wrong.
-pub fn parse(program: Program, file: [u8], on_trace: fn(take Trace)) {
+pub fn parse<E>(program: Program, file: [u8], on_trace: fn(take Trace) fails E) {
   var replay: Replay? = none, line = 0
   for bytes in lines.split(file) {
     line += 1

@@ -15,6 +15,11 @@ pub fn split(cut: CutGraph, walk: Walk) -> Paths {
   Paths { cut, start_arm: 0, arms: walk.arms, has_returned: walk.has_returned }
 }
 
+// Also yields the path that the walk was still on if it didn't return, as far as it got.
+pub fn split_with_unfinished(cut: CutGraph, walk: Walk) -> Paths {
+  Paths { cut, start_arm: 0, arms: walk.arms, has_returned: true }
+}
+
 // What's left of a walk, from the start of a path.
 pub type Paths { cut: read CutGraph, start_arm: Size, arms: [Size], has_returned: Bool }
 
