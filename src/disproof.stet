@@ -1,40 +1,109 @@
 // Finds the first trace that takes a path that a rule says can't happen.
+//
+// A function's own paths are checked, with no calls expanded, whatever `--inline` says. That nearly
+// always covers the expanded paths too, since each copy's part of one lies within one of those. But
+// expanding a call that never returns removes the edges after it, and a loop with several entries
+// may then be cut elsewhere. So the expansions that may have such a call are checked as well.
+import graph { Graph }
 import ./cut_graph { CutGraph }
 import ./inlining { Inlined }
+import ./program { Function, Program, entry }
+import ./recording { Recording }
 import ./rules { Rules }
+import ./size_limit { max_added_blocks }
 import ./traces { Trace }
 import ./walks { Walk }
 
 // `line` is the rule's.
 pub data Disproof { line: Int, trace_name: Text }
 
-// `cuts` has each function that has a rule, with no calls expanded. A callee's loop would cut its
-// caller's path in two, and what a trace disproves mustn't depend on that.
-pub type Checker { rules: read Rules, cuts: Map<Size, CutGraph> }
+pub type Checker {
+  inlined: read Inlined,
+  rules: read Rules,
+  // Each function that has a rule, with no calls expanded.
+  cuts: Map<Size, CutGraph> = Map(),
+  // The functions whose expansions have to be checked too. They may be large, so the traces that
+  // enter them are held until `finish` can expand one at a time.
+  recut: Set<Size> = Set(),
+  held: Recording = Recording(0),
+}
 
 pub fn Checker.new(inlined: Inlined, rules: Rules) -> Checker {
-  var cuts = Map<Size, CutGraph>()
-  if not rules.all.is_empty() {
-    alone = Inlined { ..inlined, depth: 0 }
-    for rule in rules.all {
-      if not cuts.has(rule.function) { cuts[rule.function] = alone.cut(rule.function) }
+  if rules.all.is_empty() { return Checker { inlined, rules } }
+  alone = Inlined { ..inlined, depth: 0 }
+  ruled = Set.of(rules.all.map(rule => rule.function))
+  Checker {
+    inlined,
+    rules,
+    cuts: Map.of(ruled.keys(), function => (function, alone.cut(function))),
+    recut: if inlined.depth == 0 { Set() } else { may_be_recut(inlined.program, ruled) },
+    held: Recording(inlined.program.functions.size),
+  }
+}
+
+// Fails with a Disproof if this trace disproves a rule on a function's own paths.
+pub fn Checker.check(edit self, trace: Trace) {
+  if @cuts.is_empty() { return }
+  met = trace.calls.filter_map(call => first_met(@rules, try @cuts.get(call.function), call.walk))
+  if met.min() is some(rule) {
+    @held.add(trace)
+    @fail_at_first(Finding { trace: @held.traces.size - 1, rule })
+  } else if trace.calls.any(call => @recut.has(call.function)) {
+    @held.add(trace)
+  }
+}
+
+// Fails with a Disproof if one of the traces disproves a rule on an expansion's paths.
+pub fn Checker.finish(self) { @fail_at_first(none) }
+
+// A held trace and a rule that it disproves, by their positions.
+data Finding { trace: Size, rule: Size }
+
+Finding is Ordered
+
+fn Checker.fail_at_first(self, found: Finding?) {
+  var first = found
+  for function in @recut {
+    calls = @held.calls_of(function)
+    if calls.is_empty() { continue }
+
+    // A function that's too large to expand has no expanded paths.
+    excess = size_limit.find_excess(@inlined.program, [function], @inlined.depth, max_added_blocks)
+    if excess is not none { continue }
+
+    cut = @inlined.cut(function)
+    for at in calls {
+      trace = @held.traces[at.trace]
+      rule = first_met(@rules, cut, @inlined.walk(trace, trace.calls[at.call])) else continue
+      finding = Finding { trace: at.trace, rule }
+      if first is none or (first is some(other) and finding < other) { first = finding }
     }
   }
 
-  Checker { rules, cuts }
-}
-
-// Fails with a Disproof if the trace disproves a rule.
-pub fn Checker.check(self, trace: Trace) {
-  if @cuts.is_empty() { return }
-  rule = trace.calls
-      .filter_map(call => first_met(@rules, try @cuts.get(call.function), call.walk))
-      .min()
-    else return
-  fail Disproof { line: @rules.all[rule].line, trace_name: trace.name }
+  Finding { trace, rule } = first else return
+  fail Disproof { line: @rules.all[rule].line, trace_name: @held.traces[trace].name }
 }
 
 // The position of the first rule that one of a walk's paths meets, finished or not.
 fn first_met(rules: Rules, cut: CutGraph, walk: Walk) -> Size? {
   walks.split_with_unfinished(cut, walk).filter_map(path => rules.first_met(cut, path)).min()
+}
+
+// The functions that lead by calls to one that has a rule, and from it to one that never returns.
+fn may_be_recut(program: Program, ruled: Set<Size>) -> Set<Size> {
+  calls = Graph.filled_by(program.functions.size, (edit edges, function) => {
+    for _, block in program.function(function).blocks {
+      for callee in block.calls { edges.add(callee) }
+    }
+  })
+
+  may_hang = calls.ancestors(program.functions.map((_, function) => not can_return(function)))
+  is_recut = calls.ancestors(List.filled_by(may_hang.size, at => may_hang[at] and ruled.has(at)))
+  Set.of(List.filled_by(is_recut.size, function => Size(function)).filter(it => is_recut[it]))
+}
+
+fn can_return(function: Function) -> Bool {
+  graph
+    .reachable([entry], block => function.block(block).successors)
+    .any(block => function.block(block).successors.is_empty())
 }

@@ -81,7 +81,7 @@ fn read_rules(program: Program, file: cli.File) -> Rules {
 
 // Fails with a Disproof if a trace disproves one of the rules.
 fn read_traces(inlined: Inlined, rules: Rules, files: [cli.FileOrDash], on_trace: fn(take Trace)) {
-  checker = Checker(inlined, rules)
+  var checker = Checker(inlined, rules)
   for file in files {
     traces.parse(inlined.program, read_file(file.path()), trace => {
       checker.check(trace)
@@ -90,6 +90,8 @@ fn read_traces(inlined: Inlined, rules: Rules, files: [cli.FileOrDash], on_trace
       fail rejection(file.text(), mistake)
     }
   }
+
+  checker.finish()
 }
 
 fn read_recording(inlined: Inlined, rules: Rules, files: [cli.FileOrDash]) -> Recording {
