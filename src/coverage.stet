@@ -66,6 +66,7 @@ pub fn Coverage.record(edit self, walk: Walk, trace_name: Str) {
 pub fn Coverage.share(self) -> Share {
   claim result.tested.value() == @tested.size
   claim result.total.value() == @cut.numbering.path_count().value()
+    and result.ruled_out.value() == 0
 
   // No path counts twice, so the share is whole only if every path is tested.
   claim result.tested.value() <= result.total.value()
@@ -90,17 +91,37 @@ pub fn Coverage.share(self) -> Share {
     @cut.numbering.path_count().value(),
   )
 
-  Share { tested: Nat.from_u64(u64(@tested.size)), total: @cut.numbering.path_count() }
+  Share {
+    tested: Nat.from_u64(u64(@tested.size)),
+    total: @cut.numbering.path_count(),
+    ruled_out: Nat.zero(),
+  }
 }
 
-// How many paths were tested, out of how many.
-pub data Share { tested: Nat, total: Nat }
+// How many paths were tested, out of how many that remain, and how many more are ruled out.
+pub data Share { tested: Nat, total: Nat, ruled_out: Nat }
+
+// Rules out all but `remaining` of the paths.
+pub fn Share.keeping(self, remaining: Nat) -> Share {
+  claim result.tested.value() == @tested.value() and result.total.value() == remaining.value()
+  claim result.tested.value() <= result.total.value()
+  claim result.total.value() + result.ruled_out.value() == @total.value() + @ruled_out.value()
+
+  if @tested.compare(remaining) > 0 { panic("a tested path is never ruled out") }
+  dropped = @total.checked_sub(remaining) else panic("rules add no paths")
+  Share { tested: @tested, total: remaining, ruled_out: @ruled_out.add(dropped) }
+}
 
 pub fn Share.add(self, other: Share) -> Share {
   claim result.tested.value() == @tested.value() + other.tested.value()
   claim result.total.value() == @total.value() + other.total.value()
+  claim result.ruled_out.value() == @ruled_out.value() + other.ruled_out.value()
 
-  Share { tested: @tested.add(other.tested), total: @total.add(other.total) }
+  Share {
+    tested: @tested.add(other.tested),
+    total: @total.add(other.total),
+    ruled_out: @ruled_out.add(other.ruled_out),
+  }
 }
 
 // `hundredths` are of a percent. `tiny` is more than nothing, but less than one of those.
@@ -118,20 +139,24 @@ fn Share.percent(self) -> Percent {
   claim if result is :hundredths(n) and @tested.value() < @total.value() { n.value() < 10_000 }
   claim if result is :hundredths(n) and @tested.value() > 0 { n.value() > 0 }
 
-  division =
-    @tested.mul(Nat.from_u64(10_000)).div_rem(@total) else panic("every function has a path")
+  division = @tested.mul(Nat.from_u64(10_000)).div_rem(@total)
+    else panic("a share of no paths has no percentage")
   if division.quotient.is_zero() and not @tested.is_zero() { return :tiny }
   :hundredths(division.quotient)
 }
 
 pub fn Share.describe(self) -> Text {
-  percent = match @percent() {
-    :hundredths(n) => hundredths_text(n)
-    :tiny => "<0.01"
+  noun = if @total == Nat.from_u64(1) { "path" } else { "paths" }
+  var text = "{@tested} of {@total} {noun} tested"
+  if not @total.is_zero() {
+    text.add(match @percent() {
+      :hundredths(n) => " ({hundredths_text(n)}%)"
+      :tiny => " (<0.01%)"
+    })
   }
 
-  noun = if @total == Nat.from_u64(1) { "path" } else { "paths" }
-  "{@tested} of {@total} {noun} tested ({percent}%)"
+  if not @ruled_out.is_zero() { text.add(", {@ruled_out} ruled out") }
+  text
 }
 
 // Writes 1250 as 12.50.

@@ -12,6 +12,7 @@ import ./lines { Mistake }
 import ./numbering { Step }
 import ./program { Program }
 import ./recording { Recording }
+import ./remaining { Remaining }
 import ./report { Section }
 import ./rules { Rules }
 import ./size_limit { max_added_blocks }
@@ -156,6 +157,10 @@ fn measure_recorded(inlined: Inlined, function: Size, recording: Recording) -> C
   coverage
 }
 
+fn section(name: Str, coverage: Coverage, rules: Rules, top: Size) -> Section {
+  Section(name, coverage, Remaining(coverage.cut, rules), top)
+}
+
 fn report_on(
   inlined: Inlined,
   rules: Rules,
@@ -171,14 +176,14 @@ fn report_on(
   var sections = List<Section>()
   if inlined.depth == 0 or functions.size == 1 {
     for function, coverage in measure(inlined, rules, functions, files) {
-      sections.push(Section(inlined.program.name(function), coverage, reporting.top))
+      sections.push(section(inlined.program.name(function), coverage, rules, reporting.top))
     }
   } else {
     // Each expansion is dropped before the next is made.
     recording = read_recording(inlined, rules, files)
     for function in functions {
       coverage = measure_recorded(inlined, function, recording)
-      sections.push(Section(inlined.program.name(function), coverage, reporting.top))
+      sections.push(section(inlined.program.name(function), coverage, rules, reporting.top))
     }
   }
 

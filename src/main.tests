@@ -769,3 +769,46 @@ test "every command finds the model's first disproof, and encode is otherwise un
     }
   })
 }
+
+test "report counts the paths that remain, even if there are none" with scenarios {
+  scan_graph = """
+    function scan
+      entry -> head
+      head -> test done
+      test -> odd even
+      odd -> head
+      even -> head
+      done
+    function dead
+      a -> b c
+      b
+      c
+    """
+
+  runs = "trace two items\nscan:entry head test odd head test even head done"
+  with_rules(scan_graph, runs, "scan entry even\nscan (again) odd\nscan entry done\ndead a", () => {
+    expect run_command("report graph runs -n 0 --never rules") == printed([
+      "scan: 3 of 3 paths tested (100.00%), 3 ruled out",
+      "",
+      "dead: 0 of 0 paths tested, 2 ruled out",
+      "",
+      "In all, 3 of 3 paths tested (100.00%), 5 ruled out",
+    ])
+  })
+}
+
+// 100 ifs in a row, a trace that skips them all, and rules that no two neighbors both run.
+fn with_tied_ifs(scene: fn()) {
+  blocks = List.filled_by(100, at => "c{at} -> t{at} c{at + 1}\nt{at} -> c{at + 1}\n").join("")
+  runs = "trace none\nf:{List.filled_by(101, at => "c{at}").join(" ")}"
+  rules_text = List.filled_by(99, at => "f t{at} t{at + 1}\n").join("")
+  with_rules("function f\n{blocks}c100", runs, rules_text, scene)
+}
+
+test "a vast number of paths is counted exactly" with scenarios {
+  with_tied_ifs(() => {
+    expect run_command("report graph runs -n 0 --never rules") == printed([
+      "f: 1 of 927372692193078999176 paths tested (<0.01%), 1267650599300856709303624206200 ruled out",
+    ])
+  })
+}

@@ -2,14 +2,16 @@
 import ./branches
 import ./coverage { Coverage, Share, hundredths_text }
 import ./cut_graph { CutGraph }
+import ./remaining { Remaining }
 import ./suggestions { Suggestion }
 
 // One function's part of the report. It doesn't keep the function's graph, which may be large.
 pub type Section { text: Text, share: Share }
 
 // `top` is the most items that each list has.
-pub fn Section.new(name: Str, coverage: Coverage, top: Size) -> Section {
-  Section { text: function_report(name, coverage, top), share: coverage.share() }
+pub fn Section.new(name: Str, coverage: Coverage, remaining: Remaining, top: Size) -> Section {
+  share = coverage.share().keeping(remaining.count)
+  Section { text: "{name}: {share.describe()}\n{details(coverage, top)}", share }
 }
 
 pub fn join(sections: [Section]) -> Text {
@@ -23,8 +25,8 @@ pub fn join(sections: [Section]) -> Text {
   text
 }
 
-fn function_report(name: Str, coverage: Coverage, top: Size) -> Text {
-  var text = "{name}: {coverage.share().describe()}\n"
+fn details(coverage: Coverage, top: Size) -> Text {
+  var text = ""
   unreachable = coverage.cut.unreachable
   if not unreachable.is_empty() {
     text.add("  Blocks that no path reaches: {unreachable.join(" ")}\n")

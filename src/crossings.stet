@@ -1,0 +1,160 @@
+// Works out what taking each edge does to the rules that a path has partly met.
+//
+// The cut graph has no cycles, so a path can only meet a rule's items in one order. What's left of
+// a rule is called a stage, and rules that end alike share their stages. A stage is open at a node
+// if a path may be at that stage there and still finish it. The others can be forgotten, which is
+// what keeps the paths' states few.
+import bitset { BitSet }
+import ./cut_graph { CutGraph }
+import ./numbering { Node, Step }
+import ./rules { Mark, Rules, each_mark }
+
+// One edge's effect on a state, which is a set of slots: positions among a node's open stages.
+pub type Crossing {
+  // The edge meets a whole rule by itself.
+  is_barred: Bool = false,
+  // The slots whose stages it finishes.
+  finished: List<u32> = [],
+  // The target's slots for the rules that it begins.
+  begun: List<u32> = [],
+  // The slots that stay open, each with its slot at the target.
+  carried: List<(u32, u32)> = [],
+}
+
+// Sets `after` to the state at the edge's target. Returns false if the edge rules the path out.
+pub fn Crossing.cross(self, before: BitSet, edit after: BitSet) -> Bool {
+  if @is_barred or @finished.any(slot => before.has(slot)) { return false }
+  after.clear()
+  for slot in @begun { after.add(slot) }
+  for (from, to) in @carried {
+    if before.has(from) { after.add(to) }
+  }
+
+  true
+}
+
+// Returns a Crossing for each arm of each node, or none if no rule applies to this graph.
+pub fn find(cut: CutGraph, rules: Rules) -> List<List<Crossing>>? {
+  if rules.all.is_empty() { return none }
+  stages = Stages(cut, rules)
+  if stages.all.is_empty() { return none }
+
+  // Edges lead to earlier nodes, so a target's open stages are known before they're needed.
+  var open = List<Set<Size>>(), crossings = List<List<Crossing>>()
+  for node, Node { edges, .. } in cut.numbering.nodes {
+    var open_here = Set<Size>(), arms = List<Crossing>()
+    for arm, edge in edges {
+      arms.push(stages.crossing(cut, Step { node, arm }, open[edge.target], edit open_here))
+    }
+
+    open.push(open_here)
+    crossings.push(arms)
+  }
+
+  crossings
+}
+
+// The mark that a path has to meet next, and the position of the stage after that, if there is one.
+data Stage { mark: Mark, next: Size? }
+
+// Every path is always at a stage that `is_whole`, since it's all of some rule. It can only be at
+// another once its time, as `times_met` gives it, is down to `opens_at`.
+data StageUse { is_whole: Bool = false, opens_at: Int = -1 }
+
+// `awaiting` has the positions of each mark's stages.
+type Stages { all: Map<Stage, StageUse> = Map(), awaiting: Map<Mark, List<Size>> = Map() }
+
+fn Stages.new(cut: CutGraph, rules: Rules) -> Stages {
+  times = times_met(cut)
+  var stages = Stages {}
+  for filed_under, _ in times {
+    for rule in rules.filed_under(filed_under) {
+      marks = rules.all[rule].items.map(item => Mark { ..filed_under, item })
+      if marks.all(mark => times.has(mark)) { stages.add_rule(marks, times) }
+    }
+  }
+
+  for position in 0..stages.all.size {
+    stages.awaiting.get_or_insert(stages.all.key_at(position).mark, []).push(position)
+  }
+
+  stages
+}
+
+// Times fall along every path. It's at a node at twice that node's number, and leaves just after.
+fn time_at(node: Size) -> Int { 2 * node }
+
+// The first time at which a path may meet each mark.
+fn times_met(cut: CutGraph) -> Map<Mark, Int> {
+  var times = Map<Mark, Int>()
+  for node, Node { edges, .. } in cut.numbering.nodes {
+    for arm, edge in edges {
+      each_mark(cut, Step { node, arm }, mark => {
+        time = if mark.item is :block(_) { time_at(edge.target) } else { time_at(node) - 1 }
+        edit first = times.get_or_insert(mark, time)
+        first = max(first, time)
+      })
+    }
+  }
+
+  times
+}
+
+fn Stages.add_rule(edit self, marks: [Mark], times: Map<Mark, Int>) {
+  var next: Size? = none
+  for mark in marks.sorted_by(mark => times[mark]) {
+    if next is some(later) {
+      edit later_use = @all.value_at(later)
+      later_use.opens_at = max(later_use.opens_at, times[mark])
+    }
+
+    next = Size(@all.position_or_insert(Stage { mark, next }, StageUse {}))
+  }
+
+  @all.value_at(next else panic("a rule has an item")).is_whole = true
+}
+
+// The stage that a path is at after it meets these marks, or none if they finish it.
+fn Stages.advance(self, from: Size, marks: [Mark]) -> Size? {
+  var stage = from
+  for mark in marks {
+    if @all.key_at(stage).mark == mark { stage = try @all.key_at(stage).next }
+  }
+
+  stage
+}
+
+// Adds the stages that can be finished by way of this step to those that are open at its node.
+fn Stages.crossing(
+  self,
+  cut: CutGraph,
+  step: Step,
+  open_after: Set<Size>,
+  edit open: Set<Size>,
+) -> Crossing {
+  var marks = List<Mark>(), candidates = open_after.keys(), crossing = Crossing {}
+  each_mark(cut, step, mark => {
+    marks.push(mark)
+    if @awaiting.get(mark) is some(stages) { candidates.extend(stages) }
+  })
+
+  for stage in candidates {
+    var to: u32? = none
+    if @advance(stage, marks) is some(later) { to = u32(open_after.position(later) else continue) }
+
+    StageUse { is_whole, opens_at } = @all.value_at(stage)
+    if is_whole {
+      if to is some(slot) { crossing.begun.push(slot) } else { crossing.is_barred = true }
+    } else if time_at(step.node) <= opens_at {
+      open.add(stage)
+      from = u32(open.position(stage) else panic("it was just added"))
+      if to is some(slot) {
+        crossing.carried.push((from, slot))
+      } else {
+        crossing.finished.push(from)
+      }
+    }
+  }
+
+  crossing
+}

@@ -1,0 +1,69 @@
+import random
+import ./expansion { expand }
+import ./inlining { Inlined }
+import ./program
+import ./ruling { first_line_met, random_rules, rule_file }
+import ./world { World, random_world }
+
+fn cut_and_remaining(graph: Str, rules_text: Str, depth: u8 = 0) -> (CutGraph, Remaining) {
+  inlined = Inlined { program: program.parse(graph), depth }
+  cut = inlined.cut(0)
+  remaining = Remaining(cut, rules.parse(inlined.program, rules_text))
+  (cut, remaining)
+}
+
+// Draws programs until f0 has several paths, but few enough for the model to list.
+fn listable_world(edit rng: random.Rng, depth: Int) -> World {
+  loop {
+    world = random_world(edit rng, most_blocks: if depth == 0 { 12 } else { 5 })
+    if 5 <= expand(world, 0, depth).stacks.size <= 24 { return world }
+  }
+}
+
+test "the paths that remain are the model's" (seed: u64) {
+  var rng = random.new(seed)
+  depth = rng.below(3)
+  world = listable_world(edit rng, depth)
+  expansion = expand(world, 0, depth)
+  paths = expansion.model.paths()
+  for count in [2, 6, 12, 24] {
+    drawn = random_rules(world, edit rng, count)
+    (_, remaining) = cut_and_remaining(world.file(), rule_file(drawn), u8(depth))
+    kept = paths.map(path => first_line_met(drawn, expansion, path) is none)
+    expect remaining.count.to_u64() == u64(kept.count(is_kept => is_kept))
+  }
+}
+
+// Ifs in a row, each of which runs t0, t1 and so on, or skips it. A last one may run z.
+fn ifs(count: Int) -> Text {
+  blocks = List.filled_by(count, at => "c{at} -> t{at} c{at + 1}\nt{at} -> c{at + 1}\n").join("")
+  "function f\n{blocks}c{count} -> z end\nz -> end\nend\n"
+}
+
+fn count_of(graph: Str, count: Int, rule: fn(Int) -> Text) -> Nat {
+  cut_and_remaining(graph, List.filled_by(count, at => "f {rule(at)}\n").join("")).1.count
+}
+
+fn two_to_the(power: Size) -> Nat { Nat.from_u64(1).shl(power) }
+
+test "rules that share an item are counted together, whichever end it's at" {
+  expect count_of(ifs(200), 200, at => "z t{at}") == two_to_the(200).add(Nat.from_u64(1))
+  expect count_of(ifs(200), 200, at => "t0 t{1 + at % 199} z")
+    == two_to_the(200).add(two_to_the(199)).add(Nat.from_u64(1))
+}
+
+test "rules that can't be met, or that add nothing to another, aren't kept track of" {
+  expect count_of(ifs(200), 100, at => "t{at} t{at + 100} c{at + 100}->c{at + 101}")
+    == two_to_the(201)
+  expect count_of(ifs(200), 100, at => "t{at} t{at + 100}\nf t{at + 100}") == two_to_the(101)
+}
+
+test "a rule is forgotten once a path has passed the way to its early return" {
+  blocks = List.filled_by(200, at => {
+    "c{at} -> log{at} t{at} c{at + 1}\nlog{at} -> out{at}\nout{at}\nt{at} -> c{at + 1}\n"
+  })
+
+  // A return at each if but the first loses the half of its paths that ran the last one's block.
+  expect count_of("function f\n{blocks.join("")}c200", 199, at => "t{at} out{at + 1}")
+    == two_to_the(200).add(two_to_the(199))
+}
