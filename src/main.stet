@@ -196,7 +196,7 @@ fn path_line(cut: CutGraph, rules: Rules, number: Nat, path: [Step]) -> Text {
   "{number}  {cut.describe(path)}  # ruled out by line {rules.all[rule].line}\n"
 }
 
-// Lists the paths that none of these traces took.
+// Lists all of a function's paths, or if there are trace files, those that remain untested.
 fn list(
   inlined: Inlined,
   rules: Rules,
@@ -205,23 +205,26 @@ fn list(
   listing: Listing,
   print: fn([u8]) fails io.Error,
 ) {
-  var number = parse_number(listing.from), listed = 0
+  var from = parse_number(listing.from), listed = 0
   function = find_function(inlined.program, name)
   check_sizes(inlined, rules, [function], files)
   coverages = measure(inlined, rules, [function], files)
   coverage = coverages.value_at(0)
-  while coverage.cut.numbering.decode(number) is some(path) {
+  numbering = coverage.cut.numbering
+  shown = if files.is_empty() { Remaining.all(numbering) } else { Remaining(coverage.cut, rules) }
+  while shown.first_from(numbering, from) is some(number) {
     if not coverage.tested.has(number) {
       if listed == listing.limit {
         io.print_error("pathnum: there are more, starting with --from {number}")
         return
       }
 
+      path = numbering.decode(number) else panic("the number is a path's")
       print(path_line(coverage.cut, rules, number, path))
       listed += 1
     }
 
-    number = number.add(Nat.from_u64(1))
+    from = number.add(Nat.from_u64(1))
   }
 }
 

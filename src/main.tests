@@ -812,3 +812,43 @@ test "a vast number of paths is counted exactly" with scenarios {
     ])
   })
 }
+
+test "untested skips ruled-out paths, which a rule finds in each copy by itself" with scenarios {
+  calls_graph = """
+    function main
+      a calls g g -> b c
+      b -> c
+      c
+    function g
+      s -> x m
+      x -> m
+      m -> y e
+      y
+      e
+    """
+
+  runs = "trace one\nmain:a g:s x m e g:s m y main:c"
+  with_rules(calls_graph, runs, "g x y\ng s->m e\nmain a->b", () => {
+    expect run_command("untested graph main runs --inline 1 --never rules") == printed([
+      "11  a a/g:s a/g:x a/g:m a/g:e a+1 a+1/g:s a+1/g:x a+1/g:m a+1/g:e a+2 c",
+      "19  a a/g:s a/g:m a/g:y a+1 a+1/g:s a+1/g:x a+1/g:m a+1/g:e a+2 c",
+      "21  a a/g:s a/g:m a/g:y a+1 a+1/g:s a+1/g:m a+1/g:y a+2 c",
+    ])
+    expect run_command("untested graph main runs --inline 1 --never rules -n 1").stderr
+      == "pathnum: there are more, starting with --from 19\n"
+    expect run_command("untested graph main runs --inline 1 --never rules -n 3").stderr == ""
+  })
+}
+
+test "untested jumps over a vast number of ruled-out paths" with scenarios {
+  with_tied_ifs(() => {
+    start = List.filled_by(49, at => "c{2 * at} t{2 * at} c{2 * at + 1}").join(" ")
+    expect run_command("untested graph f runs -n 2 --never rules") == CommandResult {
+      stdout: printed([
+        "422550200076076467165567735125  {start} c98 t98 c99 c100",
+        "422550200076076467165567735126  {start} c98 c99 t99 c100",
+      ]).stdout,
+      stderr: "pathnum: there are more, starting with --from 422550200076076467165567735127\n",
+    }
+  })
+}

@@ -12,7 +12,7 @@ import ./rules { Rules }
 // A state's position among those of its node. Every path starts in state 0.
 pub type State = u16
 
-// Stands in a table for the state after an arm that rules a path out.
+// Stands in a table for the state after an arm that only leads to paths that are ruled out.
 const barred = u16.max_value()
 
 // `next` has a row for each arm, with an item for each state.
@@ -21,11 +21,64 @@ data Table { state_count: Size, next: List<State> }
 // `tables` is empty if no rule applies, and then each node has just state 0.
 pub type Remaining { pub readonly count: Nat, tables: List<Table> }
 
+pub fn Remaining.all(numbering: Numbering) -> Remaining {
+  Remaining { count: numbering.path_count(), tables: [] }
+}
+
 pub fn Remaining.new(cut: CutGraph, rules: Rules) -> Remaining {
   numbering = cut.numbering
-  found = crossings.find(cut, rules)
-    else return Remaining { count: numbering.path_count(), tables: [] }
-  tabulate(numbering, found)
+  found = crossings.find(cut, rules) else return Remaining.all(numbering)
+  var remaining = tabulate(numbering, found)
+  remaining.bar_dead_ends(numbering)
+  remaining
+}
+
+// The state after a step, or none if no path that remains goes on that way.
+pub fn Remaining.after(self, step: Step, state: State) -> State? {
+  if @tables.is_empty() { return 0 }
+  table = @tables[step.node]
+  next = table.next[step.arm * table.state_count + state]
+  if next == barred { none } else { next }
+}
+
+// Returns the lowest number from this one on whose path remains, if there is one.
+pub fn Remaining.first_from(self, numbering: Numbering, number: Nat) -> Nat? {
+  if number.compare(numbering.path_count()) >= 0 { return none }
+  if @tables.is_empty() { return number }
+
+  // Follow the number's path until it's ruled out.
+  var path = numbering.decode(number) else panic("the number is below the count")
+  var states: List<State> = [0]
+  for step in path {
+    states.push(@after(step, states[states.size - 1]) else break)
+  }
+
+  if states.size > path.size { return number }
+
+  // Leave it as late as possible by a later arm, and go on from there by the earliest ones.
+  path.truncate(states.size)
+  var turn: (Step, State)? = none
+  while turn is none {
+    left = try path.pop()
+    turn = @first_open(numbering, Step { ..left, arm: left.arm + 1 }, states[path.size])
+  }
+
+  while turn is some((step, state)) {
+    path.push(step)
+    turn = @first_open(numbering, Step { node: numbering.edge(step).target, arm: 0 }, state)
+  }
+
+  numbering.encode(path) else panic("an open arm leads to an end")
+}
+
+// Returns this step or the first by a later arm that a path that remains takes, and the state then.
+fn Remaining.first_open(self, numbering: Numbering, from: Step, state: State) -> (Step, State)? {
+  for arm in from.arm..numbering.nodes[from.node].edges.size {
+    step = Step { node: from.node, arm }
+    if @after(step, state) is some(next) { return (step, next) }
+  }
+
+  none
 }
 
 // Follows the states from the start, and counts the ways to get to each.
@@ -62,4 +115,25 @@ fn tabulate(numbering: Numbering, found: [List<Crossing>]) -> Remaining {
 
   tables.reverse()
   Remaining { count, tables }
+}
+
+// Bars each arm that leads to a state from which every path is ruled out.
+fn Remaining.bar_dead_ends(edit self, numbering: Numbering) {
+  var has_way_out = List<List<Bool>>()
+  for at, node in numbering.nodes {
+    edit table = @tables[at]
+    var here = List.filled(table.state_count, node.edges.is_empty())
+    for arm, edge in node.edges {
+      for state in 0..table.state_count {
+        edit next = table.next[arm * table.state_count + state]
+        if next != barred and has_way_out[edge.target][next] {
+          here[state] = true
+        } else {
+          next = barred
+        }
+      }
+    }
+
+    has_way_out.push(here)
+  }
 }

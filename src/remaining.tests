@@ -28,9 +28,13 @@ test "the paths that remain are the model's" (seed: u64) {
   paths = expansion.model.paths()
   for count in [2, 6, 12, 24] {
     drawn = random_rules(world, edit rng, count)
-    (_, remaining) = cut_and_remaining(world.file(), rule_file(drawn), u8(depth))
+    (cut, remaining) = cut_and_remaining(world.file(), rule_file(drawn), u8(depth))
     kept = paths.map(path => first_line_met(drawn, expansion, path) is none)
     expect remaining.count.to_u64() == u64(kept.count(is_kept => is_kept))
+    for from in 0..=paths.size {
+      expect remaining.first_from(cut.numbering, Nat.from_u64(u64(from)))
+        == kept[from..].find(true).map(at => Nat.from_u64(u64(from + at)))
+    }
   }
 }
 
