@@ -787,10 +787,14 @@ test "report counts the paths that remain, even if there are none" with scenario
 
   runs = "trace two items\nscan:entry head test odd head test even head done"
   with_rules(scan_graph, runs, "scan entry even\nscan (again) odd\nscan entry done\ndead a", () => {
-    expect run_command("report graph runs -n 0 --never rules") == printed([
+    expect run_command("report graph runs -n 1 --never rules") == printed([
       "scan: 3 of 3 paths tested (100.00%), 3 ruled out",
+      "  Branches that multiply paths most:",
+      "    x1.50  head (2 arms)",
       "",
       "dead: 0 of 0 paths tested, 2 ruled out",
+      "  Branches that multiply paths most:",
+      "    x2.00  a (2 arms)",
       "",
       "In all, 3 of 3 paths tested (100.00%), 5 ruled out",
     ])
@@ -850,5 +854,76 @@ test "untested jumps over a vast number of ruled-out paths" with scenarios {
       ]).stdout,
       stderr: "pathnum: there are more, starting with --from 422550200076076467165567735127\n",
     }
+  })
+}
+
+test "report suggests only paths that remain, and keeps the whole graph's factors" with scenarios {
+  with_rules(shop_graph, shop_runs, shop_rules, () => {
+    expect run_command("report graph runs -n 3 --never rules") == printed([
+      "checkout: 3 of 9 paths tested (33.33%), 3 ruled out",
+      "  Branches that multiply paths most:",
+      "    x2.00  ship (3 arms)",
+      "    x1.50  entry (2 arms)",
+      "    x1.33  items (2 arms)",
+      "  Untested paths closest to tested ones:",
+      "    4  entry guest items add (back to items)",
+      "      like 0 (trace member buys a sale item), but take entry -> guest",
+      "    5  entry guest items ship post done",
+      "      like 6 (trace guest buys nothing), but take ship -> post",
+      "    8  (again) items add (back to items)",
+      "      like 0 (trace member buys a sale item), but take (start) -> (again) items",
+      "",
+      "price: 1 of 2 paths tested (50.00%)",
+      "  Branches that multiply paths most:",
+      "    x2.00  entry (2 arms)",
+      "  Untested paths closest to tested ones:",
+      "    1  entry total",
+      "      like 0 (trace member buys a sale item), but take entry -> total",
+      "",
+      "In all, 4 of 11 paths tested (36.36%), 3 ruled out",
+    ])
+  })
+}
+
+test "each path is just one of tested, untested and ruled out, as in the model" (seed: u64)
+    with scenarios {
+  var rng = random.new(seed)
+  depth = rng.below(4)
+  world = small_world(edit rng, max(depth, 1))
+  expansions = List.filled_by(world.models.size, function => expand(world, function, depth))
+  runs = List.filled_by(rng.below(4), _ => world.random_run(edit rng, 1 + rng.below(30)))
+  trace_file = List.filled_by(runs.size, at => runs[at].trace("t{at}")).join("")
+  drawn = random_rules(world, edit rng, 12)
+    .filter(rule => first_disproof(world, [rule], runs, depth) is none)
+  limit = 1 + rng.below(12)
+
+  with_rules(world.file(), trace_file, rule_file(drawn), () => {
+    options = "--inline {depth} --never rules"
+    var sections = List<Text>()
+    for function, expansion in expansions {
+      paths = expansion.model.paths()
+      is_kept = paths.map(path => first_line_met(drawn, expansion, path) is none)
+      taken = runs
+        .flat_map(run => paths_of_calls(expansions, run))
+        .filter(call => call.function == function)
+        .flat_map(call => call.paths.filter_map(path => paths.find(path)))
+      tested = Set.of(taken).into_list()
+      untested = expansion.model.ranked_untested(tested).filter(row => is_kept[row.number])
+      lines = untested.map(row => (row.number, "{row.number}  {expansion.text(paths[row.number])}"))
+      expect run_command("untested graph f{function} runs -n 100000 {options}")
+        == CommandResult { stdout: lines.sorted().map(line => "{line.1}\n").join("") }
+
+      report = run_command("report graph runs -f f{function} -n {limit} {options}").stdout
+      ruled_out = paths.size - tested.size - untested.size
+      expect report.starts_with("f{function}: {tested.size} of {tested.size + untested.size} path")
+      expect report.lines()[0]
+        .ends_with(if ruled_out == 0 { "%)" } else { ", {ruled_out} ruled out" })
+      expect suggestions_in(report).filter(line => not line.starts_with("like"))
+        == lines.first_items(limit).map(line => line.1)
+      sections.push(report)
+    }
+
+    whole = run_command("report graph runs -n {limit} {options}").stdout
+    expect whole.cut_text("\nIn all, ").0 == sections.join("\n")
   })
 }

@@ -15,8 +15,9 @@ pub type State = u16
 // Stands in a table for the state after an arm that only leads to paths that are ruled out.
 const barred = u16.max_value()
 
-// `next` has a row for each arm, with an item for each state.
-data Table { state_count: Size, next: List<State> }
+// `next` has a row for each arm, with an item for each state. `states_before` adds up the states of
+// the nodes that were tabulated earlier, which are those with higher numbers.
+data Table { states_before: Size, state_count: Size, next: List<State> }
 
 // `tables` is empty if no rule applies, and then each node has just state 0.
 pub type Remaining { pub readonly count: Nat, tables: List<Table> }
@@ -31,6 +32,22 @@ pub fn Remaining.new(cut: CutGraph, rules: Rules) -> Remaining {
   var remaining = tabulate(numbering, found)
   remaining.bar_dead_ends(numbering)
   remaining
+}
+
+pub fn Remaining.has_rules(self) -> Bool { not @tables.is_empty() }
+
+pub fn Remaining.state_count(self, node: Size) -> Size {
+  if @tables.is_empty() { 1 } else { @tables[node].state_count }
+}
+
+// A position for each state of each node, in a list of `position_count` items.
+pub fn Remaining.position(self, node: Size, state: State) -> Size {
+  if @tables.is_empty() { node } else { @tables[node].states_before + state }
+}
+
+pub fn Remaining.position_count(self, numbering: Numbering) -> Size {
+  table = @tables.first() else return numbering.nodes.size
+  table.states_before + table.state_count
 }
 
 // The state after a step, or none if no path that remains goes on that way.
@@ -84,7 +101,7 @@ fn Remaining.first_open(self, numbering: Numbering, from: Step, state: State) ->
 // Follows the states from the start, and counts the ways to get to each.
 fn tabulate(numbering: Numbering, found: [List<Crossing>]) -> Remaining {
   var arrivals = List.filled_by(numbering.nodes.size, _ => Map<List<u64>, Nat>())
-  var tables = List<Table>(), count = Nat.zero(), after = BitSet()
+  var tables = List<Table>(), count = Nat.zero(), states_before: Size = 0, after = BitSet()
   arrivals[numbering.start()][after.key()] = Nat.from_u64(1)
 
   // Edges lead to earlier nodes, so all the ways into a node are counted by the time it's reached.
@@ -110,7 +127,8 @@ fn tabulate(numbering: Numbering, found: [List<Crossing>]) -> Remaining {
       }
     }
 
-    tables.push(Table { state_count: states.size, next })
+    tables.push(Table { states_before, state_count: states.size, next })
+    states_before += states.size
   }
 
   tables.reverse()

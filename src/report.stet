@@ -11,7 +11,7 @@ pub type Section { text: Text, share: Share }
 // `top` is the most items that each list has.
 pub fn Section.new(name: Str, coverage: Coverage, remaining: Remaining, top: Size) -> Section {
   share = coverage.share().keeping(remaining.count)
-  Section { text: "{name}: {share.describe()}\n{details(coverage, top)}", share }
+  Section { text: "{name}: {share.describe()}\n{details(coverage, remaining, top)}", share }
 }
 
 pub fn join(sections: [Section]) -> Text {
@@ -25,14 +25,14 @@ pub fn join(sections: [Section]) -> Text {
   text
 }
 
-fn details(coverage: Coverage, top: Size) -> Text {
+fn details(coverage: Coverage, remaining: Remaining, top: Size) -> Text {
   var text = ""
   unreachable = coverage.cut.unreachable
   if not unreachable.is_empty() {
     text.add("  Blocks that no path reaches: {unreachable.join(" ")}\n")
   }
 
-  text + branch_list(coverage.cut, top) + suggestion_list(coverage, top)
+  text + branch_list(coverage.cut, top) + suggestion_list(coverage, remaining, top)
 }
 
 fn branch_list(cut: CutGraph, top: Size) -> Text {
@@ -44,14 +44,15 @@ fn branch_list(cut: CutGraph, top: Size) -> Text {
   titled("Branches that multiply paths most", lines)
 }
 
-fn suggestion_list(coverage: Coverage, top: Size) -> Text {
+fn suggestion_list(coverage: Coverage, remaining: Remaining, top: Size) -> Text {
   title = if coverage.tested.is_empty() {
     "Untested paths with the fewest decisions"
   } else {
     "Untested paths closest to tested ones"
   }
 
-  titled(title, suggestions.closest(coverage, top).map(it => suggestion_text(coverage, it)))
+  closest = suggestions.closest(coverage, remaining, top)
+  titled(title, closest.map(it => suggestion_text(coverage, it)))
 }
 
 fn suggestion_text(coverage: Coverage, suggestion: Suggestion) -> Text {

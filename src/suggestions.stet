@@ -1,4 +1,4 @@
-// Finds the untested paths that are closest to tested ones.
+// Finds the untested paths that are closest to tested ones, among those that the rules leave.
 //
 // A path's distance from a tested path is the number of decisions that it makes and that one
 // doesn't. There may be far too many paths to list, so each tested path guides a best-first search,
@@ -6,6 +6,7 @@
 import big { Nat }
 import ./coverage { Coverage }
 import ./numbering { Numbering, Step, numbers_have_no_gaps, offsets_rise }
+import ./remaining { Remaining, State }
 import ./walks { Walk, finished_paths }
 
 // Closer paths rank first, and then those with lower numbers.
@@ -29,26 +30,33 @@ pub spec fn is_untested(coverage: Coverage, number: Nat) -> Bool {
 }
 
 // Returns the `limit` best ranked untested paths, or all of them if there are fewer.
-pub fn closest(coverage: Coverage, limit: Size) -> List<Suggestion> {
+pub fn closest(coverage: Coverage, remaining: Remaining, limit: Size) -> List<Suggestion> {
   claim every suggestion in result { is_untested(coverage, suggestion.rank.number) }
 
   numbering = coverage.cut.numbering
-  wanted = count_to_find(coverage, limit)
+  wanted = count_to_find(coverage, remaining, limit)
   if wanted == 0 { return [] }
 
   // No path makes more decisions than there are nodes.
   anywhere = Rank.beyond(numbering.nodes.size)
-  runs = TestedRuns(coverage)
-  if coverage.tested.is_empty() { return search(coverage, runs, none, wanted, anywhere) }
+  runs = TestedRuns(coverage, remaining)
+  if coverage.tested.is_empty() {
+    return search(coverage, remaining, runs, none, wanted, anywhere)
+  }
 
   // There are usually enough paths one decision away, and those are much quicker to search for.
-  nearby = search_from_tested(coverage, runs, wanted, Rank.beyond(1))
-  if nearby.size == wanted { nearby } else { search_from_tested(coverage, runs, wanted, anywhere) }
+  nearby = search_from_tested(coverage, remaining, runs, wanted, Rank.beyond(1))
+  if nearby.size == wanted {
+    nearby
+  } else {
+    search_from_tested(coverage, remaining, runs, wanted, anywhere)
+  }
 }
 
 // Returns up to `wanted` untested paths, best first, that rank before `bound`.
 fn search_from_tested(
   coverage: Coverage,
+  remaining: Remaining,
   runs: TestedRuns,
   wanted: Size,
   bound: Rank,
@@ -57,7 +65,7 @@ fn search_from_tested(
 
   var found = List<Suggestion>(), sorted_count = 0, to_beat = bound
   for number, _ in coverage.tested {
-    found += search(coverage, runs, number, wanted, to_beat)
+    found += search(coverage, remaining, runs, number, wanted, to_beat)
 
     // A long list would be slow to sort after every search, so wait until it has doubled.
     if found.size > 2 * sorted_count {
@@ -73,6 +81,7 @@ fn search_from_tested(
 // Every suggestion decodes to a path, and never to one that's recorded as tested.
 pub proof fn tested_paths_are_not_suggested(
   coverage: Coverage,
+  remaining: Remaining,
   limit: Size,
   taken: [Step],
   at: Size,
@@ -81,12 +90,12 @@ pub proof fn tested_paths_are_not_suggested(
 
   require numbering.encode(taken) is some(number) and coverage.tested.has(number)
 
-  claim if closest(coverage, limit).get(at) is some(suggestion) {
+  claim if closest(coverage, remaining, limit).get(at) is some(suggestion) {
     numbering.decode(suggestion.rank.number) is some(suggested) and suggested != taken
   }
 
   // The suggested path encodes to its own number, which isn't a tested one.
-  if closest(coverage, limit).get(at) is some(suggestion) {
+  if closest(coverage, remaining, limit).get(at) is some(suggestion) {
     numbers_have_no_gaps(numbering, suggestion.rank.number)
   }
 }
@@ -94,21 +103,22 @@ pub proof fn tested_paths_are_not_suggested(
 // Nor is it one that any recorded walk finished.
 pub proof fn finished_paths_are_not_suggested(
   coverage: Coverage,
+  remaining: Remaining,
   limit: Size,
   walk: Walk,
   at: Size,
 ) {
   require coverage.recorded.has(walk)
 
-  claim if closest(coverage, limit).get(at) is some(suggestion) {
+  claim if closest(coverage, remaining, limit).get(at) is some(suggestion) {
     coverage.cut.numbering.decode(suggestion.rank.number) is some(suggested)
       and not finished_paths(coverage.cut, walk).has(suggested)
   }
 }
 
 // A search is only cut short once enough paths are found, so don't ask for more than there are.
-fn count_to_find(coverage: Coverage, limit: Size) -> Size {
-  path_count = coverage.cut.numbering.path_count().to_integer().to_int() else return limit
+fn count_to_find(coverage: Coverage, remaining: Remaining, limit: Size) -> Size {
+  path_count = remaining.count.to_integer().to_int() else return limit
   min(limit, path_count - coverage.tested.size)
 }
 
@@ -131,8 +141,11 @@ type Guide {
   arms: Map<Size, Size> = Map(),
   // For each node on the path, what the rest of the path adds to its number.
   rest: Map<Size, Nat> = Map(),
-  // For every node, the fewest new decisions that lead to an end, once `look_ahead` has found them.
+  // For each state of each node, the fewest new decisions that lead to an end, once `look_ahead`
+  // has found them.
   least_costs: List<Int>? = none,
+  // What `is_cut_off` has found so far, for states of the path's nodes.
+  cut_off: Map<(Size, State), Bool> = Map(),
 }
 
 fn Guide.new(numbering: Numbering, number: Nat?) -> Guide {
@@ -152,14 +165,22 @@ fn Guide.new(numbering: Numbering, number: Nat?) -> Guide {
 
 // This visits the whole graph, but without it a search would try every shorter series of detours
 // before it got to a distant path.
-fn Guide.look_ahead(edit self, numbering: Numbering) {
-  var costs = List.filled(numbering.nodes.size, Int.max_value())
-  for node, _ in @arms { costs[node] = 0 }
+fn Guide.look_ahead(edit self, numbering: Numbering, remaining: Remaining) {
+  var costs = List.filled(remaining.position_count(numbering), Int.max_value())
+  var own_arms: List<Size?> = List.filled(numbering.nodes.size, none)
+  for node, arm in @arms { own_arms[node] = arm }
   for at, node in numbering.nodes {
-    if node.edges.is_empty() { costs[at] = 0 }
+    first = remaining.position(at, 0)
+    state_count = remaining.state_count(at)
+    if node.edges.is_empty() { costs[first..first + state_count].fill(0) }
     for arm, edge in node.edges {
-      cost = if numbering.is_decision(Step { node: at, arm }) { 1 } else { 0 }
-      costs[at] = min(costs[at], cost + costs[edge.target])
+      step = Step { node: at, arm }
+      cost = if numbering.is_decision(step) and own_arms[at] != arm { 1 } else { 0 }
+      for state in 0..state_count {
+        next = remaining.after(step, State(state)) else continue
+        ahead = costs[remaining.position(edge.target, next)]
+        costs[first + state] = min(costs[first + state], cost + ahead)
+      }
     }
   }
 
@@ -167,8 +188,24 @@ fn Guide.look_ahead(edit self, numbering: Numbering) {
 }
 
 // No way from the node to an end makes fewer new decisions than this.
-fn Guide.least_cost(self, node: Size) -> Int {
-  if @least_costs is some(costs) { costs[node] } else { 0 }
+fn Guide.least_cost(self, remaining: Remaining, node: Size, state: State) -> Int {
+  if @least_costs is some(costs) { costs[remaining.position(node, state)] } else { 0 }
+}
+
+// True if the prefix ends on the guide, but is ruled out if it goes on as the guide does. Many
+// detours may be ruled out far ahead for one reason, so the answers are kept.
+fn Guide.is_cut_off(edit self, numbering: Numbering, remaining: Remaining, prefix: Prefix) -> Bool {
+  var node = prefix.node, state: State? = prefix.state, passed = List<(Size, State)>()
+  while state is some(known) and not @cut_off.has((node, known)) and @arms.get(node) is some(arm) {
+    passed.push((node, known))
+    step = Step { node, arm }
+    state = remaining.after(step, known)
+    node = numbering.edge(step).target
+  }
+
+  is_cut_off = if state is some(known) { @cut_off.get((node, known)) else false } else { true }
+  for place in passed { @cut_off[place] = is_cut_off }
+  is_cut_off
 }
 
 fn Guide.cost(self, numbering: Numbering, step: Step) -> Int {
@@ -183,26 +220,31 @@ fn Guide.has_closer_rival(self, coverage: Coverage, node: Size, number: Nat) -> 
 
 // The beginning of a path, as far as `node`. No path that begins so ranks before `rank`, whose
 // number is the sum of the offsets so far.
-data Prefix { node: Size, rank: Rank }
+data Prefix { node: Size, state: State, rank: Rank }
 
-// Lets a search jump over a run of tested numbers. `ends` has the first untested number after each
-// tested one, but for the last of its run.
+// Lets a search jump over a run of numbers that are tested or ruled out. `ends` has the first
+// untested number after each tested one, but for the last of its run.
 type TestedRuns { ends: Map<Nat, Nat> }
 
-fn TestedRuns.new(coverage: Coverage) -> TestedRuns {
-  one = Nat.from_u64(1)
+fn TestedRuns.new(coverage: Coverage, remaining: Remaining) -> TestedRuns {
+  numbering = coverage.cut.numbering
   var numbers = List<Nat>(), ends = Map<Nat, Nat>()
   for number, _ in coverage.tested {
-    if coverage.tested.has(number.add(one)) { numbers.push(number) }
+    if coverage.tested.has(next_number(numbering, remaining, number)) { numbers.push(number) }
   }
 
   numbers.sort_with((a, b) => a.compare(b) > 0)
   for number in numbers {
-    next = number.add(one)
-    ends[number] = ends.get(next) else next.add(one)
+    next = next_number(numbering, remaining, number)
+    ends[number] = ends.get(next) else next_number(numbering, remaining, next)
   }
 
   TestedRuns { ends }
+}
+
+// The number of the next path that remains, or the count of all paths if there's none.
+fn next_number(numbering: Numbering, remaining: Remaining, number: Nat) -> Nat {
+  remaining.first_from(numbering, number.add(Nat.from_u64(1))) else numbering.path_count()
 }
 
 // If `number` is in a run, returns the arm by which the prefix leads to that run's end, or one past
@@ -226,6 +268,7 @@ spec fn is_in_range(numbering: Numbering, prefix: Prefix) -> Bool {
 // `to_beat`.
 fn search(
   coverage: Coverage,
+  remaining: Remaining,
   runs: TestedRuns,
   nearest: Nat?,
   wanted: Size,
@@ -235,35 +278,46 @@ fn search(
 
   numbering = coverage.cut.numbering
   var guide = Guide(numbering, nearest)
-  if Rank.beyond(1).is_before(to_beat) { guide.look_ahead(numbering) }
+  is_nearby = not Rank.beyond(1).is_before(to_beat)
+  if not is_nearby { guide.look_ahead(numbering, remaining) }
 
   start = numbering.start()
   var found = List<Suggestion>(), queue = Heap<Prefix>()
-  queue.push(
-    Prefix { node: start, rank: Rank { distance: guide.least_cost(start), number: Nat.zero() } },
-    is_first,
-  )
+  first_rank = Rank { distance: guide.least_cost(remaining, start, 0), number: Nat.zero() }
+  queue.push(Prefix { node: start, state: 0, rank: first_rank }, is_first)
   while found.size < wanted {
     invariant every prefix in queue.items() { is_in_range(numbering, prefix) }
 
     prefix = queue.pop(is_first) else break
     if not prefix.rank.is_before(to_beat) { break }
+
+    // A prefix that has used its one new decision can only follow the guide.
+    is_bound_to_guide = is_nearby and prefix.rank.distance == 1
+    if is_bound_to_guide
+        and remaining.has_rules()
+        and guide.is_cut_off(numbering, remaining, prefix) {
+      continue
+    }
+
     edges = numbering.nodes[prefix.node].edges
     if edges.is_empty() and not coverage.tested.has(prefix.rank.number) {
       found.push(Suggestion { rank: prefix.rank, nearest })
     }
 
     own_arm = guide.arms.get(prefix.node)
-    if own_arm is some(arm) { queue.push(guide.extend(numbering, prefix, arm), is_first) }
+    if own_arm is some(arm) and guide.extend(numbering, remaining, prefix, arm) is some(next) {
+      queue.push(next, is_first)
+    }
+
     var untried: Size = 0
     while untried < edges.size {
       arm = untried
       untried += 1
       if arm == own_arm { continue }
-      next = guide.extend(numbering, prefix, arm)
+      next = guide.extend(numbering, remaining, prefix, arm) else continue
       if not next.rank.is_before(to_beat) {
         // The later arms have higher numbers, and none can be closer than one with nothing ahead.
-        if guide.least_cost(next.node) == 0 { break }
+        if guide.least_cost(remaining, next.node, next.state) == 0 { break }
       } else if runs.end_arm(numbering, prefix, next.rank.number) is some(open) and open > arm {
         untried = open
       } else if not guide.has_closer_rival(coverage, next.node, next.rank.number) {
@@ -277,17 +331,30 @@ fn search(
 
 fn is_first(a: Prefix, b: Prefix) -> Bool { a.rank.is_before(b.rank) }
 
-fn Guide.extend(self, numbering: Numbering, prefix: Prefix, arm: Size) -> Prefix {
-  claim if is_in_range(numbering, prefix) { is_in_range(numbering, result) }
+// Returns none if every path that goes on by this arm is ruled out.
+fn Guide.extend(
+  self,
+  numbering: Numbering,
+  remaining: Remaining,
+  prefix: Prefix,
+  arm: Size,
+) -> Prefix? {
+  claim if result is some(longer) and is_in_range(numbering, prefix) {
+    is_in_range(numbering, longer)
+  }
 
   step = Step { node: prefix.node, arm }
+  state = try remaining.after(step, prefix.state)
   edge = numbering.edge(step)
   spec node = numbering.nodes[prefix.node]
   proof offsets_rise(numbering.nodes, node, arm + 1, node.edges.size)
 
-  cost_so_far = prefix.rank.distance - @least_cost(prefix.node) + @cost(numbering, step)
-  distance = cost_so_far + @least_cost(edge.target)
-  Prefix { node: edge.target, rank: Rank { distance, number: prefix.rank.number.add(edge.offset) } }
+  cost_so_far = prefix.rank.distance
+    - @least_cost(remaining, prefix.node, prefix.state)
+    + @cost(numbering, step)
+  distance = cost_so_far + @least_cost(remaining, edge.target, state)
+  rank = Rank { distance, number: prefix.rank.number.add(edge.offset) }
+  Prefix { node: edge.target, state, rank }
 }
 
 // The decisions that a path makes and another doesn't.

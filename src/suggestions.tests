@@ -1,9 +1,13 @@
 import random
+import ./expansion { expand }
 import ./inlining { Inlined }
 import ./model { Model, random_model }
 import ./program
+import ./rules
+import ./ruling { first_line_met, random_rules, rule_file }
 import ./traces
 import ./walks { Walk }
+import ./world { World }
 
 fn measured(graph: Str, runs: Str) -> Coverage {
   parsed = program.parse(graph)
@@ -12,12 +16,16 @@ fn measured(graph: Str, runs: Str) -> Coverage {
   coverage
 }
 
+fn closest_of_all(coverage: Coverage, limit: Size) -> List<Suggestion> {
+  closest(coverage, Remaining.all(coverage.cut.numbering), limit)
+}
+
 // The program's suggestions and then the model's, as each one's distance, number and nearest path.
 fn found_and_expected(model: Model, runs: [List<Int>], limit: Size) -> (List<Text>, List<Text>) {
   paths = model.paths()
   tested = runs.flat_map(run => model.paths_taken(run)).filter_map(path => paths.find(path))
 
-  found = closest(measured(model.file(), model.trace_file(runs)), limit).map(suggestion => {
+  found = closest_of_all(measured(model.file(), model.trace_file(runs)), limit).map(suggestion => {
     nearest = if suggestion.nearest is some(number) { "{number}" } else { "-1" }
     "({suggestion.rank.distance}, {suggestion.rank.number}, {nearest})"
   })
@@ -80,7 +88,8 @@ test "the one untested path among 1,024 is found, and then there are none" {
   var coverage = ifs(10)
   for number in (List.filled_by(1024, at => at).filter(at => at != 700) + [700]) {
     if number == 700 {
-      expect closest(coverage, 5).map(it => "{it.rank.number} {it.rank.distance}") == ["700 1"]
+      expect closest_of_all(coverage, 5).map(it => "{it.rank.number} {it.rank.distance}")
+        == ["700 1"]
     }
 
     var arms = List<Size>()
@@ -91,18 +100,71 @@ test "the one untested path among 1,024 is found, and then there are none" {
     coverage.record(Walk { arms, has_returned: true }, "t")
   }
 
-  expect closest(coverage, 5).is_empty()
+  expect closest_of_all(coverage, 5).is_empty()
 }
 
 test "among 2 to the 300 paths, the closest differ by one decision" {
   var coverage = ifs(300)
   coverage.record(Walk { arms: List.filled(600, 0), has_returned: true }, "t")
-  found = closest(coverage, 301)
+  found = closest_of_all(coverage, 301)
   expect found[299].rank == Rank { distance: 1, number: Nat.from_u64(2).pow(299) }
   expect found[300].rank == Rank { distance: 2, number: Nat.from_u64(3) }
 }
 
 test "a path that's 61 decisions away is found without trying the ways to it" {
   coverage = measured("function f\nguard -> out if0\nout\n{if_blocks(60)}", "trace t\nf:guard out")
-  expect closest(coverage, 2).map(it => "{it.rank.number} {it.rank.distance}") == ["1 61", "2 61"]
+  expect closest_of_all(coverage, 2).map(it => "{it.rank.number} {it.rank.distance}")
+    == ["1 61", "2 61"]
+}
+
+fn closest_with_rules(graph: Str, runs: Str, rules_text: Str, limit: Size) -> List<Suggestion> {
+  coverage = measured(graph, runs)
+  closest(coverage, Remaining(coverage.cut, rules.parse(program.parse(graph), rules_text)), limit)
+}
+
+test "with rules, the suggestions are the best of the paths that remain" (seed: u64) {
+  var rng = random.new(seed)
+  model = if rng.below(2) == 0 { wide_model(edit rng) } else { random_model(edit rng, 12) }
+  world = World { models: [model], calls: [model.successors.map(_ => [])] }
+  expansion = expand(world, 0, 0)
+  drawn = random_rules(world, edit rng, 1 + rng.below(6))
+  paths = expansion.model.paths()
+  is_kept = paths.map(path => first_line_met(drawn, expansion, path) is none)
+
+  // From a few of the paths that remain to nearly all are tested.
+  var runs = List<List<Int>>(), tested = List<Int>()
+  for _ in 0..rng.below(1 + rng.below(100)) {
+    run = model.random_run(edit rng)
+    taken = model.paths_taken(run).filter_map(path => model.paths().find(path))
+    if taken.all(number => is_kept[number]) {
+      runs.push(run)
+      tested += taken
+    }
+  }
+
+  best = model.ranked_untested(tested).filter(row => is_kept[row.number])
+  rules_text = rule_file(drawn).replace("f0", "f")
+  for limit in [1, 2, 3, 5, 8, 100] {
+    found = closest_with_rules(model.file(), model.trace_file(runs), rules_text, Size(limit))
+    expect found.map(
+      it => "{it.rank.distance} {it.rank.number} {it.nearest.map(n => "{n}") else "-1"}"
+    ) == best.first_items(limit).map(row => "{row.distance} {row.number} {row.nearest else -1}")
+  }
+}
+
+test "a path that the rules put far away is found without trying the ways to it" {
+  // After the ifs there's a short way out, which is ruled out, and a long one.
+  graph = """
+    function f
+    guard -> out if0
+    out
+    {if_blocks(60)} -> out long
+    long -> a b
+    a -> b
+    b -> out c
+    c
+    """
+
+  found = closest_with_rules(graph, "trace t\nf:guard out", "f if60->out", 2)
+  expect found.map(it => "{it.rank.number} {it.rank.distance}") == ["2 64", "3 64"]
 }
