@@ -4,12 +4,12 @@
 // a rule is called a stage, and rules that end alike share their stages. A stage is open at a node
 // if a path may be at that stage there and still finish it. The others can be forgotten, which is
 // what keeps the paths' states few.
-import bitset { BitSet }
 import ./cut_graph { CutGraph }
 import ./numbering { Node, Step }
 import ./rules { Mark, Rules, each_mark }
 
-// One edge's effect on a state, which is a set of slots: positions among a node's open stages.
+// One edge's effect on a state, which has a bit for each slot: a position among a node's open
+// stages.
 pub type Crossing {
   // The edge meets a whole rule by itself.
   is_barred: Bool = false,
@@ -17,41 +17,63 @@ pub type Crossing {
   finished: List<u32> = [],
   // The target's slots for the rules that it begins.
   begun: List<u32> = [],
-  // The slots that stay open, each with its slot at the target.
-  carried: List<(u32, u32)> = [],
+  // The slots that stay open.
+  carried: List<Run> = [],
+}
+
+// Slots in a row, which become those that start at `to`. Neither row passes the end of a word.
+data Run { from: u32, to: u32, size: u32 }
+
+fn Crossing.carry(edit self, from: u32, to: u32) {
+  if from % 64 != 0
+      and to % 64 != 0
+      and edit @carried.last() is some(run)
+      and run.from + run.size == from
+      and run.to + run.size == to {
+    run.size += 1
+  } else {
+    @carried.push(Run { from, to, size: 1 })
+  }
 }
 
 // Sets `after` to the state at the edge's target. Returns false if the edge rules the path out.
-pub fn Crossing.cross(self, before: BitSet, edit after: BitSet) -> Bool {
-  if @is_barred or @finished.any(slot => before.has(slot)) { return false }
-  after.clear()
-  for slot in @begun { after.add(slot) }
-  for (from, to) in @carried {
-    if before.has(from) { after.add(to) }
+pub fn Crossing.cross(self, before: [u64], edit after: [u64]) -> Bool {
+  if @is_barred or @finished.any(slot => bits(before, slot, 1) == 1) { return false }
+  after.fill(0)
+  for slot in @begun { after[slot / 64] |= u64(1) << (slot % 64) }
+  for run in @carried {
+    after[run.to / 64] |= bits(before, run.from, run.size) << (run.to % 64)
   }
 
   true
 }
 
-// Returns a Crossing for each arm of each node, or none if no rule applies to this graph.
-pub fn find(cut: CutGraph, rules: Rules) -> List<List<Crossing>>? {
+fn bits(state: [u64], first: u32, size: u32) -> u64 {
+  (state[first / 64] >> (first % 64)) & (u64.max_value() >> (64 - size))
+}
+
+// A node's number of open stages, and a Crossing for each of its arms.
+pub data Junction { slot_count: Size, crossings: List<Crossing> }
+
+// Returns a Junction for each node, or none if no rule applies to this graph.
+pub fn find(cut: CutGraph, rules: Rules) -> List<Junction>? {
   if rules.all.is_empty() { return none }
   stages = Stages(cut, rules)
   if stages.all.is_empty() { return none }
 
   // Edges lead to earlier nodes, so a target's open stages are known before they're needed.
-  var open = List<Set<Size>>(), crossings = List<List<Crossing>>()
+  var open = List<Set<Size>>(), junctions = List<Junction>()
   for node, Node { edges, .. } in cut.numbering.nodes {
     var open_here = Set<Size>(), arms = List<Crossing>()
     for arm, edge in edges {
       arms.push(stages.crossing(cut, Step { node, arm }, open[edge.target], edit open_here))
     }
 
+    junctions.push(Junction { slot_count: open_here.size, crossings: arms })
     open.push(open_here)
-    crossings.push(arms)
   }
 
-  crossings
+  junctions
 }
 
 // The mark that a path has to meet next, and the position of the stage after that, if there is one.
@@ -148,11 +170,7 @@ fn Stages.crossing(
     } else if time_at(step.node) <= opens_at {
       open.add(stage)
       from = u32(open.position(stage) else panic("it was just added"))
-      if to is some(slot) {
-        crossing.carried.push((from, slot))
-      } else {
-        crossing.finished.push(from)
-      }
+      if to is some(slot) { crossing.carry(from, slot) } else { crossing.finished.push(from) }
     }
   }
 

@@ -3,14 +3,11 @@
 // Paths that get to a node with the same rules partly met can go on in the same ways, so they share
 // a state there. A table for each node says what each of its arms does to each of its states.
 import big { Nat }
-import bitset { BitSet }
-import ./crossings { Crossing }
+import ./arrivals { Arrivals, State }
+import ./crossings { Junction }
 import ./cut_graph { CutGraph }
 import ./numbering { Numbering, Step }
 import ./rules { Rules }
-
-// A state's position among those of its node. Every path starts in state 0.
-pub type State = u16
 
 // Stands in a table for the state after an arm that only leads to paths that are ruled out.
 const barred = u16.max_value()
@@ -28,8 +25,8 @@ pub fn Remaining.all(numbering: Numbering) -> Remaining {
 
 pub fn Remaining.new(cut: CutGraph, rules: Rules) -> Remaining {
   numbering = cut.numbering
-  found = crossings.find(cut, rules) else return Remaining.all(numbering)
-  var remaining = tabulate(numbering, found)
+  junctions = crossings.find(cut, rules) else return Remaining.all(numbering)
+  var remaining = tabulate(numbering, junctions)
   remaining.bar_dead_ends(numbering)
   remaining
 }
@@ -98,40 +95,43 @@ fn Remaining.first_open(self, numbering: Numbering, from: Step, state: State) ->
   none
 }
 
-// Follows the states from the start, and counts the ways to get to each.
-fn tabulate(numbering: Numbering, found: [List<Crossing>]) -> Remaining {
-  var arrivals = List.filled_by(numbering.nodes.size, _ => Map<List<u64>, Nat>())
-  var tables = List<Table>(), count = Nat.zero(), states_before: Size = 0, after = BitSet()
-  arrivals[numbering.start()][after.key()] = Nat.from_u64(1)
-
-  // Edges lead to earlier nodes, so all the ways into a node are counted by the time it's reached.
-  for at, node in reverse numbering.nodes {
-    var states = List<(BitSet, Nat)>(), next = List<State>()
-    for (key, ways) in take replace(edit arrivals[at], Map()).into_list() {
-      if node.edges.is_empty() { count = count.add(ways) }
-      states.push((BitSet.of_words(key), ways))
-    }
-
-    next.reserve(node.edges.size * states.size)
-    for arm, edge in node.edges {
-      edit at_target = arrivals[edge.target]
-      for (before, ways) in states {
-        if not found[at][arm].cross(before, edit after) {
-          next.push(barred)
-          continue
-        }
-
-        state = at_target.position_or_insert(after.key(), Nat.zero())
-        at_target.value_at(state) = at_target.value_at(state).add(ways)
-        next.push(State(state))
-      }
-    }
-
-    tables.push(Table { states_before, state_count: states.size, next })
-    states_before += states.size
+// Follows the states from the start, and counts the paths that get to an end.
+fn tabulate(numbering: Numbering, junctions: [Junction]) -> Remaining {
+  nodes = numbering.nodes
+  var steps_into = List.filled(nodes.size, List<Step>())
+  for at, node in nodes {
+    for arm, edge in node.edges { steps_into[edge.target].push(Step { node: at, arm }) }
   }
 
-  tables.reverse()
+  var waiting = Map<Size, Arrivals>(), arms_left = nodes.map(node => node.edges.size)
+  var tables = List.filled(nodes.size, Table { states_before: 0, state_count: 0, next: [] })
+  var count = Nat.zero(), states_before: Size = 0
+
+  // Edges lead to earlier nodes, so a node's sources all have their states by the time it's
+  // reached. Taking all the edges into one node together keeps its states in the processor's cache.
+  for at, node in reverse nodes {
+    var arrivals = Arrivals(numbering, at, junctions[at].slot_count)
+    if at == numbering.start() { arrivals.add_start() }
+    for step in steps_into[at] {
+      edit table = tables[step.node]
+      first = step.arm * table.state_count
+      crossing = junctions[step.node].crossings[step.arm]
+      arrivals.add_edge(
+        waiting[step.node],
+        crossing,
+        edit table.next[first..first + table.state_count],
+      )
+      arms_left[step.node] -= 1
+      if arms_left[step.node] == 0 { _ = waiting.swap_remove(step.node) }
+    }
+
+    state_count = arrivals.state_count()
+    next = List.filled(node.edges.size * state_count, barred)
+    tables[at] = Table { states_before, state_count, next }
+    states_before += state_count
+    if node.edges.is_empty() { count = count.add(arrivals.total()) } else { waiting[at] = arrivals }
+  }
+
   Remaining { count, tables }
 }
 

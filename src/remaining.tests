@@ -71,3 +71,26 @@ test "a rule is forgotten once a path has passed the way to its early return" {
   expect count_of("function f\n{blocks.join("")}c200", 199, at => "t{at} out{at + 1}")
     == two_to_the(200).add(two_to_the(199))
 }
+
+test "the count is right with hundreds of rules open at once, and numbers of several limbs" (
+  seed: u64,
+) {
+  var rng = random.new(seed)
+
+  // Each of the first three ifs rules out some of the other 197.
+  others = List.filled_by(197, at => at + 3)
+  tied = List.filled_by(3, _ => others.filter(_ => rng.below(3) > 0))
+  var rules_text = "", expected = Nat.zero()
+  for first, later in tied {
+    for other in later { rules_text.add("f t{first} t{other}\n") }
+  }
+
+  for run in 0..8 {
+    free = others.count(
+      other => [0, 1, 2].all(first => (run >> first) & 1 == 0 or not tied[first].has(other))
+    )
+    expected = expected.add(two_to_the(free + 1))
+  }
+
+  expect cut_and_remaining(ifs(200), rules_text).1.count == expected
+}

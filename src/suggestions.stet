@@ -4,9 +4,10 @@
 // doesn't. There may be far too many paths to list, so each tested path guides a best-first search,
 // which stops once it can't improve on what has been found.
 import big { Nat }
+import ./arrivals { State }
 import ./coverage { Coverage }
 import ./numbering { Numbering, Step, numbers_have_no_gaps, offsets_rise }
-import ./remaining { Remaining, State }
+import ./remaining { Remaining }
 import ./walks { Walk, finished_paths }
 
 // Closer paths rank first, and then those with lower numbers.
