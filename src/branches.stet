@@ -24,7 +24,7 @@ pub fn ranked(cut: CutGraph) -> List<Branch> {
       if arm.compare(largest_arm) > 0 { largest_arm = arm }
     }
 
-    if node.edges.size > 1 and cut.places[at] is :block(block, _) {
+    if node.edges.size > 1 and cut.places[at] is :block(block) {
       by_other_arms = ways.mul(difference(node.path_count, largest_arm))
       paths_without = difference(cut.numbering.path_count(), by_other_arms)
       branches.push(Branch { block, arm_count: node.edges.size, paths_without })

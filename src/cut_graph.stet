@@ -4,7 +4,7 @@
 // is a loop's header. A path starts at the entry, or at a header just after a back edge. It ends by
 // returning, or by taking a back edge.
 import big { Nat }
-import ./flow { FlowBlock, Origin, Search, is_rising }
+import ./flow { FlowBlock, Search, is_rising }
 import ./numbering { Node, Numbering, Step, offset_sum }
 import ./program { entry }
 
@@ -13,9 +13,13 @@ pub type Place =
   // Its first arm leads to the entry, and the others to the loops' headers.
   | start
   // It has the same arms as the block has.
-  | block(name: Text, origin: Origin)
+  | block(name: Text)
   // The end that the back edges to one header lead to. The next path begins with `start_arm`.
   | back_to(header: Text, start_arm: Size)
+
+// The block of the graph file that a block is a copy of, or a part of one. The blocks of one
+// expanded call have the same `instance`, which no others in the expansion have.
+pub data Origin { instance: Size, function: Size, block: Size }
 
 // `places` has an item for each of the numbering's nodes. An edge has to lead to an earlier node.
 // So the back edges' ends come first, one for each of `headers`, then the blocks in the order that
@@ -23,6 +27,8 @@ pub type Place =
 pub type CutGraph {
   pub readonly numbering: Numbering,
   pub readonly places: List<Place>,
+  // Empty, or each node's origin but the start's. A back edge's end has its header's.
+  pub readonly origins: List<Origin>,
   pub readonly unreachable: List<Text>,
   pub readonly search: ProofOnly<Search>,
   pub readonly headers: ProofOnly<List<Size>>,
@@ -44,9 +50,8 @@ pub type CutGraph {
 
   // Each block in reach keeps its name and its arms. An arm is cut exactly if it's a back edge.
   claim every position, block in @search.order {
-    @places[@headers.size + position] is :block(name, origin)
+    @places[@headers.size + position] is :block(name)
       and name == @search.blocks[block].name
-      and origin == @search.blocks[block].origin
       and has_arms(@search, @headers, block, targets_of(@numbering.nodes[@headers.size + position]))
   }
 
@@ -54,7 +59,8 @@ pub type CutGraph {
   claim @places[@places.size - 1] is :start
     and has_starts(@search, @headers, targets_of(@numbering.nodes[@places.size - 1]))
 
-pub fn CutGraph.new(blocks: [FlowBlock]) -> CutGraph {
+// `origins` is empty, or has an item for each block.
+pub fn CutGraph.new(blocks: [FlowBlock], origins: [Origin]) -> CutGraph {
   require blocks.size > 0
   claim result.search.blocks == blocks
 
@@ -76,16 +82,15 @@ pub fn CutGraph.new(blocks: [FlowBlock]) -> CutGraph {
     }
 
     invariant every position in 0..done {
-      places[headers.size + position] is :block(name, origin)
+      places[headers.size + position] is :block(name)
         and name == blocks[search.order[position]].name
-        and origin == blocks[search.order[position]].origin
     }
 
     invariant every position in 0..done {
       has_arms(search, headers, search.order[position], successors[headers.size + position])
     }
 
-    places.push(:block(blocks[block].name, blocks[block].origin))
+    places.push(:block(blocks[block].name))
     successors.push(blocks[block].successors.map(next => cut_edge(search, headers, block, next)))
   }
 
@@ -103,10 +108,15 @@ pub fn CutGraph.new(blocks: [FlowBlock]) -> CutGraph {
   CutGraph {
     numbering,
     places,
+    origins: node_origins(search, headers, origins),
     unreachable,
     search: proof_only(search),
     headers: proof_only(headers),
   }
+}
+
+fn node_origins(search: Search, headers: [Size], origins: [Origin]) -> List<Origin> {
+  if origins.is_empty() { [] } else { (headers + search.order).map(block => origins[block]) }
 }
 
 // The node that the edge from `block` to `next` leads to once loops are cut.
@@ -139,19 +149,10 @@ pub fn CutGraph.number_of(self, path: [Step]) -> Nat {
   @numbering.encode(path) else panic("a walk splits into whole paths")
 }
 
-// The origin of a node's block, or of the header that a back edge's end stands for.
-pub fn CutGraph.origin(self, node: Size) -> Origin {
-  match @places[node] {
-    :block(_, origin) => origin
-    :back_to(_, arm) => @origin(@numbering.edge(Step { node: @numbering.start(), arm }).target)
-    :start => panic("the start stands for no block")
-  }
-}
-
 // Names what a step leads to.
 fn CutGraph.describe_arm(self, step: Step) -> Text {
   match @places[@numbering.edge(step).target] {
-    :block(name, _) => if step.node == @numbering.start() and step.arm > 0 {
+    :block(name) => if step.node == @numbering.start() and step.arm > 0 {
       "(again) {name}"
     } else {
       name
@@ -163,7 +164,7 @@ fn CutGraph.describe_arm(self, step: Step) -> Text {
 
 // Names the edge that a step takes, as in "check -> body".
 pub fn CutGraph.describe_step(self, step: Step) -> Text {
-  from = if @places[step.node] is :block(name, _) { name[..] } else { "(start)" }
+  from = if @places[step.node] is :block(name) { name[..] } else { "(start)" }
   "{from} -> {@describe_arm(step)}"
 }
 
@@ -254,7 +255,7 @@ pub proof fn keeps_arm(cut: CutGraph, block: Size, arm: Size) {
   require cut.node(block) >= 0
 
   claim cut.headers.size <= cut.node(block) < nodes.size - 1
-  claim cut.places[cut.node(block)] is :block(_, _)
+  claim cut.places[cut.node(block)] is :block(_)
   claim nodes[cut.node(block)].edges.size == cut.search.blocks[block].successors.size
   claim if cut.search.blocks[block].successors.get(arm) is some(next) {
     target = nodes[cut.node(block)].edges[arm].target
@@ -265,7 +266,7 @@ pub proof fn keeps_arm(cut: CutGraph, block: Size, arm: Size) {
           and start_arm > 0
           and nodes[nodes.size - 1].edges.get(start_arm)?.target == cut.node(next)
       } else {
-        target == cut.node(next) and cut.places[target] is :block(_, _)
+        target == cut.node(next) and cut.places[target] is :block(_)
       }
   }
 }

@@ -4,7 +4,7 @@ import ./ruling { ModelRule, first_disproof, rule_file }
 import ./world { World }
 
 fn outcome(graph_file: Str, trace_file: Str, rules_text: Str, depth: u8) -> Text {
-  inlined = Inlined { program: program.parse(graph_file), depth }
+  inlined = Inlined { program: program.parse(graph_file), depth, keeps_origins: true }
   parsed = rules.parse(inlined.program, rules_text)
   var checker = Checker(inlined, parsed)
   {

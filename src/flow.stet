@@ -1,12 +1,8 @@
 // Searches a function's blocks depth first, to find those in reach and the edges that close loops.
 import ./program { entry }
 
-// The block of the graph file that a block is a copy of, or a part of one. The blocks of one
-// expanded call have the same `instance`, which no others in the expansion have.
-pub data Origin { instance: Size, function: Size, block: Size }
-
 // `successors` are positions in a list of these, whose first is the entry.
-pub data FlowBlock { name: Text, origin: Origin, successors: List<Size> }
+pub data FlowBlock { name: Text, successors: List<Size> }
 
 // `order` has the blocks in reach, in the order that the search finished them, and `rank` has each
 // block's position there. A block's route is the blocks that the search was inside when it got

@@ -2,15 +2,16 @@
 //
 // When block `b` calls `f`, the copy of f's block `x` is named `b/f:x`, and what's left of `b`
 // after its first call is a block named `b+1`.
-import ./cut_graph { CutGraph }
-import ./flow { FlowBlock, Origin }
+import ./cut_graph { CutGraph, Origin }
+import ./flow { FlowBlock }
 import ./program { Function, Program, entry }
 import ./size_limit { added_blocks, added_by_call, max_added_blocks }
 import ./traces { Call, Trace }
 import ./walks { Walk }
 
 // A program whose calls are expanded `depth` levels deep. With 0, each function stands alone.
-pub data Inlined { program: Program, depth: u8 }
+// Rules need each block's origin, which nothing else should pay for.
+pub data Inlined { program: Program, depth: u8, keeps_origins: Bool = false }
 
 // `enclosing` is the function that's being numbered, and those that are expanded around the call.
 // A recursive call is left alone, since expanding it would never end.
@@ -43,9 +44,9 @@ pub fn Inlined.cut(self, function: Size) -> CutGraph {
     is_copy(result.search.blocks, @program.functions.value_at(function))
   }
 
-  var blocks = List<FlowBlock>()
-  @add_copy([function], "", [], edit blocks)
-  CutGraph(blocks)
+  var blocks = List<FlowBlock>(), origins = List<Origin>()
+  @add_copy([function], "", [], edit blocks, edit origins)
+  CutGraph(blocks, origins)
 }
 
 // Adds a copy of the last of `enclosing`, entry first. Where it would return, it goes to
@@ -56,6 +57,7 @@ fn Inlined.add_copy(
   prefix: Str,
   on_return: [Size],
   edit blocks: List<FlowBlock>,
+  edit origins: List<Origin>,
 ) {
   spec is_alone = @depth == 0 and (old blocks).is_empty() and prefix == "" and on_return.is_empty()
   spec level = enclosing.size - 1
@@ -77,9 +79,14 @@ fn Inlined.add_copy(
       every at, block in blocks { block.name == function.blocks.entry_list()[at].key }
     }
 
-    name = prefix + @quoted(function.name(position))
-    origin = Origin { instance: first, function: enclosing[enclosing.size - 1], block: position }
-    blocks.push(FlowBlock { name, origin, successors: [] })
+    blocks.push(FlowBlock { name: prefix + @quoted(function.name(position)), successors: [] })
+    if @keeps_origins {
+      origins.push(Origin {
+        instance: first,
+        function: enclosing[enclosing.size - 1],
+        block: position,
+      })
+    }
   }
 
   spec var calls_done: List<Size> = []
@@ -102,10 +109,16 @@ fn Inlined.add_copy(
       name = prefix + @quoted(function.name(position))
       site = if calls_before == 0 { copy name } else { "{name}+{calls_before}" }
       next_part = blocks.size
-      origin = blocks[part].origin
-      blocks.push(FlowBlock { name: "{name}+{calls_before + 1}", origin, successors: [] })
+      blocks.push(FlowBlock { name: "{name}+{calls_before + 1}", successors: [] })
+      if @keeps_origins { origins.push(origins[part]) }
       blocks[part].successors = [blocks.size + entry]
-      @add_copy(enclosing + [callee], "{site}/{@program.name(callee)}:", [next_part], edit blocks)
+      @add_copy(
+        enclosing + [callee],
+        "{site}/{@program.name(callee)}:",
+        [next_part],
+        edit blocks,
+        edit origins,
+      )
       part = next_part
     }
 

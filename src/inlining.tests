@@ -95,7 +95,7 @@ test "no two blocks are named alike, whatever the names in the file" {
   cut = Inlined { program: program.parse(graph), depth: u8(each(1, 2)) }.cut(0)
   var names = Set<Text>(), repeated = List<Text>()
   for place in cut.places {
-    if place is :block(name, _) and not names.add(name) { repeated.push(name) }
+    if place is :block(name) and not names.add(name) { repeated.push(name) }
   }
 
   expect repeated == []

@@ -310,7 +310,7 @@ fn run(options: Options, print: fn([u8]) fails io.Error) {
   }
 
   rules = if options.rules is some(file) { read_rules(program, file) } else { Rules([]) }
-  inlined = Inlined { program, depth: options.depth }
+  inlined = Inlined { program, depth: options.depth, keeps_origins: not rules.all.is_empty() }
   carry_out(inlined, rules, options.command, print) catch Disproof(disproof) {
     file = options.rules else panic("a rule comes from a rules file")
     message = "this happens in trace {disproof.trace_name}"

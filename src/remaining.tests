@@ -6,7 +6,7 @@ import ./ruling { first_line_met, random_rules, rule_file }
 import ./world { World, random_world }
 
 fn cut_and_remaining(graph: Str, rules_text: Str, depth: u8 = 0) -> (CutGraph, Remaining) {
-  inlined = Inlined { program: program.parse(graph), depth }
+  inlined = Inlined { program: program.parse(graph), depth, keeps_origins: true }
   cut = inlined.cut(0)
   remaining = Remaining(cut, rules.parse(inlined.program, rules_text))
   (cut, remaining)

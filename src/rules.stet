@@ -2,8 +2,7 @@
 //
 //     checkout member ship->courier
 //     checkout (again) add
-import ./cut_graph { CutGraph }
-import ./flow { Origin }
+import ./cut_graph { CutGraph, Origin }
 import ./lines { Mistake }
 import ./numbering { Step }
 import ./program { Program }
@@ -17,12 +16,14 @@ pub data Rule { line: Int, function: Size, items: List<Item> } where items.size 
 // An item that a path meets, in one copy of a function.
 pub data Mark { instance: Size, function: Size, item: Item }
 
-// Passes on what a path meets by taking this step, in the order that it meets them.
+// Passes on what a path meets by taking this step, in the order that it meets them. The graph has
+// to have kept its origins.
 pub fn each_mark(cut: CutGraph, step: Step, on_mark: fn(Mark)) {
   target = cut.numbering.edge(step).target
-  Origin { instance, function, block } = cut.origin(target)
-  if cut.places[step.node] is :block(_, from) {
+  Origin { instance, function, block } = cut.origins[target]
+  if step.node != cut.numbering.start() {
     // An edge into a copy or out of one isn't an edge of either function.
+    from = cut.origins[step.node]
     if from.instance == instance {
       on_mark(Mark { instance, function, item: :edge(from.block, block) })
     }
@@ -30,9 +31,7 @@ pub fn each_mark(cut: CutGraph, step: Step, on_mark: fn(Mark)) {
     on_mark(Mark { instance, function, item: :again })
   }
 
-  if cut.places[target] is :block(_, _) {
-    on_mark(Mark { instance, function, item: :block(block) })
-  }
+  if cut.places[target] is :block(_) { on_mark(Mark { instance, function, item: :block(block) }) }
 }
 
 // `all` is in the file's order. `filed` has each rule's position there, under its function and just

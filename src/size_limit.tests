@@ -25,7 +25,7 @@ test "the blocks that are counted are just those that expanding makes" (seed: u6
   parsed = program.parse(tangled_world(edit rng, 1 + rng.below(6), 4).file())
   depth = u8(rng.below(5))
   cut = Inlined { program: parsed, depth }.cut(0)
-  made = cut.places.count(place => place is :block(_, _)) + cut.unreachable.size
+  made = cut.places.count(place => place is :block(_)) + cut.unreachable.size
   added = made - parsed.function(0).blocks.size
   expect find_excess(parsed, [0], depth, added) is none
   if added > 0 {

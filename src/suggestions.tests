@@ -11,7 +11,7 @@ import ./world { World }
 
 fn measured(graph: Str, runs: Str) -> Coverage {
   parsed = program.parse(graph)
-  var coverage = Coverage(Inlined { program: parsed, depth: 0 }.cut(0))
+  var coverage = Coverage(Inlined { program: parsed, depth: 0, keeps_origins: true }.cut(0))
   traces.parse(parsed, runs, trace => coverage.record(trace.calls[0].walk, trace.name))
   coverage
 }
