@@ -33,18 +33,43 @@ pub fn Remaining.new(cut: CutGraph, rules: Rules) -> Remaining {
 
 pub fn Remaining.has_rules(self) -> Bool { not @tables.is_empty() }
 
-pub fn Remaining.state_count(self, node: Size) -> Size {
-  if @tables.is_empty() { 1 } else { @tables[node].state_count }
-}
-
-// A position for each state of each node, in a list of `position_count` items.
+// A position for each state of each node.
 pub fn Remaining.position(self, node: Size, state: State) -> Size {
   if @tables.is_empty() { node } else { @tables[node].states_before + state }
 }
 
-pub fn Remaining.position_count(self, numbering: Numbering) -> Size {
-  table = @tables.first() else return numbering.nodes.size
-  table.states_before + table.state_count
+// Returns, at each state's position, the least that the rest of a path that remains can cost.
+pub fn Remaining.least_costs(self, numbering: Numbering, cost_of: fn(Step) -> Int) -> List<Int> {
+  size = if @tables.first() is some(last) {
+    last.states_before + last.state_count
+  } else {
+    numbering.nodes.size
+  }
+
+  var costs = List.filled(size, Int.max_value())
+  for at, node in numbering.nodes {
+    if @tables.is_empty() {
+      if node.edges.is_empty() { costs[at] = 0 }
+      for arm, edge in node.edges {
+        costs[at] = min(costs[at], cost_of(Step { node: at, arm }) + costs[edge.target])
+      }
+
+      continue
+    }
+
+    Table { states_before: first, state_count, next } = @tables[at]
+    if node.edges.is_empty() { costs[first..][..state_count].fill(0) }
+    for arm, edge in node.edges {
+      cost = cost_of(Step { node: at, arm })
+      first_after = @tables[edge.target].states_before
+      for state, after in next[arm * state_count..][..state_count] {
+        if after == barred { continue }
+        costs[first + state] = min(costs[first + state], cost + costs[first_after + after])
+      }
+    }
+  }
+
+  costs
 }
 
 // The state after a step, or none if no path that remains goes on that way.

@@ -167,25 +167,11 @@ fn Guide.new(numbering: Numbering, number: Nat?) -> Guide {
 // This visits the whole graph, but without it a search would try every shorter series of detours
 // before it got to a distant path.
 fn Guide.look_ahead(edit self, numbering: Numbering, remaining: Remaining) {
-  var costs = List.filled(remaining.position_count(numbering), Int.max_value())
-  var own_arms: List<Size?> = List.filled(numbering.nodes.size, none)
-  for node, arm in @arms { own_arms[node] = arm }
-  for at, node in numbering.nodes {
-    first = remaining.position(at, 0)
-    state_count = remaining.state_count(at)
-    if node.edges.is_empty() { costs[first..first + state_count].fill(0) }
-    for arm, edge in node.edges {
-      step = Step { node: at, arm }
-      cost = if numbering.is_decision(step) and own_arms[at] != arm { 1 } else { 0 }
-      for state in 0..state_count {
-        next = remaining.after(step, State(state)) else continue
-        ahead = costs[remaining.position(edge.target, next)]
-        costs[first + state] = min(costs[first + state], cost + ahead)
-      }
-    }
-  }
-
-  @least_costs = costs
+  var own_arms: List<u32?> = List.filled(numbering.nodes.size, none)
+  for node, arm in @arms { own_arms[node] = u32(arm) }
+  @least_costs = remaining.least_costs(numbering, step => {
+    if numbering.is_decision(step) and own_arms[step.node] != u32(step.arm) { 1 } else { 0 }
+  })
 }
 
 // No way from the node to an end makes fewer new decisions than this.
