@@ -3,6 +3,7 @@
 // Ten rules on 500 blocks that all lead to each other take over 100 million turns of the loop in
 // `add_edge`. So it allocates nothing for a state that's been seen, and avoids hashing a small one.
 import big { Nat }
+import ./budget { Budget, TooTangled, max_states }
 import ./crossings { Crossing }
 import ./numbering { Numbering }
 
@@ -35,29 +36,48 @@ pub fn Arrivals.new(numbering: Numbering, node: Size, slot_count: Size) -> Arriv
 
 pub fn Arrivals.state_count(self) -> Size { @states.size }
 
+fn Arrivals.bytes_per_state(self) -> Int { 80 + 8 * (@word_count + @limb_count) }
+
+// What these hold of the budget.
+pub fn Arrivals.bytes(self) -> Int { @states.size * @bytes_per_state() }
+
 // Adds the one path that hasn't taken a step yet.
-pub fn Arrivals.add_start(edit self) {
-  state = @find_or_add(List.filled(@word_count, 0))
+pub fn Arrivals.add_start(edit self, edit budget: Budget) {
+  state = @find_or_add(List.filled(@word_count, 0), edit budget)
   @ways[state * @limb_count] = 1
 }
 
 // Adds the paths that come from `source` by one edge. For each of the source's states that the edge
 // doesn't rule out, it sets an item of `row` to the state here.
-pub fn Arrivals.add_edge(edit self, source: Arrivals, crossing: Crossing, edit row: [State]) {
+pub fn Arrivals.add_edge(
+  edit self,
+  source: Arrivals,
+  crossing: Crossing,
+  edit row: [State],
+  edit budget: Budget,
+) {
+  // The row has paid for one step for each state, which covers a small one.
+  extra_steps = (crossing.size() + @word_count + @limb_count) / 32
+    + if @indexed.is_empty() { 3 } else { 0 }
+  budget.spend(extra_steps * source.states.size)
+
   var bits = List.filled(@word_count, u64(0))
   for before in 0..source.states.size {
     if not crossing.cross(source.states.key_at(before), edit bits) { continue }
-    state = @find_or_add(bits)
+    state = @find_or_add(bits, edit budget)
     ways = source.ways[before * source.limb_count..][..source.limb_count]
     add_limbs(edit @ways[state * @limb_count..][..@limb_count], ways)
     row[before] = state
   }
 }
 
-fn Arrivals.find_or_add(edit self, bits: [u64]) -> State {
+fn Arrivals.find_or_add(edit self, bits: [u64], edit budget: Budget) -> State {
   if not @indexed.is_empty() and @indexed[Int(bits[0])] is some(state) { return state }
   if @states.position(bits) is some(state) { return State(state) }
 
+  if @states.size == max_states { fail TooTangled {} }
+  budget.spend(@bytes_per_state() / 8)
+  budget.hold(@bytes_per_state())
   state = State(@states.size)
   @states.add(bits)
   @ways.grow_by(@limb_count, 0)

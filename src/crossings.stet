@@ -4,9 +4,17 @@
 // a rule is called a stage, and rules that end alike share their stages. A stage is open at a node
 // if a path may be at that stage there and still finish it. The others can be forgotten, which is
 // what keeps the paths' states few.
+import ./budget { Budget }
 import ./cut_graph { CutGraph }
 import ./numbering { Node, Step }
 import ./rules { Mark, Rules, each_mark }
+
+// Roughly what these cost.
+const steps_per_item = 20
+const steps_per_candidate = 2
+const bytes_per_stage = 200
+const bytes_per_slot = 32
+const bytes_per_run = 16
 
 // One edge's effect on a state, which has a bit for each slot: a position among a node's open
 // stages.
@@ -36,6 +44,8 @@ fn Crossing.carry(edit self, from: u32, to: u32) {
   }
 }
 
+pub fn Crossing.size(self) -> Int { @finished.size + @begun.size + @carried.size }
+
 // Sets `after` to the state at the edge's target. Returns false if the edge rules the path out.
 pub fn Crossing.cross(self, before: [u64], edit after: [u64]) -> Bool {
   if @is_barred or @finished.any(slot => bits(before, slot, 1) == 1) { return false }
@@ -56,9 +66,9 @@ fn bits(state: [u64], first: u32, size: u32) -> u64 {
 pub data Junction { slot_count: Size, crossings: List<Crossing> }
 
 // Returns a Junction for each node, or none if no rule applies to this graph.
-pub fn find(cut: CutGraph, rules: Rules) -> List<Junction>? {
+pub fn find(cut: CutGraph, rules: Rules, edit budget: Budget) -> List<Junction>? {
   if rules.all.is_empty() { return none }
-  stages = Stages(cut, rules)
+  stages = Stages(cut, rules, edit budget)
   if stages.all.is_empty() { return none }
 
   // Edges lead to earlier nodes, so a target's open stages are known before they're needed.
@@ -66,9 +76,12 @@ pub fn find(cut: CutGraph, rules: Rules) -> List<Junction>? {
   for node, Node { edges, .. } in cut.numbering.nodes {
     var open_here = Set<Size>(), arms = List<Crossing>()
     for arm, edge in edges {
-      arms.push(stages.crossing(cut, Step { node, arm }, open[edge.target], edit open_here))
+      arms.push(
+        stages.crossing(cut, Step { node, arm }, open[edge.target], edit open_here, edit budget)
+      )
     }
 
+    budget.hold(bytes_per_slot * open_here.size)
     junctions.push(Junction { slot_count: open_here.size, crossings: arms })
     open.push(open_here)
   }
@@ -86,13 +99,16 @@ data StageUse { is_whole: Bool = false, opens_at: Int = -1 }
 // `awaiting` has the positions of each mark's stages.
 type Stages { all: Map<Stage, StageUse> = Map(), awaiting: Map<Mark, List<Size>> = Map() }
 
-fn Stages.new(cut: CutGraph, rules: Rules) -> Stages {
+fn Stages.new(cut: CutGraph, rules: Rules, edit budget: Budget) -> Stages {
   times = times_met(cut)
   var stages = Stages {}
   for filed_under, _ in times {
     for rule in rules.filed_under(filed_under) {
       marks = rules.all[rule].items.map(item => Mark { ..filed_under, item })
-      if marks.all(mark => times.has(mark)) { stages.add_rule(marks, times) }
+      stages_before = stages.all.size
+      if may_meet_all(marks, times) { stages.add_rule(marks, times) }
+      budget.spend(steps_per_item * marks.size)
+      budget.hold(bytes_per_stage * (stages.all.size - stages_before))
     }
   }
 
@@ -120,6 +136,11 @@ fn times_met(cut: CutGraph) -> Map<Mark, Int> {
   }
 
   times
+}
+
+// False if a mark is out of reach, or two are edges from the same block.
+fn may_meet_all(marks: [Mark], times: Map<Mark, Int>) -> Bool {
+  Set.of(marks.filter_map(mark => times.get(mark))).size == marks.size
 }
 
 fn Stages.add_rule(edit self, marks: [Mark], times: Map<Mark, Int>) {
@@ -153,6 +174,7 @@ fn Stages.crossing(
   step: Step,
   open_after: Set<Size>,
   edit open: Set<Size>,
+  edit budget: Budget,
 ) -> Crossing {
   var marks = List<Mark>(), candidates = open_after.keys(), crossing = Crossing {}
   each_mark(cut, step, mark => {
@@ -174,5 +196,7 @@ fn Stages.crossing(
     }
   }
 
+  budget.spend(steps_per_candidate * candidates.size)
+  budget.hold(bytes_per_run * crossing.size())
   crossing
 }

@@ -4,6 +4,7 @@ import big { Nat }
 import cli
 import io
 import system
+import ./budget { TooTangled }
 import ./coverage { Coverage }
 import ./cut_graph { CutGraph }
 import ./disproof { Checker, Disproof }
@@ -157,8 +158,16 @@ fn measure_recorded(inlined: Inlined, function: Size, recording: Recording) -> C
   coverage
 }
 
+// Only call this once the traces are read, since a mistake in one is reported in place of a
+// refusal.
+fn find_remaining(name: Str, cut: CutGraph, rules: Rules) -> Remaining {
+  Remaining(cut, rules) catch TooTangled(_) {
+    fail Failure.bad_argument("the rules are too tangled to count the paths of {name}")
+  }
+}
+
 fn section(name: Str, coverage: Coverage, rules: Rules, top: Size) -> Section {
-  Section(name, coverage, Remaining(coverage.cut, rules), top)
+  Section(name, coverage, find_remaining(name, coverage.cut, rules), top)
 }
 
 fn report_on(
@@ -211,7 +220,12 @@ fn list(
   coverages = measure(inlined, rules, [function], files)
   coverage = coverages.value_at(0)
   numbering = coverage.cut.numbering
-  shown = if files.is_empty() { Remaining.all(numbering) } else { Remaining(coverage.cut, rules) }
+  shown = if files.is_empty() {
+    Remaining.all(numbering)
+  } else {
+    find_remaining(name, coverage.cut, rules)
+  }
+
   while shown.first_from(numbering, from) is some(number) {
     if not coverage.tested.has(number) {
       if listed == listing.limit {

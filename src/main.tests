@@ -927,3 +927,44 @@ test "each path is just one of tested, untested and ruled out, as in the model" 
     expect whole.cut_text("\nIn all, ").0 == sections.join("\n")
   })
 }
+
+// In f, each of 20 ifs is tied to one that comes 20 later. `main` calls f, and `other` doesn't.
+fn with_tangled_rules(scene: fn()) {
+  blocks = List.filled_by(40, at => "c{at} -> t{at} c{at + 1}\nt{at} -> c{at + 1}\n").join("")
+  graph_file = "function other\na\nfunction main\na calls f\nfunction f\n{blocks}c40"
+  with_rules(graph_file, "", List.filled_by(20, at => "f t{at} t{at + 20}\n").join(""), scene)
+}
+
+test "rules that are too tangled are refused by the commands that have to count them"
+    with scenarios {
+  with_tangled_rules(() => {
+    (command, function) = each(
+      ("report graph", "f"),
+      ("untested graph f runs", "f"),
+      ("report graph --inline 1", "main"),
+    )
+    expect run_command("{command} --never rules")
+      == refused(2, "the rules are too tangled to count the paths of {function}")
+  })
+}
+
+test "tangled rules don't stop the commands that don't count them" with scenarios {
+  with_tangled_rules(() => {
+    expect run_command("report graph -f main -n 0 --never rules")
+      == printed(["main: 0 of 1 path tested (0.00%)"])
+    expect run_command("decode graph f 0 --never rules").stdout
+      .ends_with("  # ruled out by line 1\n")
+    expect run_command("list graph f -n 1 --never rules").stdout
+      .ends_with("  # ruled out by line 1\n")
+    expect run_command("encode graph runs --never rules") == printed([])
+  })
+}
+
+test "a mistake in a trace is reported in place of tangled rules" with scenarios {
+  with_tangled_rules(() => {
+    write_file("runs", "trace wrong\nother:a a")
+    command = each("report graph", "untested graph f")
+    expect run_command("{command} runs --never rules --inline {each(0, 1)}")
+      == refused(1, "runs:2: trace wrong: a comes after other has returned")
+  })
+}

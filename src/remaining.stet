@@ -4,6 +4,7 @@
 // a state there. A table for each node says what each of its arms does to each of its states.
 import big { Nat }
 import ./arrivals { Arrivals, State }
+import ./budget { Budget }
 import ./crossings { Junction }
 import ./cut_graph { CutGraph }
 import ./numbering { Numbering, Step }
@@ -23,10 +24,12 @@ pub fn Remaining.all(numbering: Numbering) -> Remaining {
   Remaining { count: numbering.path_count(), tables: [] }
 }
 
-pub fn Remaining.new(cut: CutGraph, rules: Rules) -> Remaining {
+// Fails with TooTangled if counting would go over the budget.
+pub fn Remaining.new(cut: CutGraph, rules: Rules, limits: Budget = Budget {}) -> Remaining {
+  var budget = copy limits
   numbering = cut.numbering
-  junctions = crossings.find(cut, rules) else return Remaining.all(numbering)
-  var remaining = tabulate(numbering, junctions)
+  junctions = crossings.find(cut, rules, edit budget) else return Remaining.all(numbering)
+  var remaining = tabulate(numbering, junctions, edit budget)
   remaining.bar_dead_ends(numbering)
   remaining
 }
@@ -121,7 +124,7 @@ fn Remaining.first_open(self, numbering: Numbering, from: Step, state: State) ->
 }
 
 // Follows the states from the start, and counts the paths that get to an end.
-fn tabulate(numbering: Numbering, junctions: [Junction]) -> Remaining {
+fn tabulate(numbering: Numbering, junctions: [Junction], edit budget: Budget) -> Remaining {
   nodes = numbering.nodes
   var steps_into = List.filled(nodes.size, List<Step>())
   for at, node in nodes {
@@ -136,25 +139,31 @@ fn tabulate(numbering: Numbering, junctions: [Junction]) -> Remaining {
   // reached. Taking all the edges into one node together keeps its states in the processor's cache.
   for at, node in reverse nodes {
     var arrivals = Arrivals(numbering, at, junctions[at].slot_count)
-    if at == numbering.start() { arrivals.add_start() }
+    if at == numbering.start() { arrivals.add_start(edit budget) }
     for step in steps_into[at] {
       edit table = tables[step.node]
       first = step.arm * table.state_count
       crossing = junctions[step.node].crossings[step.arm]
-      arrivals.add_edge(
-        waiting[step.node],
-        crossing,
-        edit table.next[first..first + table.state_count],
-      )
+      edit row = table.next[first..first + table.state_count]
+      arrivals.add_edge(waiting[step.node], crossing, edit row, edit budget)
       arms_left[step.node] -= 1
-      if arms_left[step.node] == 0 { _ = waiting.swap_remove(step.node) }
+      if arms_left[step.node] == 0 {
+        budget.release(waiting[step.node].bytes())
+        _ = waiting.swap_remove(step.node)
+      }
     }
 
     state_count = arrivals.state_count()
+    budget.spend(node.edges.size * state_count)
     next = List.filled(node.edges.size * state_count, barred)
     tables[at] = Table { states_before, state_count, next }
     states_before += state_count
-    if node.edges.is_empty() { count = count.add(arrivals.total()) } else { waiting[at] = arrivals }
+    if node.edges.is_empty() {
+      count = count.add(arrivals.total())
+      budget.release(arrivals.bytes())
+    } else {
+      waiting[at] = arrivals
+    }
   }
 
   Remaining { count, tables }

@@ -94,3 +94,15 @@ test "the count is right with hundreds of rules open at once, and numbers of sev
 
   expect cut_and_remaining(ifs(200), rules_text).1.count == expected
 }
+
+test "counting stops at whichever part of its budget runs out" {
+  inlined = Inlined { program: program.parse(ifs(20)), depth: 0, keeps_origins: true }
+  crossed = rules.parse(inlined.program, List.filled_by(8, at => "f t{at} t{at + 12}\n").join(""))
+  cut = inlined.cut(0)
+  expect Remaining(cut, crossed, Budget { steps_left: 10_000 }) fails budget.TooTangled {}
+  expect Remaining(cut, crossed, Budget { bytes_left: 50_000 }) fails budget.TooTangled {}
+
+  // That's less memory than all the states take together.
+  enough = Budget { steps_left: 100_000, bytes_left: 100_000 }
+  expect Remaining(cut, crossed, enough).count == Nat.from_u64(3).pow(8).shl(5)
+}
