@@ -110,3 +110,9 @@ fn add_limbs(edit sum: [u64], other: [u64]) {
     at += 1
   }
 }
+
+test "a carry runs through as many limbs as it has to" {
+  var sum: List<u64> = [u64.max_value(), u64.max_value(), u64.max_value(), 7]
+  add_limbs(edit sum, [2])
+  expect sum == [1, 0, 0, 8]
+}

@@ -7,7 +7,7 @@
 import ./budget { Budget }
 import ./cut_graph { CutGraph }
 import ./numbering { Node, Step }
-import ./rules { Mark, Rules, each_mark }
+import ./rules { Mark, Rules, marks_of }
 
 // Roughly what these cost.
 const steps_per_item = 20
@@ -127,11 +127,11 @@ fn times_met(cut: CutGraph) -> Map<Mark, Int> {
   var times = Map<Mark, Int>()
   for node, Node { edges, .. } in cut.numbering.nodes {
     for arm, edge in edges {
-      each_mark(cut, Step { node, arm }, mark => {
+      for mark in marks_of(cut, Step { node, arm }) {
         time = if mark.item is :block(_) { time_at(edge.target) } else { time_at(node) - 1 }
         edit first = times.get_or_insert(mark, time)
         first = max(first, time)
-      })
+      }
     }
   }
 
@@ -176,11 +176,11 @@ fn Stages.crossing(
   edit open: Set<Size>,
   edit budget: Budget,
 ) -> Crossing {
-  var marks = List<Mark>(), candidates = open_after.keys(), crossing = Crossing {}
-  each_mark(cut, step, mark => {
-    marks.push(mark)
+  marks = marks_of(cut, step)
+  var candidates = open_after.keys(), crossing = Crossing {}
+  for mark in marks {
     if @awaiting.get(mark) is some(stages) { candidates.extend(stages) }
-  })
+  }
 
   for stage in candidates {
     var to: u32? = none
