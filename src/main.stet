@@ -167,7 +167,7 @@ fn find_remaining(name: Str, cut: CutGraph, rules: Rules) -> Remaining {
 }
 
 fn section(name: Str, coverage: Coverage, rules: Rules, top: Size) -> Section {
-  Section(name, coverage, find_remaining(name, coverage.cut, rules), top)
+  Section(name, coverage, rules, find_remaining(name, coverage.cut, rules), top)
 }
 
 fn report_on(
@@ -219,22 +219,20 @@ fn list(
   check_sizes(inlined, rules, [function], files)
   coverages = measure(inlined, rules, [function], files)
   coverage = coverages.value_at(0)
-  numbering = coverage.cut.numbering
-  shown = if files.is_empty() {
-    Remaining.all(numbering)
-  } else {
-    find_remaining(name, coverage.cut, rules)
-  }
+  cut = coverage.cut
 
-  while shown.first_from(numbering, from) is some(number) {
+  // `list` has no trace files, and skips no path for a rule.
+  no_rules = Rules([])
+  skipping = if files.is_empty() { no_rules } else { rules }
+  remaining = find_remaining(name, cut, skipping)
+  while remaining.first_from(cut.numbering, from) is some(number) {
     if not coverage.tested.has(number) {
       if listed == listing.limit {
         io.print_error("pathnum: there are more, starting with --from {number}")
         return
       }
 
-      path = numbering.decode(number) else panic("the number is a path's")
-      print(path_line(coverage.cut, rules, number, path))
+      print(path_line(cut, rules, number, skipping.remaining_path(cut, number)))
       listed += 1
     }
 

@@ -20,15 +20,12 @@ data Table { states_before: Size, state_count: Size, next: List<State> }
 // `tables` is empty if no rule applies, and then each node has just state 0.
 pub type Remaining { pub readonly count: Nat, tables: List<Table> }
 
-pub fn Remaining.all(numbering: Numbering) -> Remaining {
-  Remaining { count: numbering.path_count(), tables: [] }
-}
-
 // Fails with TooTangled if counting would go over the budget.
 pub fn Remaining.new(cut: CutGraph, rules: Rules, limits: Budget = Budget {}) -> Remaining {
   var budget = copy limits
   numbering = cut.numbering
-  junctions = crossings.find(cut, rules, edit budget) else return Remaining.all(numbering)
+  junctions = crossings.find(cut, rules, edit budget)
+    else return Remaining { count: numbering.path_count(), tables: [] }
   var remaining = tabulate(numbering, junctions, edit budget)
   remaining.bar_dead_ends(numbering)
   remaining

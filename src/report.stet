@@ -3,15 +3,22 @@ import ./branches
 import ./coverage { Coverage, Share, hundredths_text }
 import ./cut_graph { CutGraph }
 import ./remaining { Remaining }
+import ./rules { Rules }
 import ./suggestions { Suggestion }
 
 // One function's part of the report. It doesn't keep the function's graph, which may be large.
 pub type Section { text: Text, share: Share }
 
 // `top` is the most items that each list has.
-pub fn Section.new(name: Str, coverage: Coverage, remaining: Remaining, top: Size) -> Section {
+pub fn Section.new(
+  name: Str,
+  coverage: Coverage,
+  rules: Rules,
+  remaining: Remaining,
+  top: Size,
+) -> Section {
   share = coverage.share().keeping(remaining.count)
-  Section { text: "{name}: {share.describe()}\n{details(coverage, remaining, top)}", share }
+  Section { text: "{name}: {share.describe()}\n{details(coverage, rules, remaining, top)}", share }
 }
 
 pub fn join(sections: [Section]) -> Text {
@@ -25,14 +32,14 @@ pub fn join(sections: [Section]) -> Text {
   text
 }
 
-fn details(coverage: Coverage, remaining: Remaining, top: Size) -> Text {
+fn details(coverage: Coverage, rules: Rules, remaining: Remaining, top: Size) -> Text {
   var text = ""
   unreachable = coverage.cut.unreachable
   if not unreachable.is_empty() {
     text.add("  Blocks that no path reaches: {unreachable.join(" ")}\n")
   }
 
-  text + branch_list(coverage.cut, top) + suggestion_list(coverage, remaining, top)
+  text + branch_list(coverage.cut, top) + suggestion_list(coverage, rules, remaining, top)
 }
 
 fn branch_list(cut: CutGraph, top: Size) -> Text {
@@ -44,7 +51,7 @@ fn branch_list(cut: CutGraph, top: Size) -> Text {
   titled("Branches that multiply paths most", lines)
 }
 
-fn suggestion_list(coverage: Coverage, remaining: Remaining, top: Size) -> Text {
+fn suggestion_list(coverage: Coverage, rules: Rules, remaining: Remaining, top: Size) -> Text {
   title = if coverage.tested.is_empty() {
     "Untested paths with the fewest decisions"
   } else {
@@ -52,12 +59,12 @@ fn suggestion_list(coverage: Coverage, remaining: Remaining, top: Size) -> Text 
   }
 
   closest = suggestions.closest(coverage, remaining, top)
-  titled(title, closest.map(it => suggestion_text(coverage, it)))
+  titled(title, closest.map(it => suggestion_text(coverage, rules, it)))
 }
 
-fn suggestion_text(coverage: Coverage, suggestion: Suggestion) -> Text {
+fn suggestion_text(coverage: Coverage, rules: Rules, suggestion: Suggestion) -> Text {
   cut = coverage.cut
-  path = cut.numbering.decode(suggestion.rank.number) else panic("a suggestion is a path")
+  path = rules.remaining_path(cut, suggestion.rank.number)
   heading = "    {suggestion.rank.number}  {cut.describe(path)}\n"
   nearest = suggestion.nearest else return heading
 

@@ -2,6 +2,7 @@
 //
 //     checkout member ship->courier
 //     checkout (again) add
+import big { Nat }
 import ./cut_graph { CutGraph, Origin }
 import ./lines { Mistake }
 import ./numbering { Step, is_edge }
@@ -86,6 +87,17 @@ pub fn Rules.first_met(self, cut: CutGraph, path: [Step]) -> Size? {
   }
 
   @first_among(marks)
+}
+
+// The path that has this number, which was found to remain. Finding that isn't proved, so this
+// checks it before the path is shown as untested.
+pub fn Rules.remaining_path(self, cut: CutGraph, number: Nat) -> List<Step> {
+  claim cut.numbering.decode(number) is some(decoded) and decoded == result
+  claim every rule in @all { not rules_out(rule, cut, result) }
+
+  path = cut.numbering.decode(number) else panic("the number is a path's")
+  if @first_met(cut, path) is not none { panic("no rule rules out a path that remains") }
+  path
 }
 
 fn Rules.first_among(self, marks: Set<Mark>) -> Size? {

@@ -17,7 +17,7 @@ fn measured(graph: Str, runs: Str) -> Coverage {
 }
 
 fn closest_of_all(coverage: Coverage, limit: Size) -> List<Suggestion> {
-  closest(coverage, Remaining.all(coverage.cut.numbering), limit)
+  closest(coverage, Remaining(coverage.cut, rules.Rules([])), limit)
 }
 
 // The program's suggestions and then the model's, as each one's distance, number and nearest path.
