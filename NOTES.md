@@ -63,3 +63,4 @@ None.
   or not. That's only looked for once the traces are read, so a later wrong trace comes first.
 - Only `report` and `untested` count paths, and only those of the functions that they're asked
   about. So `list`, `decode` and `encode` never refuse rules as too tangled.
+- If `--never` is given twice, only the last file is read, as with any other option.

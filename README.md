@@ -26,9 +26,11 @@ Build it with `stet build -o tmp/pathnum`, and put that on your PATH. Then, in e
 | `pathnum decode shop.graph checkout 6 9` | The paths that have these numbers |
 | `pathnum encode shop.graph shop.traces` | The paths that each trace took, with their numbers |
 | `pathnum report shop.graph shop.traces --inline 1` | The report, with paths running through calls one level deep. Every command takes `--inline` |
+| `pathnum report shop.graph shop.traces --never shop.never` | The report, without the paths that can't happen. Every command takes `--never` |
 
 Give as many trace files as you like, or `-` for standard input. The exit code is 1 for a mistake in
-a graph or a trace, 2 for a wrong argument or a file that can't be read, and 3 if output was lost.
+a graph, a trace or a rule, 2 for a wrong argument, a file that can't be read or a limit below, and 3
+if output was lost.
 
 `--inline` may add up to 100,000 blocks to a function. Each call that's expanded, at any level, adds
 all of its callee's blocks, reachable or not, and one for the rest of the calling block. The limit
@@ -39,7 +41,7 @@ no mistake, the command exits with 2 and only says:
     pathnum: --inline 255 would add more than 100000 blocks to main; the most that fits is --inline 14
 
 ## The files
-Both are words separated by spaces, and a word that starts with `#` begins a comment. LF, CR LF and
+All are words separated by spaces, and a word that starts with `#` begins a comment. LF, CR LF and
 a lone CR each end one line, and any comment on it, in any mix. Byte-order marks at the start of a
 line are skipped, so files that have them can be joined.
 
@@ -65,6 +67,44 @@ The paths that it was still on in its last block then don't count as tested.
     trace one item
       main:entry add price:start total main:entry done
 
+## Ruling out paths
+The file that `--never` names has a **rule** on each line: a function, and then one or more items in
+any order. An item is one of that function's blocks, an edge `FROM->TO` without spaces, or `(again)`.
+A path is ruled out if it meets every item of some rule.
+
+    checkout member ship->courier
+    checkout entry collect
+
+- A path meets its blocks and its edges, including a back edge that ends it, but `(back to items)`
+  doesn't meet the block `items`. It meets `(again)` if it starts so at one of that function's own
+  loop headers. Items that are met on different paths of one call don't combine.
+- With `--inline`, a rule also holds in each expanded copy of its function, each by itself. Any part
+  of a block, such as `add+1`, counts as that block, and its edges leave from its last part.
+- `report` counts and suggests only the paths that remain, as in
+  `checkout: 3 of 9 paths tested (33.33%), 3 ruled out`, and `untested` lists only those. `list` and
+  `decode` add `# ruled out by line 2` to the others, for the first such rule. Numbers, branch
+  factors, unreached blocks and `encode` go by the whole graph.
+- A trace that meets all of a rule's items on one path disproves it, even if `...` left that path
+  unfinished, and whichever function was asked about. What disproves a rule without `--inline` does
+  so with it too. The command exits with 1, and only says
+  `pathnum: shop.never:2: this happens in trace courier is down`.
+
+Counts are exact. To get them, `report` and `untested` keep track of each **combination** of partly
+met rules that a path can have at each block. A rule is dropped once it can't be finished, and rules
+that have the same items left count as one. So what's costly is many rules that are open at once,
+each of which can double the combinations. There are three limits for each function:
+- 65,535 combinations at one block. Up to 15 open rules are within that, and 16 may not be.
+- 300 million steps. Taking a combination along an edge is one step, or a few if more than ten rules
+  are open or the counts are long, and a new combination at a block is about 12 more.
+- 250 MB of working memory, by pathnum's own estimate. Its tables take up to 600 MB more, but only
+  if blocks have very many edges.
+
+Without `--inline`, any ten rules on 500 blocks are within the limits, as are 20,000 ifs in a row
+that are each tied to the next. Over a limit, if the files have no mistake, the command exits with 2
+and only says:
+
+    pathnum: the rules are too tangled to count the paths of checkout
+
 ## Reading the output
 - A path ends by returning, or at a back edge: `(back to items)`. The next one then starts at that
   loop's header: `(again) items`.
@@ -74,7 +114,7 @@ The paths that it was still on in its last block then don't count as tested.
   would halve the paths.
 - A path is closer to a tested one the fewer decisions it makes that the tested one doesn't. Where
   to start counts as a decision. The graph doesn't say which paths are feasible, so a suggestion may
-  be one that no input can cause.
+  be one that no input can cause, until you rule it out.
 - With `--inline`, `add/price:sale` is the block `sale` in the call from `add`, and `add+1` is the
   rest of `add` after its first call. So a block of yours with `+`, `/` or `"` in its name is put in
   quotes, as in `"main+4"`.
@@ -108,8 +148,16 @@ These are proved, for calls that return:
 - **Suggestions.** Each is a path, and never one that a recorded call finished. That enough are
   found, that none is repeated, that no closer one is passed over, and the line that says which test
   to start from are only tested.
-- **A function's percentage** is rounded down, and isn't 100 while a path is untested, or 0 once one
-  is tested. Writing it out, and adding up the report's total, are only tested.
+- **Matching a path to the rules.** A path is found to be ruled out exactly if it meets every item of
+  some rule in one copy of its function, and the rule that's found is the first such. `list`,
+  `decode` and the check of the traces use that. It's also checked on every path that's suggested or
+  listed as untested, so the program would stop rather than show a ruled-out one. Reading the rules,
+  which block and copy each expanded block comes from, and which paths of the traces are checked are
+  only tested. So is finding the paths that remain: their count, and that none is hidden.
+- **A function's percentage** is rounded down, isn't 0 once a path is tested, and isn't 100 while
+  fewer are tested than the count. Without `--never`, that means while any path is untested. Writing
+  it out, passing it the count of the paths that remain, and adding up the report's total are only
+  tested.
 
 The rest is only tested. These are compared with slow, plain models on random graphs:
 - the paths and their order, coverage, the untested paths and the suggestions, with and without
@@ -118,16 +166,23 @@ The rest is only tested. These are compared with slow, plain models on random gr
   cut off or has a word added, dropped or changed
 - the branches' factors, without `--inline`
 - each command's refusal of an `--inline` that's too deep
+- with `--never`, and with and without `--inline`: the paths' numbers and marks, the counts, the
+  untested paths, the suggestions, and the first trace and rule of a disproof
 
 Line endings and byte-order marks are tested by comparing the answers for random files with those
 for plain ones, and memory by running each command on many functions in the room that a few take.
-Reading graph files, the wording of messages, and the list of blocks that no path reaches are tested
-by examples. Nothing is proved about panics, time or memory.
+Reading graph and rules files, the limits on tangled rules, the wording of messages, and the list of
+blocks that no path reaches are tested by examples. Nothing is proved about panics, time or memory.
 
 A report on 20,000 ifs in a row with 100 traces takes about 5 seconds, and one on 60 ifs with
 100,000 traces about 2. Suggestions are quick if enough untested paths are one decision from tested
 ones, as is usual. Otherwise they take time in proportion to the tested paths times the function's
 size, or more: a half-covered switch with 20,000 arms can take over a minute. `-n 0` skips them.
+
+Ten rules on 500 blocks usually take under a second, and about 6 seconds and 600 MB if every block
+leads to every other. 1,000 ifs that are each tied to the next take under a second, and refusals of
+tangled rules have taken up to 2. The slow case of suggestions grows with the combinations, and the
+limits don't cover it: it took 6 seconds for 4,096 tested paths, with ten rules open on 470 blocks.
 
 A function near `--inline`'s limit has taken from 60 to 500 MB. A whole report and `encode` expand
 one function at a time, and keep the traces in memory to do so, at about 150 bytes for each call and
