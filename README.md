@@ -181,7 +181,7 @@ size, or more: a half-covered switch with 20,000 arms can take over a minute. `-
 
 Ten rules on 500 blocks usually take under a second, and about 6 seconds and 600 MB if every block
 leads to every other. 1,000 ifs that are each tied to the next take under a second, and refusals of
-tangled rules have taken up to 2. The slow case of suggestions grows with the combinations, and the
+tangled rules have taken up to 3. The slow case of suggestions grows with the combinations, and the
 limits don't cover it: it took 6 seconds for 4,096 tested paths, with ten rules open on 470 blocks.
 
 A function near `--inline`'s limit has taken from 60 to 500 MB. A whole report and `encode` expand
