@@ -12,7 +12,8 @@ None.
    passed over.
 6. Coverage never reads 100% while a path that remains is untested, or 0% once one is tested.
 7. How a file's lines end never changes an answer.
-8. A command expands to the full depth that was asked for, or refuses. It never quietly expands less.
+8. A command expands to the full depth that was asked for, or refuses. It never quietly expands
+   less.
 9. The depth that a refusal names is accepted, and one more is refused.
 10. The rules of `--never` never change a path's number.
 11. Every path is exactly one of tested, untested and ruled out, and counts once, however many rules
@@ -47,15 +48,16 @@ None.
 - A path's distance from a tested one is the number of decisions that it makes and that one doesn't.
 - Suggestions that are equally close go by number, and each names the first of its nearest tested
   paths in the traces. With nothing tested, they're the paths with the fewest decisions.
-- `--inline` goes up to 255, and never expands a recursive call. A callee is still reported by itself
-  too, and a loop in it cuts its caller's paths. In a quoted block name, `"` is doubled.
+- `--inline` goes up to 255, and never expands a recursive call. A callee is still reported by
+  itself too, and a loop in it cuts its caller's paths. In a quoted block name, `"` is doubled.
 - A call that isn't expanded, because it's recursive or too deep, adds nothing toward the limit.
 - For `encode`, a trace enters each function that it lists a block of, even if it finishes no path.
 - An unknown function, a wrong `--from` or a file that can't be read is reported in place of a
   refusal of `--inline`. The numbers given to `decode` are only looked at once the function fits.
 - A rule names blocks as the graph file does, so `add+1` and quoted names aren't items. An item may
   repeat. A block out of reach, or `(again)` in a function with no loop, just rules nothing out.
-- The rules file is read straight after the graph, so its mistakes come before a wrong argument.
+- The rules file is read straight after the graph, so its mistakes are reported before an unknown
+  function or a wrong number.
 - Traces are checked in order, so whichever comes first of a wrong trace and one that disproves a
   rule is reported. Either is reported in place of a refusal, of `--inline` or of tangled rules.
 - Expanding a call that can never return may move where a loop with several entries is cut. A trace

@@ -29,8 +29,8 @@ Build it with `stet build -o tmp/pathnum`, and put that on your PATH. Then, in e
 | `pathnum report shop.graph shop.traces --never shop.never` | The report, without the paths that can't happen. Every command takes `--never` |
 
 Give as many trace files as you like, or `-` for standard input. The exit code is 1 for a mistake in
-a graph, a trace or a rule, 2 for a wrong argument, a file that can't be read or a limit below, and 3
-if output was lost.
+a graph, a trace or a rule, 2 for a wrong argument, a file that can't be read or a limit below, and
+3 if output was lost.
 
 `--inline` may add up to 100,000 blocks to a function. Each call that's expanded, at any level, adds
 all of its callee's blocks, reachable or not, and one for the rest of the calling block. The limit
@@ -69,8 +69,8 @@ The paths that it was still on in its last block then don't count as tested.
 
 ## Ruling out paths
 The file that `--never` names has a **rule** on each line: a function, and then one or more items in
-any order. An item is one of that function's blocks, an edge `FROM->TO` without spaces, or `(again)`.
-A path is ruled out if it meets every item of some rule.
+any order. An item is one of that function's blocks, an edge `FROM->TO` without spaces, or
+`(again)`. A path is ruled out if it meets every item of some rule.
 
     checkout member ship->courier
     checkout entry collect
@@ -148,8 +148,8 @@ These are proved, for calls that return:
 - **Suggestions.** Each is a path, and never one that a recorded call finished. That enough are
   found, that none is repeated, that no closer one is passed over, and the line that says which test
   to start from are only tested.
-- **Matching a path to the rules.** A path is found to be ruled out exactly if it meets every item of
-  some rule in one copy of its function, and the rule that's found is the first such. `list`,
+- **Matching a path to the rules.** A path is found to be ruled out exactly if it meets every item
+  of some rule in one copy of its function, and the rule that's found is the first such. `list`,
   `decode` and the check of the traces use that. It's also checked on every path that's suggested or
   listed as untested, so the program would stop rather than show a ruled-out one. Reading the rules,
   which block and copy each expanded block comes from, and which paths of the traces are checked are
