@@ -1,7 +1,9 @@
 # Notes
 
 ## Open questions about the spec
-None.
+- May a summary round to `100%` or `0%`? Its ticket asks for the nearest whole percent, which makes
+  199 of 200 read `100%`, and 1 of 201 read `0%`. Rule 6 forbids both, and the ticket doesn't name
+  that rule. So just those shares read `>99%` and `<1%`, in the total too.
 
 ## Rules that must always hold
 1. A function's path numbers run from zero with no gaps, and no two paths share one.
@@ -19,6 +21,8 @@ None.
 11. Every path is exactly one of tested, untested and ruled out, and counts once, however many rules
     it meets. So a path that a trace took is never ruled out.
 12. A ruled-out path is never suggested or listed as untested, and no path that remains is hidden.
+13. A summary's counts are always the report's.
+14. A summary lists no function after one with a larger share, however many paths they have.
 
 ## Other rules
 - Without `--inline`, calls don't multiply a caller's paths. Each function is numbered by itself,
@@ -63,6 +67,8 @@ None.
 - Expanding a call that can never return may move where a loop with several entries is cut. A trace
   then also disproves a rule on the expanded paths of any function that fits `--inline`, asked about
   or not. That's only looked for once the traces are read, so a later wrong trace comes first.
-- Only `report` and `untested` count paths, and only those of the functions that they're asked
-  about. So `list`, `decode` and `encode` never refuse rules as too tangled.
+- Only `report`, `summary` and `untested` count paths, and only those of the functions that they're
+  asked about. So `list`, `decode` and `encode` never refuse rules as too tangled.
+- A summary is about every function, so one that `-n` hides can still cause a refusal. With `-n 0`,
+  it's just the total.
 - If `--never` is given twice, only the last file is read, as with any other option.
