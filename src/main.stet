@@ -108,6 +108,10 @@ fn find_function(program: Program, name: Str) -> Size {
   )
 }
 
+fn all_functions(program: Program) -> List<Size> {
+  List.filled_by(program.functions.size, function => Size(function))
+}
+
 fn parse_number(text: Str) -> Nat {
   Nat.parse_decimal(text, system.no_limit)
     else fail Failure.bad_argument("{text} isn't a path number")
@@ -166,6 +170,29 @@ fn find_remaining(name: Str, cut: CutGraph, rules: Rules) -> Remaining {
   }
 }
 
+// Passes on the name and the coverage of each of these functions, in order, once the traces are
+// read.
+fn measure_each(
+  inlined: Inlined,
+  rules: Rules,
+  functions: [Size],
+  files: [cli.FileOrDash],
+  on_function: fn(Str, Coverage) fails Failure,
+) {
+  check_sizes(inlined, rules, functions, files)
+  if inlined.depth == 0 or functions.size == 1 {
+    for function, coverage in measure(inlined, rules, functions, files) {
+      on_function(inlined.program.name(function), coverage)
+    }
+  } else {
+    // Each expansion is dropped before the next is made.
+    recording = read_recording(inlined, rules, files)
+    for function in functions {
+      on_function(inlined.program.name(function), measure_recorded(inlined, function, recording))
+    }
+  }
+}
+
 fn section(name: Str, coverage: Coverage, rules: Rules, top: Size) -> Section {
   Section(name, coverage, rules, find_remaining(name, coverage.cut, rules), top)
 }
@@ -178,23 +205,13 @@ fn report_on(
 ) -> Text {
   functions: List<Size> = match reporting.function {
     some(name) => [find_function(inlined.program, name)]
-    none => List.filled_by(inlined.program.functions.size, function => Size(function))
+    none => all_functions(inlined.program)
   }
 
-  check_sizes(inlined, rules, functions, files)
   var sections = List<Section>()
-  if inlined.depth == 0 or functions.size == 1 {
-    for function, coverage in measure(inlined, rules, functions, files) {
-      sections.push(section(inlined.program.name(function), coverage, rules, reporting.top))
-    }
-  } else {
-    // Each expansion is dropped before the next is made.
-    recording = read_recording(inlined, rules, files)
-    for function in functions {
-      coverage = measure_recorded(inlined, function, recording)
-      sections.push(section(inlined.program.name(function), coverage, rules, reporting.top))
-    }
-  }
+  measure_each(inlined, rules, functions, files, (name, coverage) => {
+    sections.push(section(name, coverage, rules, reporting.top))
+  })
 
   report.join(sections)
 }
