@@ -155,8 +155,12 @@ pub fn Share.describe(self) -> Text {
     })
   }
 
-  if not @ruled_out.is_zero() { text.add(", {@ruled_out} ruled out") }
-  text
+  text + @ruled_out_note()
+}
+
+// What follows the counts in a line, if anything does.
+pub fn Share.ruled_out_note(self) -> Text {
+  if @ruled_out.is_zero() { "" } else { ", {@ruled_out} ruled out" }
 }
 
 // Writes 1250 as 12.50.

@@ -17,6 +17,7 @@ import ./remaining { Remaining }
 import ./report { Section }
 import ./rules { Rules }
 import ./size_limit { max_added_blocks }
+import ./summary { Row }
 import ./traces { Trace }
 import ./walks { Walk }
 
@@ -30,6 +31,8 @@ data Options {
 type Command =
   // print each function's paths and coverage
   | report(graph: cli.File, traces: List<cli.FileOrDash>, Reporting)
+  // print a line for each function, worst tested first
+  | summary(graph: cli.File, traces: List<cli.FileOrDash>, Summarizing)
   // list the paths that no trace took
   | untested(graph: cli.File, function: Text, traces: TraceFiles, Listing)
   | list(graph: cli.File, function: Text, Listing)  // list a function's paths in order
@@ -40,6 +43,10 @@ type Command =
 data Reporting {
   function: Text?,  // report on this function alone
   top: Size = 5,    // the most items in each list
+}
+
+data Summarizing {
+  limit: Size?,  // the most functions to show (all by default)
 }
 
 data Listing {
@@ -55,6 +62,7 @@ Options is cli.Cli {
 }
 
 Reporting is cli.Cli { function as "-f --function NAME", top as "-n --top" }
+Summarizing is cli.Cli { limit as "-n --limit" }
 Listing is cli.Cli { from as "--from NUMBER", limit as "-n --limit" }
 
 // The ways that a run can fail. Each one holds the message for the user.
@@ -216,6 +224,19 @@ fn report_on(
   report.join(sections)
 }
 
+fn row(name: Str, coverage: Coverage, rules: Rules) -> Row {
+  Row { name, share: coverage.share().keeping(find_remaining(name, coverage.cut, rules).count) }
+}
+
+fn summarize(inlined: Inlined, rules: Rules, files: [cli.FileOrDash], limit: Size?) -> Text {
+  var rows = List<Row>()
+  measure_each(inlined, rules, all_functions(inlined.program), files, (name, coverage) => {
+    rows.push(row(name, coverage, rules))
+  })
+
+  summary.text(rows, limit)
+}
+
 // A path's line in a list, which names the first rule that rules it out, if any does.
 fn path_line(cut: CutGraph, rules: Rules, number: Nat, path: [Step]) -> Text {
   rule = rules.first_met(cut, path) else return "{number}  {cut.describe(path)}\n"
@@ -335,7 +356,7 @@ fn encode_recorded(
 fn run(options: Options, print: fn([u8]) fails io.Error) {
   program = match options.command {
     :report(graph, _, _) | :untested(graph, _, _, _) | :list(graph, _, _) => read_program(graph)
-    :decode(graph, _, _) | :encode(graph, _) => read_program(graph)
+    :summary(graph, _, _) | :decode(graph, _, _) | :encode(graph, _) => read_program(graph)
   }
 
   rules = if options.rules is some(file) { read_rules(program, file) } else { Rules([]) }
@@ -350,6 +371,7 @@ fn run(options: Options, print: fn([u8]) fails io.Error) {
 fn carry_out(inlined: Inlined, rules: Rules, command: Command, print: fn([u8]) fails io.Error) {
   match command {
     :report(_, files, reporting) => print(report_on(inlined, rules, files, reporting))
+    :summary(_, files, summarizing) => print(summarize(inlined, rules, files, summarizing.limit))
     :untested(_, name, files, listing) => list(inlined, rules, name, files, listing, print)
     :list(_, name, listing) => list(inlined, rules, name, [], listing, print)
     :decode(_, name, numbers) => decode(inlined, rules, name, numbers, print)
