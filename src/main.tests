@@ -4,6 +4,7 @@ import tasks
 import server/scenarios { CommandResult, run_command, start_command, write_file }
 import ./expansion { deepest_fit, expand, paths_of_calls }
 import ./model { random_model }
+import ./ranking { Counts, model_summary }
 import ./ruling { first_disproof, first_line_met, random_rules, rule_file }
 import ./world { World, random_world, tangled_world }
 
@@ -346,6 +347,7 @@ test "no command's memory grows with the functions that it numbers" (seed: u64) 
       "untested graph w0 - -n 1",
       "encode graph -",
       "report graph - -n 1",
+      "summary graph -",
     ] {
       expect run_command("{command} --inline 8", input: runs).exit_code == 0
     }
@@ -380,7 +382,13 @@ test "only the functions that the traces enter can be too large to encode" with 
 test "a mistake in a trace is reported in place of a refusal" with scenarios {
   with_little_memory(vast_graph, () => {
     write_file("runs", "trace crash\nmain:a ...\ntrace wrong\nf69:a nowhere\n")
-    command = each("report graph", "report graph -f main", "untested graph main", "encode graph")
+    command = each(
+      "report graph",
+      "report graph -f main",
+      "untested graph main",
+      "encode graph",
+      "summary graph",
+    )
     mistake = "there's no edge from f69:a to nowhere, as the call to f70:a comes next"
     expect run_command("{command} runs --inline 255")
       == refused(1, "runs:4: trace wrong: {mistake}")
@@ -427,6 +435,7 @@ test "every command refuses what's too large, and names the model's function and
   named = rng.below(12)
   commands: List<(Text, List<Int>)> = [
     ("report graph -", functions),
+    ("summary graph - -n 1", functions),
     ("encode graph -", entered),
     ("report graph - -f f{named}", [named]),
     ("untested graph f{named} -", [named]),
@@ -524,7 +533,7 @@ fn expect_same_answers(seed: u64, write: fn([Text], edit random.Rng) -> Text) {
   runs = List.filled_by(1 + rng.below(4), at => world.random_run(edit rng, 20).trace("t{at}"))
   graph_lines = untidy_lines(world.file(), edit rng)
   trace_lines = untidy_lines(runs.join(""), edit rng)
-  commands = ["report graph runs", "encode graph runs"]
+  commands = ["report graph runs", "summary graph runs", "encode graph runs"]
 
   with_tool(() => {
     write_file("graph", graph_lines.join("\n"))
@@ -628,6 +637,7 @@ test "every command rejects a wrong rule, even for a function that it isn't abou
       "list graph price",
       "decode graph price 0",
       "encode graph runs",
+      "summary graph",
     )
     expect run_command("{command} --never rules")
       == refused(1, "rules:2: checkout has no edge member->ship")
@@ -718,7 +728,13 @@ test "an unfinished path disproves a rule, even for a function that isn't asked 
     with scenarios {
   runs = "{shop_runs}\ntrace courier is down\n  checkout:entry member items ship courier ..."
   with_rules(shop_graph, runs, shop_rules, () => {
-    command = each("report graph", "report graph -f price", "untested graph price", "encode graph")
+    command = each(
+      "report graph",
+      "report graph -f price",
+      "untested graph price",
+      "encode graph",
+      "summary graph",
+    )
     expect run_command("{command} runs --never rules --inline {each(0, 1)}")
       == refused(1, "rules:2: this happens in trace courier is down")
   })
@@ -736,7 +752,13 @@ test "a callee's loop doesn't hide a disproof, but the function's own parts two 
 
 test "a disproof is reported in place of a refusal of --inline" with scenarios {
   with_rules(vast_graph, "trace crash\nmain:a ...", "main a", () => {
-    command = each("report graph", "report graph -f f0", "untested graph main", "encode graph")
+    command = each(
+      "report graph",
+      "report graph -f f0",
+      "untested graph main",
+      "encode graph",
+      "summary graph",
+    )
     expect run_command("{command} runs --inline 255 --never rules")
       == refused(1, "rules:1: this happens in trace crash")
   })
@@ -763,6 +785,7 @@ test "every command finds the model's first disproof, and encode is otherwise un
       "report graph -f {named}",
       "untested graph {named}",
       "encode graph",
+      "summary graph",
     ] {
       expect run_command("{command} runs --inline {depth} --never rules")
         == refused(1, "rules:{line}: this happens in trace t{at}")
@@ -899,7 +922,7 @@ test "each path is just one of tested, untested and ruled out, as in the model" 
 
   with_rules(world.file(), trace_file, rule_file(drawn), () => {
     options = "--inline {depth} --never rules"
-    var sections = List<Text>()
+    var sections = List<Text>(), counts = List<Counts>()
     for function, expansion in expansions {
       paths = expansion.model.paths()
       is_kept = paths.map(path => first_line_met(drawn, expansion, path) is none)
@@ -921,10 +944,18 @@ test "each path is just one of tested, untested and ruled out, as in the model" 
       expect suggestions_in(report).filter(line => not line.starts_with("like"))
         == lines.first_items(limit).map(line => line.1)
       sections.push(report)
+      counts.push(Counts {
+        name: "f{function}",
+        tested: tested.size,
+        untested: untested.size,
+        ruled_out,
+      })
     }
 
     whole = run_command("report graph runs -n {limit} {options}").stdout
     expect whole.cut_text("\nIn all, ").0 == sections.join("\n")
+    expect run_command("summary graph runs -n {limit} {options}")
+      == CommandResult { stdout: model_summary(counts, limit) }
   })
 }
 
@@ -942,6 +973,8 @@ test "rules that are too tangled are refused by the commands that have to count 
       ("report graph", "f"),
       ("untested graph f runs", "f"),
       ("report graph --inline 1", "main"),
+      ("summary graph -n 0", "f"),
+      ("summary graph --inline 1", "main"),
     )
     expect run_command("{command} --never rules")
       == refused(2, "the rules are too tangled to count the paths of {function}")
@@ -963,7 +996,7 @@ test "tangled rules don't stop the commands that don't count them" with scenario
 test "a mistake in a trace is reported in place of tangled rules" with scenarios {
   with_tangled_rules(() => {
     write_file("runs", "trace wrong\nother:a a")
-    command = each("report graph", "untested graph f")
+    command = each("report graph", "summary graph", "untested graph f")
     expect run_command("{command} runs --never rules --inline {each(0, 1)}")
       == refused(1, "runs:2: trace wrong: a comes after other has returned")
   })

@@ -1,3 +1,6 @@
+import random
+import ./ranking { Counts, model_summary }
+
 fn row(name: Str, tested: u64, total: Nat) -> Row {
   Row { name, share: Share { tested: Nat.from_u64(tested), total, ruled_out: Nat.zero() } }
 }
@@ -29,4 +32,27 @@ test "shares that no float could tell apart are in their exact order" {
   expected = rows.reversed()
   sort_worst_first(edit rows)
   expect rows == expected
+}
+
+test "a summary is the model's" (seed: u64) {
+  var rng = random.new(seed)
+
+  // Small counts make ties, and large ones make shares that are nearly nothing or everything.
+  functions = List.filled_by(1 + rng.below(40), at => {
+    counts = List.filled_by(3, _ => if rng.below(4) == 0 { rng.below(1000) } else { rng.below(4) })
+    Counts { name: "f{at}", tested: counts[0], untested: counts[1], ruled_out: counts[2] }
+  })
+
+  rows = functions.map(counts => Row {
+    name: counts.name,
+    share: Share {
+      tested: Nat.from_u64(u64(counts.tested)),
+      total: Nat.from_u64(u64(counts.tested + counts.untested)),
+      ruled_out: Nat.from_u64(u64(counts.ruled_out)),
+    },
+  })
+
+  limit = rng.below(45)
+  expect text(rows, limit) == model_summary(functions, limit)
+  expect text(rows, none) == model_summary(functions, functions.size)
 }
