@@ -21,7 +21,7 @@ test line_for {
 
 test "shares that no float could tell apart are in their exact order" {
   vast = Nat.from_u64(1).shl(2000)
-  var rows: List<Row> = [
+  rows: List<Row> = [
     row("above", 3, vast.mul(Nat.from_u64(3)).checked_sub(Nat.from_u64(1)) else panic("it's vast")),
     row("equal", 1, vast),
     row("equal, with more untested", 2, vast.add(vast)),
@@ -29,9 +29,7 @@ test "shares that no float could tell apart are in their exact order" {
     row("untested", 0, Nat.from_u64(1)),
   ]
 
-  expected = rows.reversed()
-  sort_worst_first(edit rows)
-  expect rows == expected
+  expect worst_first(rows) == [4, 3, 2, 1, 0]
 }
 
 test "a summary is the model's" (seed: u64) {
