@@ -101,6 +101,13 @@ pub fn Coverage.share(self) -> Share {
 // How many paths were tested, out of how many that remain, and how many more are ruled out.
 pub data Share { tested: Nat, total: Nat, ruled_out: Nat }
 
+// True if the share is the tested paths out of all the function's paths.
+pub spec fn counts_every_path(share: Share, coverage: Coverage) -> Bool {
+  share.tested.value() == coverage.tested.size
+    and share.total.value() == coverage.cut.numbering.path_count().value()
+    and share.ruled_out.value() == 0
+}
+
 // Rules out all but `remaining` of the paths.
 pub fn Share.keeping(self, remaining: Nat) -> Share {
   claim result.tested.value() == @tested.value() and result.total.value() == remaining.value()

@@ -5,7 +5,7 @@ import cli
 import io
 import system
 import ./budget { TooTangled }
-import ./coverage { Coverage }
+import ./coverage { Coverage, counts_every_path }
 import ./cut_graph { CutGraph }
 import ./disproof { Checker, Disproof }
 import ./inlining { Inlined }
@@ -146,10 +146,22 @@ fn measure(
   files: [cli.FileOrDash],
 ) -> Map<Size, Coverage> {
   proved require every function in functions { inlined.fits(function) }
+  claim if succeeds {
+    every function, coverage in result {
+      function < inlined.program.functions.size
+        and inlined.fits(function)
+        and identical(coverage.cut, inlined.cut(function))
+    }
+  }
 
   var coverages = Map.of(functions, function => (function, Coverage(inlined.cut(function))))
+  spec fresh = coverages
   read_traces(inlined, rules, files, trace => {
+    invariant has_same_cuts(coverages, fresh)
+
     for call in trace.calls {
+      invariant has_same_cuts(coverages, fresh)
+
       edit coverage = coverages.get(call.function) else continue
       coverage.record(inlined.walk(trace, call), trace.name)
     }
@@ -158,8 +170,15 @@ fn measure(
   coverages
 }
 
+spec fn has_same_cuts(coverages: Map<Size, Coverage>, earlier: Map<Size, Coverage>) -> Bool {
+  every function, coverage in coverages {
+    earlier.get(function) is some(other) and identical(coverage.cut, other.cut)
+  }
+}
+
 fn measure_recorded(inlined: Inlined, function: Size, recording: Recording) -> Coverage {
   proved require inlined.fits(function)
+  claim identical(result.cut, inlined.cut(function))
 
   var coverage = Coverage(inlined.cut(function))
   for at in recording.calls_of(function) {
@@ -202,6 +221,8 @@ fn measure_each(
 }
 
 fn section(name: Str, coverage: Coverage, rules: Rules, top: Size) -> Section {
+  claim if rules.all.is_empty() { succeeds and counts_every_path(result.share, coverage) }
+
   Section(name, coverage, rules, find_remaining(name, coverage.cut, rules), top)
 }
 
@@ -211,6 +232,15 @@ fn report_on(
   files: [cli.FileOrDash],
   reporting: Reporting,
 ) -> Text {
+  // Each section is about the graph of the function that it names.
+  claim before section(name, coverage, _, _) {
+    any function in 0..inlined.program.functions.size {
+      name == inlined.program.name(function)
+        and inlined.fits(function)
+        and identical(coverage.cut, inlined.cut(function))
+    }
+  }
+
   functions: List<Size> = match reporting.function {
     some(name) => [find_function(inlined.program, name)]
     none => all_functions(inlined.program)
@@ -225,6 +255,11 @@ fn report_on(
 }
 
 fn row(name: Str, coverage: Coverage, rules: Rules) -> Row {
+  // A summary's counts are the report's.
+  claim every top: Size {
+    if succeeds and section(name, coverage, rules, top) returns made { result.share == made.share }
+  }
+
   Row { name, share: coverage.share().keeping(find_remaining(name, coverage.cut, rules).count) }
 }
 
@@ -354,6 +389,13 @@ fn encode_recorded(
 }
 
 fn run(options: Options, print: fn([u8]) fails io.Error) {
+  // Without --never, each count in a report is the number of its function's paths.
+  claim if options.rules is none {
+    every Section.new(_, coverage, _, _, _) returned made {
+      counts_every_path(made.share, coverage)
+    }
+  }
+
   program = match options.command {
     :report(graph, _, _) | :untested(graph, _, _, _) | :list(graph, _, _) => read_program(graph)
     :summary(graph, _, _) | :decode(graph, _, _) | :encode(graph, _) => read_program(graph)

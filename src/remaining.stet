@@ -22,6 +22,10 @@ pub type Remaining { pub readonly count: Nat, tables: List<Table> }
 
 // Fails with TooTangled if counting would go over the budget.
 pub fn Remaining.new(cut: CutGraph, rules: Rules, limits: Budget = Budget {}) -> Remaining {
+  claim if rules.all.is_empty() {
+    succeeds and result.count.value() == cut.numbering.path_count().value()
+  }
+
   var budget = copy limits
   numbering = cut.numbering
   junctions = crossings.find(cut, rules, edit budget)

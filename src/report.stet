@@ -7,7 +7,7 @@ import ./rules { Rules }
 import ./suggestions { Suggestion }
 
 // One function's part of the report. It doesn't keep the function's graph, which may be large.
-pub type Section { text: Text, share: Share }
+pub type Section { text: Text, pub readonly share: Share }
 
 // `top` is the most items that each list has.
 pub fn Section.new(
@@ -17,6 +17,11 @@ pub fn Section.new(
   remaining: Remaining,
   top: Size,
 ) -> Section {
+  claim result.share.total.value() == remaining.count.value()
+
+  // That's the share that it begins by describing.
+  claim result.text.starts_with("{name}: {result.share.describe()}\n")
+
   share = coverage.share().keeping(remaining.count)
   Section { text: "{name}: {share.describe()}\n{details(coverage, rules, remaining, top)}", share }
 }
