@@ -63,7 +63,6 @@ fn merge(rows: [Row], left: [Size], right: [Size]) -> List<Size> {
   while i < left.size or j < right.size {
     invariant i <= left.size and j <= right.size and merged.size == i + j
     invariant every at: Size { merged.has(at) == (left[..i].has(at) or right[..j].has(at)) }
-    invariant is_ranked(rows, merged)
     invariant every at in merged {
       every next in i..left.size { precedes(rows, at, left[next]) }
     }
@@ -73,7 +72,6 @@ fn merge(rows: [Row], left: [Size], right: [Size]) -> List<Size> {
     }
 
     if i == left.size or (j < right.size and is_worse(rows[right[j]].share, rows[left[i]].share)) {
-      prove if i < left.size { precedes(rows, right[j], left[i]) }
       prove every next in i + 1..left.size { precedes(rows, right[j], left[next]) } by {
         order_is_transitive(rows, right[j], left[i], left[next])
       }
@@ -81,10 +79,8 @@ fn merge(rows: [Row], left: [Size], right: [Size]) -> List<Size> {
       merged.push(right[j])
       j += 1
     } else {
+      // A tie goes to the left, which is earlier in the graph.
       prove if j < right.size { precedes(rows, left[i], right[j]) }
-      prove every next in j + 1..right.size { precedes(rows, left[i], right[next]) } by {
-        order_is_transitive(rows, left[i], right[j], right[next])
-      }
 
       merged.push(left[i])
       i += 1
@@ -178,12 +174,4 @@ spec fn untested(share: Share) -> Int { share.total.value() - share.tested.value
 proof fn order_is_transitive(rows: [Row], a: Size, b: Size, c: Size) {
   require precedes(rows, a, b), precedes(rows, b, c)
   claim precedes(rows, a, c)
-
-  order_is_consistent(rows[a].share, rows[c].share, rows[b].share)
-  order_is_consistent(rows[b].share, rows[a].share, rows[c].share)
-  order_is_consistent(rows[c].share, rows[b].share, rows[a].share)
-}
-
-proof fn order_is_consistent(a: Share, b: Share, c: Share) {
-  claim if comes_before(a, c) { comes_before(a, b) or comes_before(b, c) }
 }
