@@ -95,6 +95,10 @@ fn is_worse(a: Share, b: Share) -> Bool {
 
   if a.total.is_zero() { return false }
   if b.total.is_zero() { return true }
+
+  // This case is common, and needs no arithmetic.
+  if a.tested.compare(b.tested) == 0 { return a.total.compare(b.total) > 0 }
+
   order = a.tested.mul(b.total).compare(b.tested.mul(a.total))
   if order != 0 { return order < 0 }
 
