@@ -21,6 +21,7 @@ Build it with `stet build -o tmp/pathnum`, and put that on your PATH. Then, in e
 | Command | What it prints |
 |-|-|
 | `pathnum report shop.graph shop.traces` | The above for every function, and the total. Traces are optional |
+| `pathnum summary shop.graph shop.traces` | One line for each function, worst tested first, and the total. Traces are optional |
 | `pathnum untested shop.graph checkout shop.traces` | The paths that no trace took, in order |
 | `pathnum list shop.graph checkout --from 8 -n 4` | All paths, in order. Both lists stop after 100 unless `-n` says otherwise |
 | `pathnum decode shop.graph checkout 6 9` | The paths that have these numbers |
@@ -34,11 +35,27 @@ a graph, a trace or a rule, 2 for a wrong argument, a file that can't be read or
 
 `--inline` may add up to 100,000 blocks to a function. Each call that's expanded, at any level, adds
 all of its callee's blocks, reachable or not, and one for the rest of the calling block. The limit
-applies to the functions that a command numbers: the one that it names, all of them for `report`
-without `-f`, and those that the traces enter for `encode`. If one is too large, and the files have
-no mistake, the command exits with 2 and only says:
+applies to the functions that a command numbers: the one that it names, all of them for `summary`
+and for `report` without `-f`, and those that the traces enter for `encode`. If one is too large,
+and the files have no mistake, the command exits with 2 and only says:
 
     pathnum: --inline 255 would add more than 100000 blocks to main; the most that fits is --inline 14
+
+## Where to start
+`summary` gives each function's tested paths out of those that remain, as `report` counts them:
+
+    $ pathnum summary shop.graph shop.traces --never shop.never
+     33%  checkout  3 of 9, 3 ruled out
+     50%  price  1 of 2
+     36%  in all  4 of 11, 3 ruled out
+
+- The smallest share comes first, by the exact fraction. Among equal shares, more untested paths
+  come first, and then the graph's order decides. Functions with no path remaining come last, with
+  `-` for a percentage.
+- A share is rounded to the nearest whole percent, with halves going up. But `100%` always means
+  that every path is tested, and `0%` that none is. A share that would only round to one of those
+  reads `>99%` or `<1%`.
+- `-n 20` shows only the first 20 functions. The total still covers them all.
 
 ## The files
 All are words separated by spaces, and a word that starts with `#` begins a comment. LF, CR LF and
@@ -89,10 +106,10 @@ any order. An item is one of that function's blocks, an edge `FROM->TO` without 
   so with it too. The command exits with 1, and only says
   `pathnum: shop.never:2: this happens in trace courier is down`.
 
-Counts are exact. To get them, `report` and `untested` keep track of each **combination** of partly
-met rules that a path can have at each block. A rule is dropped once it can't be finished, and rules
-that have the same items left count as one. So what's costly is many rules that are open at once,
-each of which can double the combinations. There are three limits for each function:
+Counts are exact. To get them, `report`, `summary` and `untested` keep track of each **combination**
+of partly met rules that a path can have at each block. A rule is dropped once it can't be finished,
+and rules that have the same items left count as one. So what's costly is many rules that are open
+at once, each of which can double the combinations. There are three limits for each function:
 - 65,535 combinations at one block. Up to 15 open rules are within that, and 16 may not be.
 - 300 million steps. Taking a combination along an edge is one step, or a few if more than ten rules
   are open or the counts are long, and a new combination at a block is about 12 more.
@@ -154,10 +171,19 @@ These are proved, for calls that return:
   listed as untested, so the program would stop rather than show a ruled-out one. Reading the rules,
   which block and copy each expanded block comes from, and which paths of the traces are checked are
   only tested. So is finding the paths that remain: their count, and that none is hidden.
-- **A function's percentage** is rounded down, isn't 0 once a path is tested, and isn't 100 while
-  fewer are tested than the count. Without `--never`, that means while any path is untested. Writing
-  it out, passing it the count of the paths that remain, and adding up the report's total are only
-  tested.
+- **A report's counts.** Without `--never`, each function's count is the number of that function's
+  paths, and none is ruled out. That's proved from the command's options to the counts that its
+  first line is written from. Writing them out, putting the functions' parts together and adding up
+  the report's total are only tested.
+- **A function's percentage in a report** is rounded down, isn't 0 once a path is tested, and isn't
+  100 while fewer are tested than the count. Without `--never`, that means while any path is
+  untested. Writing it out is only tested.
+- **A summary.** From the same coverage and rules, it gets the same counts for a function as a
+  report does. Its order is the one above, and has each function once, so none comes after one with
+  a larger share, however many paths they have. Its total is the sum of the functions' counts, and
+  its percentages are rounded as above. Both commands get their coverage from the same code, but
+  that they give it the same functions and traces is only tested. So are `-n`, and writing the lines
+  from that order, total and rounding.
 
 The rest is only tested. These are compared with slow, plain models on random graphs:
 - the paths and their order, coverage, the untested paths and the suggestions, with and without
@@ -168,11 +194,15 @@ The rest is only tested. These are compared with slow, plain models on random gr
 - each command's refusal of an `--inline` that's too deep
 - with `--never`, and with and without `--inline`: the paths' numbers and marks, the counts, the
   untested paths, the suggestions, and the first trace and rule of a disproof
+- whole summaries, with and without `--inline`, rules and `-n`
 
 Line endings and byte-order marks are tested by comparing the answers for random files with those
 for plain ones, and memory by running each command on many functions in the room that a few take.
 Reading graph and rules files, the limits on tangled rules, the wording of messages, and the list of
 blocks that no path reaches are tested by examples. Nothing is proved about panics, time or memory.
+
+A summary takes about as much time and memory as a report with `-n 0`, or less: 0.15 seconds for
+3,000 functions, and 2 to 4 for a million that have one block each.
 
 A report on 20,000 ifs in a row with 100 traces takes about 5 seconds, and one on 60 ifs with
 100,000 traces about 2. Suggestions are quick if enough untested paths are one decision from tested
@@ -184,8 +214,8 @@ leads to every other. 1,000 ifs that are each tied to the next take under a seco
 tangled rules have taken up to 3. The slow case of suggestions grows with the combinations, and the
 limits don't cover it: it took 6 seconds for 4,096 tested paths, with ten rules open on 470 blocks.
 
-A function near `--inline`'s limit has taken from 60 to 500 MB. A whole report and `encode` expand
-one function at a time, and keep the traces in memory to do so, at about 150 bytes for each call and
-20 for each block. A refusal usually takes under a second, even for 100,000 functions. But those
-that fit only because calls in a cycle aren't expanded have to be counted one by one, and 5,000 of
-them near the limit take about 2 seconds.
+A function near `--inline`'s limit has taken from 60 to 500 MB. A whole report, `summary` and
+`encode` expand one function at a time, and keep the traces in memory to do so, at about 150 bytes
+for each call and 20 for each block. A refusal usually takes under a second, even for 100,000
+functions. But those that fit only because calls in a cycle aren't expanded have to be counted one
+by one, and 5,000 of them near the limit take about 2 seconds.
