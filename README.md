@@ -137,7 +137,9 @@ and only says:
   quotes, as in `"main+4"`.
 
 ## What's proved, and what's tested
-These are proved, for calls that return:
+The following are proved, for runs that give an answer. They share one gap, which is only tested:
+that a command uses the `--inline` depth that you gave, picks just the functions that you asked
+about, in the graph's order, and prints each answer under its own function's name.
 - **Cutting loops.** The graph that's numbered has each block that the entry reaches, with its name
   and its arms, and no other block. An edge is cut only if it closes a loop, the entry still reaches
   every one of those blocks, and paths start at the entry and at just the blocks that cut edges lead
@@ -145,10 +147,10 @@ These are proved, for calls that return:
   the names and edges of expanded calls, and which edge is cut in a loop with several entries are
   only tested.
 - **The limit on `--inline`.** No command expands a function that's over the limit, and an expansion
-  has exactly as many blocks as the full depth gives. The check refuses exactly if one of the
-  functions that it's given is too large. It finds the first of those, and a depth at which they all
-  fit, though they don't at one more. That the limit is 100,000, which functions each command gives
-  the check, writing the message, and reporting a mistake in its place are only tested.
+  has exactly as many blocks as the full depth gives. A depth is refused exactly if one of the
+  picked functions is too large. pathnum then finds the first that is, and a depth at which they all
+  fit, though they don't at one more. That the limit is 100,000, writing the message, and reporting
+  a mistake in its place are only tested.
 - **Numbering.** Every path has a number below the count, every number below the count has a path,
   and a number decodes to the path that produced it. Writing a path out as its blocks' names is only
   tested.
@@ -171,19 +173,17 @@ These are proved, for calls that return:
   listed as untested, so the program would stop rather than show a ruled-out one. Reading the rules,
   which block and copy each expanded block comes from, and which paths of the traces are checked are
   only tested. So is finding the paths that remain: their count, and that none is hidden.
-- **A report's counts.** Without `--never`, each function's count is the number of that function's
-  paths, and none is ruled out. That's proved from the command's options to the counts that its
-  first line is written from. Writing them out, putting the functions' parts together and adding up
-  the report's total are only tested.
+- **A report's counts.** Without `--never`, the 12 in `3 of 12 paths tested` is the number of paths
+  in the function's graph once its loops are cut, and none is ruled out. Writing the counts out,
+  putting the functions' parts together and adding up the report's total are only tested.
 - **A function's percentage in a report** is rounded down, isn't 0 once a path is tested, and isn't
   100 while fewer are tested than the count. Without `--never`, that means while any path is
   untested. Writing it out is only tested.
-- **A summary.** From the same coverage and rules, it gets the same counts for a function as a
-  report does. Its order is the one above, and has each function once, so none comes after one with
-  a larger share, however many paths they have. Its total is the sum of the functions' counts, and
-  its percentages are rounded as above. Both commands get their coverage from the same code, but
-  that they give it the same functions and traces is only tested. So are `-n`, and writing the lines
-  from that order, total and rounding.
+- **A summary's counts** for a function are the report's, given the same tested paths and rules.
+  That both commands start from the same tested paths and rules is only tested.
+- **A summary's order and rounding** are those under "Where to start". Sorting loses and repeats no
+  function, and puts none after one with a larger share, however many paths they have. The total is
+  the sum of the functions' counts. Writing the lines from those, and `-n`, are only tested.
 
 The rest is only tested. These are compared with slow, plain models on random graphs:
 - the paths and their order, coverage, the untested paths and the suggestions, with and without
@@ -199,7 +199,7 @@ The rest is only tested. These are compared with slow, plain models on random gr
 Line endings and byte-order marks are tested by comparing the answers for random files with those
 for plain ones, and memory by running each command on many functions in the room that a few take.
 Reading graph and rules files, the limits on tangled rules, the wording of messages, and the list of
-blocks that no path reaches are tested by examples. Nothing is proved about panics, time or memory.
+blocks that no path reaches are tested by examples. Nothing is proved about crashes, time or memory.
 
 A summary takes about as much time and memory as a report with `-n 0`, or less: 0.15 seconds for
 3,000 functions, and 2 to 4 for a million that have one block each.
