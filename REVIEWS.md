@@ -58,3 +58,70 @@ README.md or NOTES.md allows each of these, but they could hurt a user.
 - **`--inline`'s limit can take more than README.md's 500 MB.** 30 functions that each call the next
   once, then 14 that each call the next twice, and then one if, all with names of 100 characters,
   took 1.1 GB for `summary --inline 255`.
+
+## 2027-01-08, at dacb800
+The code is the same as in the review above, so I looked where that one didn't. I found two more
+bugs, both minutes of work where a second would do. I found no wrong answer and no panic.
+
+I tried, against a model of my own:
+- branch factors, their order and unreached blocks, on about 30,000 random programs, with and
+  without `--inline`
+- counts and `untested --from` on 5,800 functions of up to 400 blocks, with up to 250 rules and
+  counts of up to 137 bits
+- the function and the depth in a refusal of `--inline`, on 5,500 programs with recursion, of which
+  1,500 were refused
+- up to 300 suggestions and their `like` lines, among up to 520 tested paths, on 1,800 functions
+
+And by hand:
+- a pipe that stalls for two minutes, in or out, 4.5 GB of input, `-` twice, and closed input
+- numbers at and past their limits, a function's name that starts with `-`, emoji and Persian in a
+  trace's name, UTF-16, a file padded with zeros, and pathnum's own output as traces or rules
+- ten rules on 500 blocks that all lead to each other, 999,000 rules, a chain of a million calls
+  with a rule at its end, 3 million turns of a loop, and 30,000 traces through 3,000 functions
+
+### Bugs
+README.md says that "suggestions are quick if enough untested paths are one decision from tested
+ones". There are enough in both of these, so neither is the slow case that it warns of. Nor do they
+need traces in falling order, as bug 2 above does.
+
+**1. Suggestions take minutes for a single trace through many loops in a row,** which `--inline`
+makes from a graph of 14 lines.
+
+    { printf 'function fill\nh -> b z\nb -> h\nz\n'
+      echo 'function row'; echo a calls $(yes fill | head -100)
+      echo 'function main'; echo a calls $(yes row | head -150) '->' $(seq -f r%g 6)
+      seq -f r%g 6; } > l.graph
+    { echo 'trace t'; echo main:a
+      for i in $(seq 150); do echo row:a; yes 'h b h b h z' | head -100; done; echo r1; } > l.traces
+    pathnum report l.graph l.traces --inline 2
+
+- Right: an answer in about a second. `main` is well within `--inline`'s limit, and its arms `r2` to
+  `r6` are each one decision from the trace. It takes 0.1 s with `-n 0` or `-n 1`.
+- Seen: **195 s**, and 86 s with 100 calls of `row`.
+
+**2. One rule makes suggestions take minutes on a large switch that's nearly all tested.**
+
+    { echo 'function f'; echo 's ->' $(seq -f c%g 20000); seq -f 'c%g -> j' 20000
+      printf 'j -> oom ok\noom\nok\n'; } > s.graph
+    seq 19990 | sed 's/.*/trace t&\nf:s c& j ok/' > s.traces
+    echo 'f oom' > s.never
+    pathnum report s.graph s.traces --never s.never
+
+- Right: an answer in under a second. The ten paths that are left are each one decision from a
+  tested one. It takes 0.2 s without `--never`, and 0.3 s with it if the graph says `j -> ok oom`.
+- Seen: **182 s**, and 8 s with 5,000 arms.
+- It can happen without rules too. The same traces took 134 s when the last ten arms return at once,
+  and the others go on by `j -> err ok` and `err -> e1 e2`.
+
+### For the owner to decide
+README.md allows each of these, but they could hurt a user.
+- **`--inline`'s limit counts blocks and not edges, so it doesn't keep memory in bounds.** Take an
+  interpreter whose 256 handlers each lead to all 256 and to a return. With 80 calls of it in a row,
+  `summary --inline 1` took **4.2 GB**, at a fifth of the limit. 40 calls took 1.2 GB, so the 387
+  that fit would need over 50 GB, which I didn't try. Should the limit count edges too?
+- **Rules for flags that are tested more than once lead straight to the slow case of suggestions,**
+  since changing any one decision is then ruled out. Take 140 ifs in a row that test 14 flags in
+  turn, with two rules tying each if to the next on its flag. A report with 5,000 random traces took
+  131 s, and 1 s with `-n 0`.
+- **Without `--inline`, nothing limits memory,** which grows with the square of the ifs in a row. A
+  report on 50,000 took 1 GB, and one on 100,000 took 3.7 GB and 23 s.
