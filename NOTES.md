@@ -1,9 +1,7 @@
 # Notes
 
 ## Open questions about the spec
-- May a summary round to `100%` or `0%`? Its ticket asks for the nearest whole percent, which makes
-  199 of 200 read `100%`, and 1 of 201 read `0%`. Rule 6 forbids both, and the ticket doesn't name
-  that rule. So just those shares read `>99%` and `<1%`, in the total too.
+None.
 
 ## Rules that must always hold
 1. A function's path numbers run from zero with no gaps, and no two paths share one.
@@ -12,7 +10,8 @@
 4. A path counts as tested only if a trace took all of it, and it counts once.
 5. A suggested path is never one that the traces already cover, and no closer one that remains is
    passed over.
-6. Coverage never reads 100% while a path that remains is untested, or 0% once one is tested.
+6. Coverage never reads 100% while a path that remains is untested, or 0% once one is tested. That
+   goes for a summary's total too.
 7. How a file's lines end never changes an answer.
 8. A command expands to the full depth that was asked for, or refuses. It never quietly expands
    less.
