@@ -645,6 +645,14 @@ test "every command rejects a wrong rule, even for a function that it isn't abou
   })
 }
 
+test "a second --never is refused, and doesn't drop the first" with scenarios {
+  with_rules(price_graph, "trace sale\nprice:entry sale total\n", "price sale\n", () => {
+    write_file("more", "price entry->total\n")
+    expect run_command("summary graph runs --never rules --never more")
+      == refused(2, "--never can only be given once")
+  })
+}
+
 test "list and decode show a ruled-out path, and name the first rule that it meets" with scenarios {
   rules_text = [
     "checkout (again) add->items",
