@@ -653,6 +653,40 @@ test "a second --never is refused, and doesn't drop the first" with scenarios {
   })
 }
 
+// The file `rules` has a mistake, so a command that answers has ignored it.
+test "no rules file is ignored, wherever and however it's given" (seed: u64) with scenarios {
+  var rng = random.new(seed)
+  commands: List<List<Text>> = [
+    ["report", "graph", "runs", "-f price -f checkout"],
+    ["summary", "graph", "-n 1 -n 2"],
+    ["untested", "graph", "price", "runs"],
+    ["list", "graph", "price", "--inline 1 --inline 2"],
+    ["decode", "graph", "price", "0"],
+    ["encode", "graph", "runs"],
+    ["report", "missing"],
+  ]
+
+  with_rules(shop_graph, shop_runs, "price nowhere\n", () => {
+    write_file("empty", "")
+    for command in commands {
+      others = List.filled_by(rng.below(3), _ => ["rules", "empty", "missing"][rng.below(3)])
+      var words = copy command
+      for file in others + ["rules"] {
+        words.insert(rng.below(words.size + 1), "--never{[" ", "="][rng.below(2)]}{file}")
+      }
+
+      expect run_command(words.join(" "))
+        == if not others.is_empty() {
+          refused(2, "--never can only be given once")
+        } else if command.has("missing") {
+          refused(2, "missing: no such file or folder")
+        } else {
+          refused(1, "rules:1: price has no block nowhere")
+        }
+    }
+  })
+}
+
 test "list and decode show a ruled-out path, and name the first rule that it meets" with scenarios {
   rules_text = [
     "checkout (again) add->items",
