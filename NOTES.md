@@ -22,6 +22,7 @@ None.
 12. A ruled-out path is never suggested or listed as untested, and no path that remains is hidden.
 13. A summary's counts are always the report's.
 14. A summary lists no function after one with a larger share, however many paths they have.
+15. No rules file that's given is ever ignored.
 
 ## Other rules
 - Without `--inline`, calls don't multiply a caller's paths. Each function is numbered by itself,
@@ -70,4 +71,4 @@ None.
   asked about. So `list`, `decode` and `encode` never refuse rules as too tangled.
 - A summary is about every function, so one that `-n` hides can still cause a refusal. With `-n 0`,
   it's just the total.
-- If `--never` is given twice, only the last file is read, as with any other option.
+- If an option other than `--never` is given twice, its last value is used.

@@ -92,6 +92,9 @@ any order. An item is one of that function's blocks, an edge `FROM->TO` without 
     checkout member ship->courier
     checkout entry collect
 
+Keep all the rules in one file. If `--never` is given twice, a command reads nothing, exits with 2
+and only says `pathnum: --never can only be given once`.
+
 - A path meets its blocks and its edges, including a back edge that ends it, but `(back to items)`
   doesn't meet the block `items`. It meets `(again)` if it starts so at one of that function's own
   loop headers. Items that are met on different paths of one call don't combine.

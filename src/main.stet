@@ -23,8 +23,8 @@ import ./walks { Walk }
 
 // Counts and numbers the paths through functions, and shows which ones the tests have never taken.
 data Options {
-  depth: u8 = 0,     // number paths through calls, this many levels deep
-  rules: cli.File?,  // rule out the paths that this file says can't happen
+  depth: u8 = 0,          // number paths through calls, this many levels deep
+  rules: List<cli.File>,  // rule out the paths that this file says can't happen
   command: Command,
 }
 
@@ -390,21 +390,23 @@ fn encode_recorded(
 
 fn run(options: Options, print: fn([u8]) fails io.Error) {
   // Without --never, each count in a report is the number of its function's paths.
-  claim if options.rules is none {
+  claim if options.rules.is_empty() {
     every Section.new(_, coverage, _, _, _) returned made {
       counts_every_path(made.share, coverage)
     }
   }
+
+  if options.rules.size > 1 { fail Failure.bad_argument("--never can only be given once") }
 
   program = match options.command {
     :report(graph, _, _) | :untested(graph, _, _, _) | :list(graph, _, _) => read_program(graph)
     :summary(graph, _, _) | :decode(graph, _, _) | :encode(graph, _) => read_program(graph)
   }
 
-  rules = if options.rules is some(file) { read_rules(program, file) } else { Rules([]) }
+  rules = if options.rules.first() is some(file) { read_rules(program, file) } else { Rules([]) }
   inlined = Inlined { program, depth: options.depth, keeps_origins: not rules.all.is_empty() }
   carry_out(inlined, rules, options.command, print) catch Disproof(disproof) {
-    file = options.rules else panic("a rule comes from a rules file")
+    file = options.rules.first() else panic("a rule comes from a rules file")
     message = "this happens in trace {disproof.trace_name}"
     fail rejection(file.text(), Mistake { line: disproof.line, message })
   }
@@ -426,8 +428,17 @@ fn report_error(exit_code: u8, message: Str) -> u8 {
   io.report(exit_code, "pathnum: {system.unquoted_line(message)}")
 }
 
+// The help for a List says that it can be repeated, but `--never` is one just to refuse that.
+fn print_help(help: [LogLine]) -> u8 {
+  for line in help { Console.print("{line}".trim_suffix(" (can be repeated)")) }
+  0
+}
+
 fn main() -> u8 {
-  options = cli.read<Options>("pathnum") catch e { return cli.report(e) }
+  options = cli.read<Options>("pathnum", prints_help: false) catch e {
+    return if e.reason is :help { print_help(e.help) } else { cli.report(e) }
+  }
+
   io.with_stdout(print => run(options, print)) catch e {
     return match e {
       Failure(:rejected(message)) => report_error(1, message)

@@ -653,6 +653,14 @@ test "a second --never is refused, and doesn't drop the first" with scenarios {
   })
 }
 
+test "the help doesn't offer to repeat --never" with scenarios {
+  with_tool(() => {
+    help = run_command(each("--help", "report -h", "help list"))
+    expect help.exit_code == 0
+    expect help.stdout.contains("  rule out the paths that this file says can't happen\n")
+  })
+}
+
 // The file `rules` has a mistake, so a command that answers has ignored it.
 test "no rules file is ignored, wherever and however it's given" (seed: u64) with scenarios {
   var rng = random.new(seed)
