@@ -572,6 +572,51 @@ test "byte-order marks at the start of any lines never change an answer" (seed: 
   expect_same_answers(seed, with_byte_order_marks)
 }
 
+fn not_a_comment(place: Str, word: Str) -> CommandResult {
+  advice = "To write a comment, put a space after the #"
+  refused(1, "{place}: {word} doesn't begin a comment, and can't be a name. {advice}")
+}
+
+test "a block named #2 is a mistake, and doesn't vanish" with scenarios {
+  with_tool(() => {
+    write_file("graph", "function f\n  a -> b #2\n  b\n  #2\n")
+    write_file("runs", "trace t\nf:a b\n")
+    expect run_command("summary graph runs") == not_a_comment("graph:2", "#2")
+  })
+}
+
+test "a trace's name keeps #12, and other comments stay" with scenarios {
+  with_tool(() => {
+    write_file(
+      "graph",
+      """
+        #1 price
+        function price # see #4
+          entry -> sale total #two arms
+          sale -> total
+          total
+        """,
+    )
+    write_file(
+      "runs",
+      """
+        #1 of 2 runs
+        trace issue #12 # flaky since #9
+          price:entry total #plain
+          #2 of 2
+        trace #13b again #slow
+          price:entry sale total
+        """,
+    )
+    expect run_command("encode graph runs") == printed([
+      "trace issue #12",
+      "  price 1  entry total",
+      "trace #13b again",
+      "  price 0  entry sale total",
+    ])
+  })
+}
+
 test "a graph that's wrong or missing is reported" with scenarios {
   with_tool(() => {
     write_file("typo", "function f\n  a -> b\n")
