@@ -617,6 +617,44 @@ test "a trace's name keeps #12, and other comments stay" with scenarios {
   })
 }
 
+// Adds a word that starts with # and a digit to any line, after its first word.
+test "a word like #2 is never dropped, unless it's in a comment" (seed: u64) with scenarios {
+  var rng = random.new(seed)
+  files: List<(Text, Text)> = [("graph", shop_graph), ("runs", shop_runs), ("rules", shop_rules)]
+  command = "encode graph runs --never rules"
+  with_rules(shop_graph, shop_runs, shop_rules, () => {
+    plain = run_command(command)
+    for (name, file) in files {
+      lines = file.lines().map(line => line.words().map(word => "{word}"))
+      at = rng.below(lines.size)
+      if lines[at].is_empty() { continue }
+      place = 1 + rng.below(lines[at].size)
+      word = "#{rng.below(10)}{["", "0", "th", "#"][rng.below(4)]}"
+
+      // Each of these still begins a comment, as does a line's first word.
+      comment = ["#", "#x", "##1", "#-1", "#\u{663}"][rng.below(5)]
+      for added in [word, "{comment} {word}"] {
+        var changed = copy lines
+        changed[at].insert(if added == word { place } else { lines[at].size }, added)
+        texts = changed.map(words => words.join([" ", "\t"][rng.below(2)]))
+        write_file(name, texts.join("\n") + "\n {word} {word}")
+
+        expected = if added != word or lines[at][..place].has("#") {
+          copy plain
+        } else if lines[at][0] == "trace" {
+          CommandResult { stdout: plain.stdout.replace(lines[at].join(" "), changed[at].join(" ")) }
+        } else {
+          not_a_comment("{name}:{at + 1}", word)
+        }
+
+        expect run_command(command) == expected
+      }
+
+      write_file(name, file)
+    }
+  })
+}
+
 test "a graph that's wrong or missing is reported" with scenarios {
   with_tool(() => {
     write_file("typo", "function f\n  a -> b\n")
