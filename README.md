@@ -58,9 +58,14 @@ and the files have no mistake, the command exits with 2 and only says:
 - `-n 20` shows only the first 20 functions. The total still covers them all.
 
 ## The files
-All are words separated by spaces, and a word that starts with `#` begins a comment. LF, CR LF and
-a lone CR each end one line, and any comment on it, in any mix. Byte-order marks at the start of a
-line are skipped, so files that have them can be joined.
+All are words separated by spaces. LF, CR LF and a lone CR each end one line, and any comment on it,
+in any mix. Byte-order marks at the start of a line are skipped, so files that have them can be
+joined.
+
+A word that starts with `#` begins a comment, so no block or function can start with `#`. But after
+a line's first word, one that starts with `#` and a digit from 0 to 9 doesn't begin a comment. A
+trace's name keeps it, as in `trace issue #12`, and anywhere else it's a mistake. To write a comment
+that starts with a number, put a space after the `#`.
 
 A **graph** has a line for each block: its name, the functions that it calls in order, and the
 blocks that it may go to next. A function starts at its first block, and returns from any block that

@@ -21,7 +21,7 @@ pub fn parse<E>(program: Program, file: [u8], on_trace: fn(take Trace) fails E) 
   var replay: Replay? = none, line = 0
   for bytes in lines.split(file) {
     line += 1
-    words = lines.words(bytes, line)
+    words = lines.words(bytes, line, before_name: "trace")
     match words[..] {
       [] => {}
       ["trace", _, ..] => {
