@@ -354,8 +354,13 @@ test "no command's memory grows with the functions that it numbers" (seed: u64) 
   })
 }
 
-fn too_large(depth: Int, function: Str, deepest: Int) -> CommandResult {
-  excess = "--inline {depth} would add more than 100000 blocks to {function}"
+fn too_large(
+  depth: Int,
+  function: Str,
+  deepest: Int,
+  limit: Str = "100000 blocks",
+) -> CommandResult {
+  excess = "--inline {depth} would add more than {limit} to {function}"
   refused(2, "{excess}; the most that fits is --inline {deepest}")
 }
 
@@ -418,6 +423,57 @@ test "an expansion may add 100,000 blocks, but not one more, even out of reach" 
     expect run_command("report graph -f fits -n 0 --inline 3")
       == printed(["fits: 0 of 1 path tested (0.00%)"])
     expect run_command("list graph over --inline 3") == too_large(3, "over", 2)
+  })
+}
+
+test "80 calls of an interpreter are refused in little memory" with scenarios {
+  handlers = List.filled_by(256, at => "h{at}")
+  blocks = handlers.map(handler => "{handler} -> {handlers.join(" ")} out\n").join("")
+  with_little_memory(
+    "function main\na calls {"run ".repeat(80)}\nfunction run\n{blocks}out",
+    () => {
+      expect run_command("summary graph --inline 1") == too_large(1, "main", 0, "200000 edges")
+    },
+  )
+}
+
+// `row` calls `run` 50 times, and that has 200 edges, one of which is written twice.
+fn rows_graph(callers: Str, leaf_calls: Int) -> Text {
+  ends = List.filled_by(19, at => "b{at}")
+  middles = List.filled_by(10, at => "a{at}")
+  """
+    {callers}
+    function row
+      a calls {"run ".repeat(50)}
+    function run
+      s -> {middles.join(" ")} a0
+      {middles.map(middle => "{middle} -> {ends.join(" ")}").join("\n")}
+      b0 {if leaf_calls > 0 { "calls" } else { "" }} {"leaf ".repeat(leaf_calls)}
+      {ends[1..].join("\n")}
+    function leaf
+      a
+    function spare
+      a
+      dead -> a
+    """
+}
+
+test "an expansion may add 200,000 edges, but not one more, even out of reach" with scenarios {
+  rows = "row ".repeat(20)
+  callers = "function fits\na calls {rows} -> b c\nb\nc\nfunction over\na calls {rows} spare"
+  with_tool(() => {
+    write_file("graph", rows_graph(callers, 0))
+    count = Nat.from_u64(190).pow(1000).shl(1)
+    expect run_command("report graph -f fits -n 0 --inline 2")
+      == printed(["fits: 0 of {count} paths tested (0.00%)"])
+    expect run_command("summary graph --inline 2") == too_large(2, "over", 1, "200000 edges")
+  })
+}
+
+test "a refusal says blocks if both limits are passed, but its depth fits both" with scenarios {
+  with_little_memory(rows_graph("function main\na calls {"row ".repeat(21)}", 40), () => {
+    expect run_command("list graph main --inline 3") == too_large(3, "main", 1)
+    expect run_command("list graph main --inline 2") == too_large(2, "main", 1, "200000 edges")
   })
 }
 
