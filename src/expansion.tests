@@ -93,18 +93,24 @@ fn Expansion.blocks_of_call(self, run: Run, first: Int, depth: Int) -> (List<Int
   (blocks, false)
 }
 
-// The greatest depth, up to 255, at which a function's expansion adds no more than `limit` blocks.
-// It lists every chain of calls that's expanded, one level after another.
-pub fn deepest_fit(world: World, function: Int, limit: Int) -> Int {
+// The greatest depths, up to 255, at which an expansion is within the limit on blocks, and within
+// both limits.
+pub data Fit { blocks: Int, both: Int }
+
+// Lists every chain of calls that's expanded, one level after another.
+pub fn deepest_fit(world: World, function: Int, most_blocks: Int, most_edges: Int) -> Fit {
   callees = world.calls.map(blocks => blocks.flat_map(calls => calls))
-  var chains: List<List<Int>> = [[function]], added = 0
+  edge_counts = world.models.map(model => model.successors.sum(targets => Set.of(targets).size))
+  var chains: List<List<Int>> = [[function]], blocks = 0, edges = 0, both = 255
   for depth in 0..255 {
     var longer = List<List<Int>>()
     for chain in chains {
       for callee in callees[chain[chain.size - 1]] {
         if chain.has(callee) { continue }
-        added += world.models[callee].successors.size + 1
-        if added > limit { return depth }
+        blocks += world.models[callee].successors.size + 1
+        edges += edge_counts[callee]
+        if blocks > most_blocks or edges > most_edges { both = min(both, depth) }
+        if blocks > most_blocks { return Fit { blocks: depth, both } }
         longer.push(chain + [callee])
       }
     }
@@ -112,5 +118,5 @@ pub fn deepest_fit(world: World, function: Int, limit: Int) -> Int {
     chains = longer
   }
 
-  255
+  Fit { blocks: 255, both }
 }

@@ -480,10 +480,13 @@ test "a refusal says blocks if both limits are passed, but its depth fits both" 
 test "every command refuses what's too large, and names the model's function and depth" (seed: u64)
     with scenarios {
   var rng = random.new(seed), world = tangled_world(edit rng, 12, 100)
-  while deepest_fit(world, 0, 100_000) == 255 { world = tangled_world(edit rng, 12, 100) }
+  while deepest_fit(world, 0, 100_000, 200_000).both == 255 {
+    world = tangled_world(edit rng, 12, 100)
+  }
+
   functions = List.filled_by(12, function => Int(function))
-  fits = functions.map(function => deepest_fit(world, function, 100_000))
-  depth = if rng.below(2) == 0 { fits[0] + 1 + rng.below(3) } else { 255 }
+  fits = functions.map(function => deepest_fit(world, function, 100_000, 200_000))
+  depth = if rng.below(2) == 0 { fits[0].both + 1 + rng.below(3) } else { 255 }
 
   // Each command, with the functions that it has to number.
   entered = functions.filter(_ => rng.below(2) == 0)
@@ -501,10 +504,11 @@ test "every command refuses what's too large, and names the model's function and
 
   with_little_memory(world.file(), () => {
     for (command, numbered) in commands {
-      first = numbered.first_where(function => fits[function] < depth) else continue
-      deepest = numbered.map(function => fits[function]).sorted()[0]
+      first = numbered.first_where(function => fits[function].both < depth) else continue
+      deepest = numbered.map(function => fits[function].both).sorted()[0]
+      limit = if fits[first].blocks < depth { "100000 blocks" } else { "200000 edges" }
       expect run_command("{command} --inline {depth}", input: runs)
-        == too_large(depth, "f{first}", deepest)
+        == too_large(depth, "f{first}", deepest, limit)
     }
   })
 }

@@ -9,7 +9,7 @@ test "the first function that's too large, and the depth that fits, are the mode
   parsed = program.parse(world.file())
   functions = List.filled_by(world.models.size, at => Size(at)).filter(_ => rng.below(3) > 0)
   for limit in [rng.below(20), rng.below(200), rng.below(2000)] {
-    fits = functions.map(function => deepest_fit(world, function, limit))
+    fits = functions.map(function => deepest_fit(world, function, limit, 0).blocks)
     for depth in [0, 1, 2, 3, 4, 5, 6, 255] {
       expected = fits.find_where(fit => fit < depth).map(at => {
         Excess { function: functions[at], deepest_fit: u8(fits.sorted()[0]) }

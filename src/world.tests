@@ -15,8 +15,8 @@ pub fn random_world(edit rng: random.Rng, most_blocks: Int = 9) -> World {
   World { models, calls }
 }
 
-// Functions that call each other freely, and often one callee several times. No block leads to
-// another, so most are out of reach.
+// Functions that call each other freely, and often one callee several times. Their edges lead
+// anywhere and may repeat. Some functions have many, and others none.
 pub fn tangled_world(edit rng: random.Rng, count: Int, most_blocks: Int) -> World {
   var world = World { models: [], calls: [] }
   for _ in 0..count {
@@ -27,7 +27,12 @@ pub fn tangled_world(edit rng: random.Rng, count: Int, most_blocks: Int) -> Worl
       for _ in 0..=rng.below(3) { calls[rng.below(size)].push(callee) }
     }
 
-    world.models.push(Model { successors: List.filled(size, List<Int>()) })
+    most_arms = [0, 4, 32][rng.below(3)]
+    successors = List.filled_by(size, _ => {
+      List.filled_by(rng.below(most_arms + 1), _ => rng.below(size))
+    })
+
+    world.models.push(Model { successors })
     world.calls.push(calls)
   }
 
