@@ -15,7 +15,7 @@ None.
 7. How a file's lines end never changes an answer.
 8. A command expands to the full depth that was asked for, or refuses. It never quietly expands
    less.
-9. The depth that a refusal names is accepted, and one more is refused.
+9. The depth that a refusal names is accepted, and one more is refused, whichever limit it meets.
 10. The rules of `--never` never change a path's number.
 11. Every path is exactly one of tested, untested and ruled out, and counts once, however many rules
     it meets. So a path that a trace took is never ruled out.
@@ -54,7 +54,7 @@ None.
   paths in the traces. With nothing tested, they're the paths with the fewest decisions.
 - `--inline` goes up to 255, and never expands a recursive call. A callee is still reported by
   itself too, and a loop in it cuts its caller's paths. In a quoted block name, `"` is doubled.
-- A call that isn't expanded, because it's recursive or too deep, adds nothing toward the limit.
+- A call that isn't expanded, because it's recursive or too deep, adds nothing toward the limits.
 - For `encode`, a trace enters each function that it lists a block of, even if it finishes no path.
 - An unknown function, a wrong `--from` or a file that can't be read is reported in place of a
   refusal of `--inline`. The numbers given to `decode` are only looked at once the function fits.

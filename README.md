@@ -33,13 +33,18 @@ Give as many trace files as you like, or `-` for standard input. The exit code i
 a graph, a trace or a rule, 2 for a wrong argument, a file that can't be read or a limit below, and
 3 if output was lost.
 
-`--inline` may add up to 100,000 blocks to a function. Each call that's expanded, at any level, adds
-all of its callee's blocks, reachable or not, and one for the rest of the calling block. The limit
-applies to the functions that a command numbers: the one that it names, all of them for `summary`
-and for `report` without `-f`, and those that the traces enter for `encode`. If one is too large,
-and the files have no mistake, the command exits with 2 and only says:
+`--inline` may add up to 100,000 blocks and 200,000 edges to a function. Each call that's expanded,
+at any level, adds all of its callee's blocks and edges, reachable or not, and one block for the rest
+of the calling block. Back edges count, two edges from one block to another count as one, and
+entering and leaving a call add none. The limits apply to the functions that a command numbers: the
+one that it names, all of them for `summary` and for `report` without `-f`, and those that the
+traces enter for `encode`. If one is too large, and the files have no mistake, the command exits
+with 2 and only says:
 
     pathnum: --inline 255 would add more than 100000 blocks to main; the most that fits is --inline 14
+
+That names the first function that's over either limit, and says `200000 edges` if that one is only
+over the limit on edges. The depth that it names fits both limits.
 
 ## Where to start
 `summary` gives each function's tested paths out of those that remain, as `report` counts them:
@@ -154,11 +159,12 @@ about, in the graph's order, and prints each answer under its own function's nam
   to. Without `--inline`, the graph that's cut is the function as it was read. Reading the file,
   the names and edges of expanded calls, and which edge is cut in a loop with several entries are
   only tested.
-- **The limit on `--inline`.** No command expands a function that's over the limit, and an expansion
-  has exactly as many blocks as the full depth gives. A depth is refused exactly if one of the
-  picked functions is too large. pathnum then finds the first that is, and a depth at which they all
-  fit, though they don't at one more. That the limit is 100,000, writing the message, and reporting
-  a mistake in its place are only tested.
+- **The limits on `--inline`.** No command expands a function that's over either limit, and an
+  expansion has exactly as many blocks as the full depth gives. A depth is refused exactly if one of
+  the picked functions is too large. pathnum then finds the first that is, which limit to name, and
+  a depth at which they all fit both, though they don't at one more. That the limits are 100,000 and
+  200,000, that an expansion has just the edges that were counted, writing the message, and
+  reporting a mistake in its place are only tested.
 - **Numbering.** Every path has a number below the count, every number below the count has a path,
   and a number decodes to the path that produced it. Writing a path out as its blocks' names is only
   tested.

@@ -10,7 +10,7 @@ import ./inlining { Inlined }
 import ./program { Function, Program, entry }
 import ./recording { Recording }
 import ./rules { Rules }
-import ./size_limit { max_added_blocks }
+import ./size_limit { max_added }
 import ./traces { Trace }
 import ./walks { Walk }
 
@@ -68,7 +68,7 @@ fn Checker.fail_at_first(self, found: Finding?) {
     if calls.is_empty() { continue }
 
     // A function that's too large to expand has no expanded paths.
-    excess = size_limit.find_excess(@inlined.program, [function], @inlined.depth, max_added_blocks)
+    excess = size_limit.find_excess(@inlined.program, [function], @inlined.depth, max_added)
     if excess is not none { continue }
 
     cut = @inlined.cut(function)

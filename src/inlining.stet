@@ -5,7 +5,7 @@
 import ./cut_graph { CutGraph, Origin }
 import ./flow { FlowBlock }
 import ./program { Function, Program, entry }
-import ./size_limit { added_blocks, added_by_call, max_added_blocks }
+import ./size_limit { added_by_call, max_added, total_added }
 import ./traces { Call, Trace }
 import ./walks { Walk }
 
@@ -37,7 +37,7 @@ pub fn Inlined.cut(self, function: Size) -> CutGraph {
   // It's expanded to the full depth, with just the blocks that the limit counts.
   claim result.search.blocks.size
     == @program.functions.value_at(function).blocks.size
-      + added_blocks(@program, [], function, @depth)
+      + total_added(@program, :blocks, [], function, @depth)
 
   // With no calls to expand, the graph that's cut is the one that was read.
   claim if @depth == 0 {
@@ -66,7 +66,7 @@ fn Inlined.add_copy(
   claim blocks.size
     == (old blocks).size
       + @program.functions.value_at(enclosing[level]).blocks.size
-      + added_blocks(@program, enclosing[..level], enclosing[level], depth_left)
+      + total_added(@program, :blocks, enclosing[..level], enclosing[level], depth_left)
   claim if is_alone {
     is_copy(blocks, @program.functions.value_at(enclosing[enclosing.size - 1]))
   }
@@ -173,13 +173,13 @@ fn Inlined.add_arms(
 // ## What the claims mean
 
 pub spec fn Inlined.fits(self, function: Size) -> Bool {
-  added_blocks(@program, [], function, @depth) <= max_added_blocks
+  size_limit.fits(@program, function, @depth, max_added)
 }
 
 // The blocks that these calls from the last of `enclosing` add.
 spec fn Inlined.added_by(self, enclosing: [Size], calls: [Size]) -> Int {
   if enclosing.size > @depth { return 0 }
-  calls.sum(callee => added_by_call(@program, enclosing, callee, @depth - enclosing.size))
+  calls.sum(callee => added_by_call(@program, :blocks, enclosing, callee, @depth - enclosing.size))
 }
 
 pub spec fn is_copy(blocks: [FlowBlock], function: Function) -> Bool {

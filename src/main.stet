@@ -16,7 +16,7 @@ import ./recording { Recording }
 import ./remaining { Remaining }
 import ./report { Section }
 import ./rules { Rules }
-import ./size_limit { max_added_blocks }
+import ./size_limit { max_added }
 import ./summary { Row }
 import ./traces { Trace }
 import ./walks { Walk }
@@ -130,11 +130,11 @@ fn parse_number(text: Str) -> Nat {
 fn check_sizes(inlined: Inlined, rules: Rules, functions: [Size], unread: [cli.FileOrDash]) {
   claim succeeds == every function in functions { inlined.fits(function) }
 
-  excess =
-    size_limit.find_excess(inlined.program, functions, inlined.depth, max_added_blocks) else return
+  excess = size_limit.find_excess(inlined.program, functions, inlined.depth, max_added) else return
   read_traces(inlined, rules, unread, _ => {})
   name = inlined.program.name(excess.function)
-  problem = "--inline {inlined.depth} would add more than {max_added_blocks} blocks to {name}"
+  limit = "{max_added.of(excess.measure)} {excess.measure.name}"
+  problem = "--inline {inlined.depth} would add more than {limit} to {name}"
   fail Failure.bad_argument("{problem}; the most that fits is --inline {excess.deepest_fit}")
 }
 
