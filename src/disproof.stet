@@ -63,16 +63,12 @@ Finding is Ordered
 
 fn Checker.fail_at_first(self, found: Finding?) {
   var first = found
-  for function in @recut {
-    calls = @held.calls_of(function)
-    if calls.is_empty() { continue }
+  entered = @recut.keys().filter(function => not @held.calls_of(function).is_empty())
 
-    // A function that's too large to expand has no expanded paths.
-    excess = size_limit.find_excess(@inlined.program, [function], @inlined.depth, max_added)
-    if excess is not none { continue }
-
+  // A function that's too large to expand has no expanded paths.
+  for function in size_limit.fitting(@inlined.program, entered, @inlined.depth, max_added) {
     cut = @inlined.cut(function)
-    for at in calls {
+    for at in @held.calls_of(function) {
       trace = @held.traces[at.trace]
       rule = first_met(@rules, cut, @inlined.walk(trace, trace.calls[at.call])) else continue
       finding = Finding { trace: at.trace, rule }

@@ -70,6 +70,33 @@ pub fn find_excess(program: Program, functions: [Size], depth: u8, limit: Amount
   Excess { function, measure, deepest_fit: deepest }
 }
 
+// Returns those of these functions to which no more than `limit` would be added. Like
+// `find_excess`, it goes through the whole program, so ask about all the functions at once.
+pub fn fitting(program: Program, functions: [Size], depth: u8, limit: Amount) -> List<Size> {
+  claim every function: Size {
+    result.has(function) == (functions.has(function) and fits(program, function, depth, limit))
+  }
+
+  if functions.is_empty() { return [] }
+  graph = CallGraph(program)
+  safe = graph.safe_depths(depth, limit)
+  var is_enclosing = List.filled(program.functions.size, false), found = List<Size>()
+  for done, function in functions {
+    invariant is_marking(is_enclosing, [])
+    invariant every other: Size {
+      found.has(other) == (functions[..done].has(other) and fits(program, other, depth, limit))
+    }
+
+    is_safe = depth <= safe[function]
+    proof fits_at_less_depth(program, function, depth, safe[function], limit)
+    if is_safe or graph.limit_passed(function, depth, limit, edit is_enclosing) is none {
+      found.push(function)
+    }
+  }
+
+  found
+}
+
 // Has an outline of each of the program's functions.
 type CallGraph { outlines: List<Outline>, program: ProofOnly<Program> }
   claim @outlines.size == @program.functions.size

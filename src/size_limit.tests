@@ -23,6 +23,8 @@ test "the first function that's too large, its limit and the depth that fits are
       })
 
       expect find_excess(parsed, functions, u8(depth), limit) == expected
+      expect fitting(parsed, functions, u8(depth), limit)
+        == functions.filter(function => find_excess(parsed, [function], u8(depth), limit) is none)
     }
   }
 }

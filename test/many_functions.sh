@@ -41,7 +41,8 @@ draw 10000 check
 run summary graph traces --never rules --inline 255 -n 0
 echo ' 33%  in all  10001 of 30004, 10001 ruled out' | diff - out
 run report graph traces --never rules --inline 255 -n 0 -f f1
-echo 'f1: 1 of 3 paths tested (33.33%), 1 ruled out' | diff - out
+printf '%s\n' 'f1: 1 of 3 paths tested (33.33%), 1 ruled out' \
+  '  Blocks that no path reaches: a/check:bad+1' | diff - out
 
 draw 20000 'check knot halt cycle'
 for options in '' '--never rules' '--inline 255' '--never rules --inline 255'; do
