@@ -3,7 +3,7 @@
 // A function's own paths are checked, with no calls expanded, whatever `--inline` says. That nearly
 // always covers the expanded paths too, since each copy's part of one lies within one of those. But
 // expanding a call that never returns removes the edges after it, and a loop with several entries
-// may then be cut elsewhere. So the expansions that may have such a call are checked as well.
+// may then be cut elsewhere. So the expansions that may have both are checked as well.
 import graph { Graph }
 import ./cut_graph { CutGraph }
 import ./inlining { Inlined }
@@ -85,7 +85,8 @@ fn first_met(rules: Rules, cut: CutGraph, walk: Walk) -> Size? {
   walks.split_with_unfinished(cut, walk).filter_map(path => rules.first_met(cut, path)).min()
 }
 
-// The functions that lead by calls to one that has a rule, and from it to one that never returns.
+// The functions that lead by calls to one that has a rule and a loop with several entries, and from
+// it to one that never returns.
 fn may_be_recut(program: Program, ruled: Set<Size>) -> Set<Size> {
   calls = Graph.filled_by(program.functions.size, (edit edges, function) => {
     for _, block in program.function(function).blocks {
@@ -94,7 +95,10 @@ fn may_be_recut(program: Program, ruled: Set<Size>) -> Set<Size> {
   })
 
   may_hang = calls.ancestors(program.functions.map((_, function) => not can_return(function)))
-  is_recut = calls.ancestors(List.filled_by(may_hang.size, at => may_hang[at] and ruled.has(at)))
+  is_recut = calls.ancestors(List.filled_by(may_hang.size, at => {
+    may_hang[at] and ruled.has(at) and has_loop_with_several_entries(program.function(at))
+  }))
+
   Set.of(List.filled_by(is_recut.size, function => Size(function)).filter(it => is_recut[it]))
 }
 
@@ -102,4 +106,18 @@ fn can_return(function: Function) -> Bool {
   graph
     .reachable([entry], block => function.block(block).successors)
     .any(block => function.block(block).successors.is_empty())
+}
+
+// A loop with one entry is always cut at the edges back to that block, which dominates the loop.
+fn has_loop_with_several_entries(function: Function) -> Bool {
+  flow = Graph.filled_by(function.blocks.size, (edit edges, block) => {
+    for next in function.block(block).successors { edges.add(next) }
+  })
+
+  dominators = flow.dominators(entry)
+  uncut = flow.filter_edges((block, edge) => {
+    dominators.dominates(entry, block) and not dominators.dominates(edge.target, block)
+  })
+
+  uncut.cycles().any(cycle => cycle is not none)
 }

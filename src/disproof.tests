@@ -38,6 +38,16 @@ test "a path that only an expansion has disproves a rule, and in its turn" {
   expect outcome(two_entries, runs, "f (again) y\nf entry out", 1) == "1 first"
 }
 
+fn is_knotted(blocks: Str) -> Bool {
+  has_loop_with_several_entries(program.parse("function f\n{blocks}").function(0))
+}
+
+test is_knotted {
+  "a -> a b\nb -> c a\nc -> b"  => false
+  "a -> b c\nb -> c\nc -> b"    => true
+  "a\nd -> b c\nb -> c\nc -> b" => false
+}
+
 // f0 calls f1, whose edges lead anywhere. Some of its blocks call f2, which may call f3, which
 // never returns.
 fn knotted_world(edit rng: random.Rng) -> World {

@@ -44,6 +44,16 @@ run report graph traces --never rules --inline 255 -n 0 -f f1
 printf '%s\n' 'f1: 1 of 3 paths tested (33.33%), 1 ruled out' \
   '  Blocks that no path reaches: a/check:bad+1' | diff - out
 
+# The assertion now also calls a logger, which adds 65,000 blocks to every function. A report on one
+# of them has no need to expand the others.
+sed -i.bak 's/^bad calls halt$/bad calls log0 halt/' graph
+awk 'BEGIN {
+  for (i = 0; i < 14; i++) print "function log" i "\na calls log" i + 1 " log" i + 1
+  print "function log14\na"
+}' >> graph
+run report graph traces --never rules --inline 255 -n 0 -f f1
+grep -qx 'f1: 1 of 3 paths tested (33.33%), 1 ruled out' out
+
 draw 20000 'check knot halt cycle'
 for options in '' '--never rules' '--inline 255' '--never rules --inline 255'; do
   run summary graph traces $options
