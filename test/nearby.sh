@@ -31,3 +31,92 @@ f: 19990 of 20000 paths tested (99.95%), 20000 ruled out
 END
 timeout 10 "$PROGRAM" report graph traces --never rules > out
 diff expected out
+
+# Writes a switch of 30,000 arms, and traces that take all but the last ten. It takes:
+# - the kind of the arms, which may be `plain`, or each have an `if` or a `loop` of its own
+# - what comes after them, as in the awk program
+# - the order of the traces: `rising`, `falling` or `shuffled`
+draw_switch() {
+  awk -v arm="$1" -v tail="$2" -v order="$3" 'BEGIN {
+    srand(1)
+    size = 30000; tested = size - 10
+    printf "function f\ns ->"
+    for (i = 0; i < size; i++) printf " c%d", i
+    for (i = 0; i < size; i++) {
+      printf "\nc%d", i
+      if (i >= tested) printf (tail == "farther" ? "" : " -> j")
+      else if (arm == "if") printf " -> t%d j\nt%d -> j", i, i
+      else printf (arm == "loop" ? " -> c" i " j" : " -> j")
+    }
+
+    # The lower numbers are one decision away, ruled out, or two decisions away.
+    printf "" > "rules"
+    if (tail == "open" || tail == "barred") print "\nj -> err ok\nerr\nok"
+    if (tail == "barred") print "f err" > "rules"
+    if (tail == "farther") print "\nj -> err ok\nerr -> e1 e2\ne1\ne2\nok"
+
+    # No two traces end alike. If it is `tied`, every other arm is ruled out by how they all go on.
+    if (tail == "switch" || tail == "tied") {
+      printf "\nj -> ok err\nerr\nok ->"
+      for (i = 0; i < size; i++) printf " d%d", i
+      for (i = 0; i < size; i++) printf "\nd%d", i
+      if (tail == "tied") for (i = 0; i < tested; i += 2) print "f c" i " ok" > "rules"
+    }
+
+    for (i = 0; i < tested; i++) taken[i] = order == "falling" ? tested - 1 - i : i
+    if (order == "shuffled") for (i = 1; i < tested; i++) {
+      other = int(rand() * (i + 1)); was = taken[i]; taken[i] = taken[other]; taken[other] = was
+    }
+
+    for (n = 0; n < tested; n++) {
+      i = taken[n]
+      if (tail == "tied" && i % 2 == 0) continue
+      rest = tail == "switch" || tail == "tied" ? " j ok d" i : " j ok"
+      print "trace t\nf:s c" i (arm == "loop" ? " c" i " c" i : "") rest > "traces"
+      if (arm != "plain") print "trace t\nf:s c" i (arm == "if" ? " t" i : "") rest > "traces"
+    }
+  }' > graph
+}
+
+has_failed=
+
+# Takes the shape's name, the number of suggestions to expect, and any options. Each report needs
+# under a second, but would need minutes if each tested path went through all the others' arms.
+expect_nearby() {
+  shape=$1 wanted=$2
+  shift 2
+  if ! timeout 10 "$PROGRAM" report graph traces -f f -n "$wanted" "$@" > out; then
+    echo "$shape: the report failed, or took over 10 seconds"
+    has_failed=yes
+  elif [ "$(grep -c 'but take [^,]*$' out)" != "$wanted" ]; then
+    echo "$shape: expected $wanted suggestions that are one decision away"
+    has_failed=yes
+  fi
+}
+
+for arm in plain if loop; do
+  for tail in open barred farther switch tied; do
+    for order in rising falling shuffled; do
+      draw_switch $arm $tail $order
+      expect_nearby "$arm arms, $tail, $order" 5 --never rules
+    done
+  done
+done
+
+draw_switch plain switch falling
+expect_nearby 'a long list' 20000
+
+# One trace goes round each of 15,000 loops in a row, which --inline makes from a small graph.
+awk 'BEGIN {
+  printf "function fill\nh -> b z\nb -> h\nz\nfunction row\na calls"
+  for (i = 0; i < 100; i++) printf " fill"
+  printf "\nfunction f\na calls"
+  for (i = 0; i < 150; i++) printf " row"
+  print " -> r1 r2 r3 r4 r5 r6\nr1\nr2\nr3\nr4\nr5\nr6"
+  print "trace t\nf:a" > "traces"
+  for (i = 0; i < 15000; i++) print (i % 100 ? "" : "row:a ") "h b h b h z" > "traces"
+  print "r1" > "traces"
+}' > graph
+expect_nearby 'loops in a row' 5 --inline 2
+
+[ -z "$has_failed" ]
