@@ -23,6 +23,7 @@ None.
 13. A summary's counts are always the report's.
 14. A summary lists no function after one with a larger share, however many paths they have.
 15. No rules file that's given is ever ignored.
+16. Suggestions are quick whenever enough untested paths are one decision from tested ones.
 
 ## Other rules
 - Without `--inline`, calls don't multiply a caller's paths. Each function is numbered by itself,

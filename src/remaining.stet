@@ -35,22 +35,23 @@ pub fn Remaining.new(cut: CutGraph, rules: Rules, limits: Budget = Budget {}) ->
   remaining
 }
 
-pub fn Remaining.has_rules(self) -> Bool { not @tables.is_empty() }
+pub fn Remaining.state_count(self, node: Size) -> Size {
+  if @tables.is_empty() { 1 } else { @tables[node].state_count }
+}
 
 // A position for each state of each node.
 pub fn Remaining.position(self, node: Size, state: State) -> Size {
   if @tables.is_empty() { node } else { @tables[node].states_before + state }
 }
 
+pub fn Remaining.position_count(self, numbering: Numbering) -> Size {
+  last = @tables.first() else return numbering.nodes.size
+  last.states_before + last.state_count
+}
+
 // Returns, at each state's position, the least that the rest of a path that remains can cost.
 pub fn Remaining.least_costs(self, numbering: Numbering, cost_of: fn(Step) -> Int) -> List<Int> {
-  size = if @tables.first() is some(last) {
-    last.states_before + last.state_count
-  } else {
-    numbering.nodes.size
-  }
-
-  var costs = List.filled(size, Int.max_value())
+  var costs = List.filled(@position_count(numbering), Int.max_value())
   for at, node in numbering.nodes {
     if @tables.is_empty() {
       if node.edges.is_empty() { costs[at] = 0 }

@@ -1,11 +1,13 @@
 // Finds the untested paths that are closest to tested ones, among those that the rules leave.
 //
 // A path's distance from a tested path is the number of decisions that it makes and that one
-// doesn't. There may be far too many paths to list, so each tested path guides a best-first search,
-// which stops once it can't improve on what has been found.
+// doesn't. There are usually enough paths at a distance of one, which are quick to find. Otherwise
+// each tested path guides a best-first search, since there may be far too many paths to list. It
+// stops once it can't improve on what has been found.
 import big { Nat }
 import ./arrivals { State }
 import ./coverage { Coverage }
+import ./nearby
 import ./numbering { Numbering, Step, numbers_have_no_gaps, offsets_rise }
 import ./remaining { Remaining }
 import ./walks { Walk, finished_paths }
@@ -34,38 +36,43 @@ pub spec fn is_untested(coverage: Coverage, number: Nat) -> Bool {
 pub fn closest(coverage: Coverage, remaining: Remaining, limit: Size) -> List<Suggestion> {
   claim every suggestion in result { is_untested(coverage, suggestion.rank.number) }
 
-  numbering = coverage.cut.numbering
   wanted = count_to_find(coverage, remaining, limit)
   if wanted == 0 { return [] }
 
   // No path makes more decisions than there are nodes.
-  anywhere = Rank.beyond(numbering.nodes.size)
-  runs = TestedRuns(coverage, remaining)
+  anywhere = Rank.beyond(coverage.cut.numbering.nodes.size)
   if coverage.tested.is_empty() {
-    return search(coverage, remaining, runs, none, wanted, anywhere)
+    return search(coverage, remaining, TestedRuns(coverage, remaining), none, wanted, anywhere)
   }
 
-  // There are usually enough paths one decision away, and those are much quicker to search for.
-  nearby = search_from_tested(coverage, remaining, runs, wanted, Rank.beyond(1))
-  if nearby.size == wanted {
-    nearby
+  near = nearby.find(coverage, remaining, wanted).map(path => {
+    Suggestion { rank: Rank { distance: 1, number: path.number }, nearest: path.nearest }
+  })
+
+  if near.size == wanted {
+    near
   } else {
-    search_from_tested(coverage, remaining, runs, wanted, anywhere)
+    search_farther(coverage, remaining, near, wanted, anywhere)
   }
 }
 
-// Returns up to `wanted` untested paths, best first, that rank before `bound`.
-fn search_from_tested(
+// Returns up to `wanted` untested paths, best first, that rank before `bound`. `near` has all those
+// that are one decision away.
+fn search_farther(
   coverage: Coverage,
   remaining: Remaining,
-  runs: TestedRuns,
+  take near: List<Suggestion>,
   wanted: Size,
   bound: Rank,
 ) -> List<Suggestion> {
+  proved require every suggestion in near { is_untested(coverage, suggestion.rank.number) }
   claim every suggestion in result { is_untested(coverage, suggestion.rank.number) }
 
-  var found = List<Suggestion>(), sorted_count = 0, to_beat = bound
+  runs = TestedRuns(coverage, remaining)
+  var found = near, sorted_count = 0, to_beat = bound
   for number, _ in coverage.tested {
+    // Only a path that's one decision away could still do better.
+    if not Rank.beyond(1).is_before(to_beat) { break }
     found += search(coverage, remaining, runs, number, wanted, to_beat)
 
     // A long list would be slow to sort after every search, so wait until it has doubled.
@@ -142,25 +149,24 @@ type Guide {
   arms: Map<Size, Size> = Map(),
   // For each node on the path, what the rest of the path adds to its number.
   rest: Map<Size, Nat> = Map(),
-  // For each state of each node, the fewest new decisions that lead to an end, once `look_ahead`
-  // has found them.
-  least_costs: List<Int>? = none,
-  // What `is_cut_off` has found so far, for states of the path's nodes.
-  cut_off: Map<(Size, State), Bool> = Map(),
+  // For each state of each node, the fewest new decisions that lead to an end.
+  least_costs: List<Int> = [],
 }
 
-fn Guide.new(numbering: Numbering, number: Nat?) -> Guide {
+fn Guide.new(numbering: Numbering, remaining: Remaining, number: Nat?) -> Guide {
   var guide = Guide {}
-  tested = number else return guide
-  path = numbering.decode(tested) else panic("a tested number is a path's")
-  var rest = Nat.zero()
-  for _, step in reverse path {
-    edge = numbering.edge(step)
-    guide.arms[step.node] = step.arm
-    guide.rest[edge.target] = rest
-    if step.arm > 0 { rest = rest.add(edge.offset) }
+  if number is some(tested) {
+    path = numbering.decode(tested) else panic("a tested number is a path's")
+    var rest = Nat.zero()
+    for _, step in reverse path {
+      edge = numbering.edge(step)
+      guide.arms[step.node] = step.arm
+      guide.rest[edge.target] = rest
+      if step.arm > 0 { rest = rest.add(edge.offset) }
+    }
   }
 
+  guide.look_ahead(numbering, remaining)
   guide
 }
 
@@ -176,23 +182,7 @@ fn Guide.look_ahead(edit self, numbering: Numbering, remaining: Remaining) {
 
 // No way from the node to an end makes fewer new decisions than this.
 fn Guide.least_cost(self, remaining: Remaining, node: Size, state: State) -> Int {
-  if @least_costs is some(costs) { costs[remaining.position(node, state)] } else { 0 }
-}
-
-// True if the prefix ends on the guide, but is ruled out if it goes on as the guide does. Many
-// detours may be ruled out far ahead for one reason, so the answers are kept.
-fn Guide.is_cut_off(edit self, numbering: Numbering, remaining: Remaining, prefix: Prefix) -> Bool {
-  var node = prefix.node, state: State? = prefix.state, passed = List<(Size, State)>()
-  while state is some(known) and not @cut_off.has((node, known)) and @arms.get(node) is some(arm) {
-    passed.push((node, known))
-    step = Step { node, arm }
-    state = remaining.after(step, known)
-    node = numbering.edge(step).target
-  }
-
-  is_cut_off = if state is some(known) { @cut_off.get((node, known)) else false } else { true }
-  for place in passed { @cut_off[place] = is_cut_off }
-  is_cut_off
+  @least_costs[remaining.position(node, state)]
 }
 
 fn Guide.cost(self, numbering: Numbering, step: Step) -> Int {
@@ -264,10 +254,7 @@ fn search(
   claim every suggestion in result { is_untested(coverage, suggestion.rank.number) }
 
   numbering = coverage.cut.numbering
-  var guide = Guide(numbering, nearest)
-  is_nearby = not Rank.beyond(1).is_before(to_beat)
-  if not is_nearby { guide.look_ahead(numbering, remaining) }
-
+  guide = Guide(numbering, remaining, nearest)
   start = numbering.start()
   var found = List<Suggestion>(), queue = Heap<Prefix>()
   first_rank = Rank { distance: guide.least_cost(remaining, start, 0), number: Nat.zero() }
@@ -277,14 +264,6 @@ fn search(
 
     prefix = queue.pop(is_first) else break
     if not prefix.rank.is_before(to_beat) { break }
-
-    // A prefix that has used its one new decision can only follow the guide.
-    is_bound_to_guide = is_nearby and prefix.rank.distance == 1
-    if is_bound_to_guide
-        and remaining.has_rules()
-        and guide.is_cut_off(numbering, remaining, prefix) {
-      continue
-    }
 
     edges = numbering.nodes[prefix.node].edges
     if edges.is_empty() and not coverage.tested.has(prefix.rank.number) {

@@ -1,0 +1,215 @@
+// Finds the untested paths that are one decision from tested ones, among those that the rules
+// leave.
+//
+// Such a path follows a tested one to a fork, and leaves by another arm. It can make no other
+// decision of its own, so that arm lands at the end, or else on the tested path, which it then
+// follows again. So no search is needed. Each tested path just looks at the routes between its own
+// forks, and the work on a route with many arms is shared.
+import big { Nat }
+import ./arrivals { State }
+import ./coverage { Coverage }
+import ./forks { Forks, Lane, end }
+import ./numbering { Step }
+import ./remaining { Remaining }
+
+// `nearest` is the first tested path that the path is one decision from.
+pub data Neighbor { number: Nat, nearest: Nat }
+
+// Returns the `wanted` that have the lowest numbers, in order, or all of them if there are fewer.
+pub fn find(coverage: Coverage, remaining: Remaining, wanted: Size) -> List<Neighbor> {
+  forks = Forks(coverage.cut.numbering, remaining)
+  var finder = Finder { coverage, forks, wanted, bound: coverage.cut.numbering.path_count() }
+  for nearest in 0..coverage.tested.size { finder.add_detours(nearest) }
+
+  merge(coverage, finder.cursors.values(), wanted)
+}
+
+// How a tested path leaves a fork. `rest` is what that step and the later ones add to its number.
+data Stop { arm: Size, state: State, rest: Nat }
+
+// A tested path, as its forks and then the end. `outcomes` has what `can_follow` has found so far.
+type Guide { stops: Map<Size, Stop>, outcomes: Map<(Size, State), Bool> = Map() }
+
+fn Guide.new(forks: Forks, number: Nat) -> Guide {
+  numbering = forks.numbering
+  var stops = Map<Size, Stop>()
+  var node = forks.landings[numbering.start()], state = forks.first_state(), rest = number
+  while node != end {
+    edges = numbering.nodes[node].edges
+    arm = edges.partition_point(edge => edge.offset.compare(rest) <= 0) - 1
+    later = rest.checked_sub(edges[arm].offset) else panic("the offset is at most the rest")
+    stops[node] = Stop { arm, state, rest: replace(edit rest, later) }
+    state = forks.after(Step { node, arm }, state) else panic("a tested path is never ruled out")
+    node = forks.landings[edges[arm].target]
+  }
+
+  stops[end] = Stop { arm: 0, state, rest }
+  Guide { stops }
+}
+
+// False if a path that lands on this stop in this state is ruled out by going on as the guide does.
+// Many detours may be ruled out far ahead for one reason, so the answers are kept.
+fn Guide.can_follow(edit self, forks: Forks, landing: Size, landed: State) -> Bool {
+  var at = Size(@stops.position(landing) else panic("it's one of the stops"))
+  var state: State? = landed, passed = List<(Size, State)>()
+  while state is some(known)
+      and known != @stops.value_at(at).state
+      and not @outcomes.has((at, known)) {
+    passed.push((at, known))
+    state = forks.after(Step { node: @stops.key_at(at), arm: @stops.value_at(at).arm }, known)
+    at += 1
+  }
+
+  can_follow = if state is some(known) { @outcomes.get((at, known)) else true } else { false }
+  for place in passed { @outcomes[place] = can_follow }
+  can_follow
+}
+
+// The paths that differ only in which of a lane's arms they take at a fork. Each one's number is
+// `base` plus its arm's offset. `nearest` is a position among the tested paths.
+data Series { fork: Size, arms: Frozen<List<Size>>, base: Nat, nearest: Size }
+
+// An untested path of a series, with its arm's position there.
+data Cursor { series: Series, at: Size, number: Nat }
+
+fn Series.number(self, coverage: Coverage, at: Size) -> Nat {
+  @base.add(coverage.cut.numbering.edge(Step { node: @fork, arm: @arms[at] }).offset)
+}
+
+fn Series.first_untested(take self, coverage: Coverage, from: Size) -> Cursor? {
+  for at in from..@arms.size {
+    number = @number(coverage, at)
+    if not coverage.tested.has(number) { return Cursor { series: self, at, number } }
+  }
+
+  none
+}
+
+// Leaving a tested path at a fork, where it's in `state`, and following it again from `landing`.
+// `base` is what its steps before and after add to a number.
+data Detour { fork: Size, state: State, landing: Size, base: Nat }
+
+// Going through this many arms again costs less than remembering them.
+const few = 4
+
+// Collects the series that may have one of the wanted paths.
+type Finder {
+  coverage: read Coverage,
+  forks: read Forks,
+  wanted: Size,
+  // No wanted path has a higher number.
+  bound: Nat,
+  // Each series' first untested path, under its fork and that path's number.
+  cursors: Map<(Size, Nat), Cursor> = Map(),
+  size_when_pruned: Size = 0,
+  // The lanes of the routes that have many arms, by their fork, landing and state.
+  lanes: Map<(Size, Size, State), Frozen<List<Lane>>> = Map(),
+  // The detours that took long to go through. Every tested path through a switch may share one.
+  done: Set<Detour> = Set(),
+}
+
+// Adds the series that are one decision from the tested path at this position.
+fn Finder.add_detours(edit self, nearest: Size) {
+  forks = @forks
+  number = @coverage.tested.key_at(nearest)
+  var guide = Guide(forks, number)
+  for at in 0..guide.stops.size - 1 {
+    fork = guide.stops.key_at(at)
+    before = number.checked_sub(guide.stops.value_at(at).rest) else panic("the rest is a part")
+    room = @bound.checked_sub(before) else return
+
+    // Only this many arms lead to numbers within the bound, and often that's just the guide's own.
+    edges = forks.numbering.nodes[fork].edges
+    arm_count = edges.partition_point(edge => edge.offset.compare(room) <= 0)
+    if arm_count == 1 and guide.stops.value_at(at).arm == 0 { continue }
+
+    // A route has to begin with one of those, and land on a later stop. Try whichever are fewer.
+    routes = forks.routes[fork]
+    (route_count, stop_count) = (min(arm_count, routes.size), guide.stops.size - at - 1)
+    for tried in 0..min(route_count, stop_count) {
+      landing = if route_count <= stop_count {
+        routes.key_at(tried)
+      } else {
+        guide.stops.key_at(at + 1 + tried)
+      }
+
+      arms = routes.get(landing) else continue
+      if arms[0] >= arm_count { continue }
+      stop = guide.stops.get(landing) else continue
+      state = guide.stops.value_at(at).state
+      detour = Detour { fork, state, landing, base: before.add(stop.rest) }
+      if arms.size <= few {
+        _ = @add_lanes(edit guide, detour, forks.lanes(fork, landing, state), arm_count, nearest)
+      } else if not @done.has(detour) {
+        lanes = copy @lanes.get_or_insert_by((fork, landing, state), () => {
+          Frozen.of(forks.lanes(fork, landing, state))
+        })
+
+        if @add_lanes(edit guide, detour, lanes.value, arm_count, nearest) > few {
+          @done.add(detour)
+        }
+      }
+    }
+  }
+}
+
+// Adds a detour's series, for the lanes that begin with one of the fork's first `arm_count` arms.
+// Returns how many arms it tried.
+fn Finder.add_lanes(
+  edit self,
+  edit guide: Guide,
+  detour: Detour,
+  lanes: [Lane],
+  arm_count: Int,
+  nearest: Size,
+) -> Int {
+  var tried = 0
+  for lane in lanes {
+    if lane.arms[0] >= arm_count { break }
+    tried += 1
+    if not guide.can_follow(@forks, detour.landing, lane.state) { continue }
+    series = Series { fork: detour.fork, arms: lane.arms, base: copy detour.base, nearest }
+    cursor = series.first_untested(@coverage, 0)
+    tried += cursor?.at else lane.arms.size - 1
+    if take cursor is some(first) { @add(first) }
+  }
+
+  tried
+}
+
+// If several tested paths lead to a series, the first keeps it.
+fn Finder.add(edit self, take cursor: Cursor) {
+  if cursor.number.compare(@bound) > 0 { return }
+  _ = @cursors.get_or_insert((cursor.series.fork, copy cursor.number), cursor)
+
+  // A long list would be slow to sort every time, so wait until it has doubled.
+  if @cursors.size <= 2 * @size_when_pruned { return }
+  var numbers = @cursors.map((_, first) => copy first.number)
+  numbers.sort_with((a, b) => a.compare(b) < 0)
+  numbers.dedup()
+  if numbers.get(@wanted - 1) is some(last) {
+    @bound = last
+    @cursors.retain((_, first) => first.number.compare(last) <= 0)
+  }
+
+  @size_when_pruned = @cursors.size
+}
+
+// Takes the `wanted` lowest numbers from among all the series.
+fn merge(coverage: Coverage, take cursors: List<Cursor>, wanted: Size) -> List<Neighbor> {
+  var queue = Heap.of(cursors, is_first), found = List<Neighbor>()
+  while found.size < wanted {
+    Cursor { series, at, number } = queue.pop(is_first) else break
+    if found.last()?.number != number {
+      found.push(Neighbor { number, nearest: coverage.tested.key_at(series.nearest) })
+    }
+
+    if series.first_untested(coverage, at + 1) is some(next) { queue.push(next, is_first) }
+  }
+
+  found
+}
+
+fn is_first(a: Cursor, b: Cursor) -> Bool {
+  (a.number.compare(b.number), a.series.nearest) < (0, b.series.nearest)
+}
