@@ -23,6 +23,11 @@ pub spec fn is_among(cut: CutGraph, paths: [List<Step>], number: Nat) -> Bool {
   any path in paths { offset_sum(cut.numbering.nodes, path) == number.value() }
 }
 
+// The number is a path's, and no trace took that path.
+pub spec fn is_untested(coverage: Coverage, number: Nat) -> Bool {
+  number.value() < coverage.cut.numbering.path_count().value() and not coverage.tested.has(number)
+}
+
 pub fn Coverage.new(take cut: CutGraph) -> Coverage {
   claim identical(result.cut, old cut) and result.recorded.size == 0
 

@@ -3,7 +3,7 @@
 // From any other node there's only one way on. So each arm has a landing: the next fork, or the
 // end.
 import ./arrivals { State }
-import ./numbering { Numbering, Step }
+import ./numbering { Numbering, Step, offset_of, offsets_rise }
 import ./remaining { Remaining }
 
 // Edges lead to earlier nodes, so this one is an end. It stands for them all.
@@ -18,18 +18,28 @@ pub type Forks {
   remaining: read Remaining,
   landing_states: List<State>,
 }
+  claim are_landings(@numbering, @landings) and are_routes(@numbering, @routes)
 
 pub fn Forks.new(numbering: Numbering, remaining: Remaining) -> Forks {
-  var landings = List<Size>(), routes = List<Map<Size, List<Size>>>()
-  for at, node in numbering.nodes {
-    var by_landing = Map<Size, List<Size>>()
-    if node.edges.size > 1 {
-      for arm, edge in node.edges {
-        by_landing.get_or_insert(landings[edge.target], []).push(arm)
-      }
-    }
+  claim identical(result.numbering, numbering)
 
-    routes.push(by_landing)
+  landings = find_landings(numbering)
+  Forks {
+    numbering,
+    landings,
+    routes: List.filled_by(numbering.nodes.size, node => find_routes(numbering, landings, node)),
+    remaining,
+    landing_states: find_landing_states(numbering, remaining),
+  }
+}
+
+fn find_landings(numbering: Numbering) -> List<Size> {
+  claim are_landings(numbering, result)
+
+  var landings = List<Size>()
+  for at, node in numbering.nodes {
+    invariant landings.size == at and are_landings(numbering, landings)
+
     landings.push(match node.edges[..] {
       [] => end
       [only] => landings[only.target]
@@ -37,8 +47,24 @@ pub fn Forks.new(numbering: Numbering, remaining: Remaining) -> Forks {
     })
   }
 
-  landing_states = find_landing_states(numbering, remaining)
-  Forks { numbering, landings, routes, remaining, landing_states }
+  landings
+}
+
+fn find_routes(numbering: Numbering, landings: [Size], node: Size) -> Map<Size, List<Size>> {
+  proved require are_landings(numbering, landings)
+  claim every landing, arms in result { is_route(numbering, node, arms, landing) }
+
+  var routes = Map<Size, List<Size>>()
+  edges = numbering.nodes[node].edges
+  if edges.size < 2 { return routes }
+  for arm, edge in edges {
+    invariant every landing, arms in routes { is_route(numbering, node, arms, landing) }
+
+    proof offsets_rise(numbering.nodes, numbering.nodes[node], arm + 1, edges.size)
+    routes.get_or_insert(landings[edge.target], []).push(arm)
+  }
+
+  routes
 }
 
 // An end has just state 0, since no rule is open there.
@@ -77,10 +103,41 @@ pub data Lane { state: State, arms: Frozen<List<Size>> }
 // Groups the arms from a fork to a landing, for a path that's at the fork in this state. It keeps
 // their order, and leaves out those that no path that remains takes.
 pub fn Forks.lanes(self, fork: Size, landing: Size, state: State) -> List<Lane> {
+  claim every lane in result { is_route(@numbering, fork, lane.arms.value, landing) }
+
   var by_state = Map<State, List<Size>>()
   for arm in @routes[fork][landing] {
+    invariant every _, arms in by_state { is_route(@numbering, fork, arms, landing) }
+
     by_state.get_or_insert(@after(Step { node: fork, arm }, state) else continue, []).push(arm)
   }
 
   by_state.map((landed, arms) => Lane { state: landed, arms: Frozen.of(arms) })
+}
+
+// ## What the claims mean
+
+pub spec fn paths_from(numbering: Numbering, node: Int) -> Int {
+  if numbering.nodes.get(node) is some(found) { found.path_count.value() } else { 0 }
+}
+
+// As many paths lead on from a node's landing as from the node.
+pub spec fn are_landings(numbering: Numbering, landings: [Size]) -> Bool {
+  every node, landing in landings {
+    paths_from(numbering, landing) == paths_from(numbering, node)
+  }
+}
+
+// By any of these arms, the numbers of the paths from the landing are among those from the fork.
+pub spec fn is_route(numbering: Numbering, fork: Size, arms: [Size], landing: Size) -> Bool {
+  every arm in arms {
+    offset_of(numbering.nodes, Step { node: fork, arm }) + paths_from(numbering, landing)
+      <= paths_from(numbering, fork)
+  }
+}
+
+pub spec fn are_routes(numbering: Numbering, routes: [Map<Size, List<Size>>]) -> Bool {
+  every fork in 0..routes.size {
+    every landing, arms in routes[fork] { is_route(numbering, fork, arms, landing) }
+  }
 }

@@ -7,9 +7,9 @@
 // forks, and the work on a route with many arms is shared.
 import big { Nat }
 import ./arrivals { State }
-import ./coverage { Coverage }
-import ./forks { Forks, Lane, end }
-import ./numbering { Step }
+import ./coverage { Coverage, is_untested }
+import ./forks { Forks, Lane, end, is_route, paths_from }
+import ./numbering { Numbering, Step, offset_of, offsets_rise }
 import ./remaining { Remaining }
 
 // `nearest` is the first tested path that the path is one decision from.
@@ -17,9 +17,15 @@ pub data Neighbor { number: Nat, nearest: Nat }
 
 // Returns the `wanted` that have the lowest numbers, in order, or all of them if there are fewer.
 pub fn find(coverage: Coverage, remaining: Remaining, wanted: Size) -> List<Neighbor> {
+  claim every path in result { is_untested(coverage, path.number) }
+
   forks = Forks(coverage.cut.numbering, remaining)
   var finder = Finder { coverage, forks, wanted, bound: coverage.cut.numbering.path_count() }
-  for nearest in 0..coverage.tested.size { finder.add_detours(nearest) }
+  for nearest in 0..coverage.tested.size {
+    invariant identical(finder.coverage, coverage)
+
+    finder.add_detours(nearest)
+  }
 
   merge(coverage, finder.cursors.values(), wanted)
 }
@@ -31,13 +37,19 @@ data Stop { arm: Size, state: State, rest: Nat }
 type Guide { stops: Map<Size, Stop>, outcomes: Map<(Size, State), Bool> = Map() }
 
 fn Guide.new(forks: Forks, number: Nat) -> Guide {
+  proved require number.value() < forks.numbering.path_count().value()
+  claim are_stops(forks.numbering, number, result.stops)
+
   numbering = forks.numbering
   var stops = Map<Size, Stop>()
   var node = forks.landings[numbering.start()], state = forks.first_state(), rest = number
   while node != end {
+    invariant are_stops(numbering, number, stops) and is_split(numbering, number, node, rest)
+
     edges = numbering.nodes[node].edges
     arm = edges.partition_point(edge => edge.offset.compare(rest) <= 0) - 1
     later = rest.checked_sub(edges[arm].offset) else panic("the offset is at most the rest")
+    proof offsets_rise(numbering.nodes, numbering.nodes[node], arm + 1, edges.size)
     stops[node] = Stop { arm, state, rest: replace(edit rest, later) }
     state = forks.after(Step { node, arm }, state) else panic("a tested path is never ruled out")
     node = forks.landings[edges[arm].target]
@@ -50,6 +62,8 @@ fn Guide.new(forks: Forks, number: Nat) -> Guide {
 // False if a path that lands on this stop in this state is ruled out by going on as the guide does.
 // Many detours may be ruled out far ahead for one reason, so the answers are kept.
 fn Guide.can_follow(edit self, forks: Forks, landing: Size, landed: State) -> Bool {
+  claim identical(@stops, old @stops)
+
   var at = Size(@stops.position(landing) else panic("it's one of the stops"))
   var state: State? = landed, passed = List<(Size, State)>()
   while state is some(known)
@@ -77,6 +91,9 @@ fn Series.number(self, coverage: Coverage, at: Size) -> Nat {
 }
 
 fn Series.first_untested(take self, coverage: Coverage, from: Size) -> Cursor? {
+  proved require is_in_range(coverage.cut.numbering, self)
+  claim if result is some(cursor) { is_sound(coverage, cursor) }
+
   for at in from..@arms.size {
     number = @number(coverage, at)
     if not coverage.tested.has(number) { return Cursor { series: self, at, number } }
@@ -107,9 +124,16 @@ type Finder {
   // The detours that took long to go through. Every tested path through a switch may share one.
   done: Set<Detour> = Set(),
 }
+  claim identical(@forks.numbering, @coverage.cut.numbering)
+  claim every _, cursor in @cursors { is_sound(@coverage, cursor) }
+  claim every key, lanes in @lanes {
+    every lane in lanes.value { is_route(@forks.numbering, key.0, lane.arms.value, key.1) }
+  }
 
 // Adds the series that are one decision from the tested path at this position.
 fn Finder.add_detours(edit self, nearest: Size) {
+  claim identical(@coverage, old @coverage)
+
   forks = @forks
   number = @coverage.tested.key_at(nearest)
   var guide = Guide(forks, number)
@@ -163,6 +187,13 @@ fn Finder.add_lanes(
   arm_count: Int,
   nearest: Size,
 ) -> Int {
+  proved require every lane in lanes {
+    is_route(@forks.numbering, detour.fork, lane.arms.value, detour.landing)
+  }
+
+  proved require detour.base.value() + paths_from(@forks.numbering, detour.fork)
+    < @forks.numbering.path_count().value() + paths_from(@forks.numbering, detour.landing)
+
   var tried = 0
   for lane in lanes {
     if lane.arms[0] >= arm_count { break }
@@ -179,6 +210,8 @@ fn Finder.add_lanes(
 
 // If several tested paths lead to a series, the first keeps it.
 fn Finder.add(edit self, take cursor: Cursor) {
+  proved require is_sound(@coverage, cursor)
+
   if cursor.number.compare(@bound) > 0 { return }
   _ = @cursors.get_or_insert((cursor.series.fork, copy cursor.number), cursor)
 
@@ -197,8 +230,13 @@ fn Finder.add(edit self, take cursor: Cursor) {
 
 // Takes the `wanted` lowest numbers from among all the series.
 fn merge(coverage: Coverage, take cursors: List<Cursor>, wanted: Size) -> List<Neighbor> {
+  proved require every cursor in cursors { is_sound(coverage, cursor) }
+  claim every path in result { is_untested(coverage, path.number) }
+
   var queue = Heap.of(cursors, is_first), found = List<Neighbor>()
   while found.size < wanted {
+    invariant every cursor in queue.items() { is_sound(coverage, cursor) }
+
     Cursor { series, at, number } = queue.pop(is_first) else break
     if found.last()?.number != number {
       found.push(Neighbor { number, nearest: coverage.tested.key_at(series.nearest) })
@@ -212,4 +250,29 @@ fn merge(coverage: Coverage, take cursors: List<Cursor>, wanted: Size) -> List<N
 
 fn is_first(a: Cursor, b: Cursor) -> Bool {
   (a.number.compare(b.number), a.series.nearest) < (0, b.series.nearest)
+}
+
+// ## What the claims mean
+
+// `rest` is the number of a path from the node, and any other such could stand in for it.
+spec fn is_split(numbering: Numbering, number: Nat, node: Size, rest: Nat) -> Bool {
+  rest.value() < paths_from(numbering, node)
+    and number.value() - rest.value() + paths_from(numbering, node)
+      <= numbering.path_count().value()
+}
+
+spec fn are_stops(numbering: Numbering, number: Nat, stops: Map<Size, Stop>) -> Bool {
+  every node, stop in stops { is_split(numbering, number, node, stop.rest) }
+}
+
+// All of the series' numbers are below the count.
+spec fn is_in_range(numbering: Numbering, series: Series) -> Bool {
+  every arm in series.arms.value {
+    series.base.value() + offset_of(numbering.nodes, Step { node: series.fork, arm })
+      < numbering.path_count().value()
+  }
+}
+
+spec fn is_sound(coverage: Coverage, cursor: Cursor) -> Bool {
+  is_untested(coverage, cursor.number) and is_in_range(coverage.cut.numbering, cursor.series)
 }

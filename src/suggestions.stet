@@ -6,7 +6,7 @@
 // stops once it can't improve on what has been found.
 import big { Nat }
 import ./arrivals { State }
-import ./coverage { Coverage }
+import ./coverage { Coverage, is_untested }
 import ./nearby
 import ./numbering { Numbering, Step, numbers_have_no_gaps, offsets_rise }
 import ./remaining { Remaining }
@@ -26,11 +26,6 @@ fn Rank.is_before(self, other: Rank) -> Bool {
 
 // The paths that rank before this are those within `distance`.
 fn Rank.beyond(distance: Int) -> Rank { Rank { distance: distance + 1, number: Nat.zero() } }
-
-// The number is a path's, and no trace took that path.
-pub spec fn is_untested(coverage: Coverage, number: Nat) -> Bool {
-  number.value() < coverage.cut.numbering.path_count().value() and not coverage.tested.has(number)
-}
 
 // Returns the `limit` best ranked untested paths, or all of them if there are fewer.
 pub fn closest(coverage: Coverage, remaining: Remaining, limit: Size) -> List<Suggestion> {
