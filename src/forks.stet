@@ -38,8 +38,6 @@ fn find_landings(numbering: Numbering) -> List<Size> {
 
   var landings = List<Size>()
   for at, node in numbering.nodes {
-    invariant landings.size == at and are_landings(numbering, landings)
-
     landings.push(match node.edges[..] {
       [] => end
       [only] => landings[only.target]

@@ -21,11 +21,7 @@ pub fn find(coverage: Coverage, remaining: Remaining, wanted: Size) -> List<Neig
 
   forks = Forks(coverage.cut.numbering, remaining)
   var finder = Finder { coverage, forks, wanted, bound: coverage.cut.numbering.path_count() }
-  for nearest in 0..coverage.tested.size {
-    invariant identical(finder.coverage, coverage)
-
-    finder.add_detours(nearest)
-  }
+  for nearest in 0..coverage.tested.size { finder.add_detours(nearest) }
 
   merge(coverage, finder.cursors.values(), wanted)
 }

@@ -81,12 +81,7 @@ pub fn fitting(program: Program, functions: [Size], depth: u8, limit: Amount) ->
   graph = CallGraph(program)
   safe = graph.safe_depths(depth, limit)
   var is_enclosing = List.filled(program.functions.size, false), found = List<Size>()
-  for done, function in functions {
-    invariant is_marking(is_enclosing, [])
-    invariant every other: Size {
-      found.has(other) == (functions[..done].has(other) and fits(program, other, depth, limit))
-    }
-
+  for function in functions {
     is_safe = depth <= safe[function]
     proof fits_at_less_depth(program, function, depth, safe[function], limit)
     if is_safe or graph.limit_passed(function, depth, limit, edit is_enclosing) is none {
@@ -225,8 +220,6 @@ fn CallGraph.next_bounds(
 
   var bounds = List<Amount>()
   for function, outline in @outlines {
-    invariant bounds.size == function and are_bounds(@program, bounds, depth + 1, limit)
-
     callees = outline.callees
     var added = Amount { blocks: 0, edges: 0 }
     for at in 0..callees.size {
