@@ -34,8 +34,8 @@ a graph, a trace or a rule, 2 for a wrong argument, a file that can't be read or
 3 if output was lost.
 
 `--inline` may add up to 100,000 blocks and 200,000 edges to a function. Each call that's expanded,
-at any level, adds all of its callee's blocks and edges, reachable or not, and one block for the rest
-of the calling block. Back edges count, two edges from one block to another count as one, and
+at any level, adds all of its callee's blocks and edges, reachable or not, and one block for the
+rest of the calling block. Back edges count, two edges from one block to another count as one, and
 entering and leaving a call add none. The limits apply to the functions that a command numbers: the
 one that it names, all of them for `summary` and for `report` without `-f`, and those that the
 traces enter for `encode`. If one is too large, and the files have no mistake, the command exits
@@ -212,24 +212,44 @@ The rest is only tested. These are compared with slow, plain models on random gr
 
 Line endings and byte-order marks are tested by comparing the answers for random files with those
 for plain ones, and memory by running each command on many functions in the room that a few take.
-Reading graph and rules files, the limits on tangled rules, the wording of messages, and the list of
-blocks that no path reaches are tested by examples. Nothing is proved about crashes, time or memory.
+Words like `#2` are tested at random places in each kind of file, and a second `--never` at random
+places in each command. Scripts time each command on many tiny functions, and suggestions on many
+kinds of large switch. Reading graph and rules files, the limits on tangled rules, the wording of
+messages, and the list of blocks that no path reaches are tested by examples. Nothing is proved
+about crashes, time or memory.
 
 A summary takes about as much time and memory as a report with `-n 0`, or less: 0.15 seconds for
 3,000 functions, and 2 to 4 for a million that have one block each.
 
-A report on 20,000 ifs in a row with 100 traces takes about 5 seconds, and one on 60 ifs with
+A report on 20,000 ifs in a row with 100 traces takes about 3 seconds, and one on 60 ifs with
 100,000 traces about 2. Suggestions are quick if enough untested paths are one decision from tested
-ones, as is usual. Otherwise they take time in proportion to the tested paths times the function's
-size, or more: a half-covered switch with 20,000 arms can take over a minute. `-n 0` skips them.
+ones, as is usual: under a second for a nearly covered switch with 30,000 arms, with rules or
+without, and in any order of traces. Many rules that are open at once add to that. If there aren't
+enough such paths, suggestions take time in proportion to the tested paths times the function's
+size, or more: about 20 seconds for a half-covered switch whose 20,000 arms each have an if. `-n 0`
+skips them.
 
 Ten rules on 500 blocks usually take under a second, and about 6 seconds and 600 MB if every block
 leads to every other. 1,000 ifs that are each tied to the next take under a second, and refusals of
 tangled rules have taken up to 3. The slow case of suggestions grows with the combinations, and the
 limits don't cover it: it took 6 seconds for 4,096 tested paths, with ten rules open on 470 blocks.
 
-A function near `--inline`'s limit has taken from 60 to 500 MB. A whole report, `summary` and
-`encode` expand one function at a time, and keep the traces in memory to do so, at about 150 bytes
-for each call and 20 for each block. A refusal usually takes under a second, even for 100,000
-functions. But those that fit only because calls in a cycle aren't expanded have to be counted one
-by one, and 5,000 of them near the limit take about 2 seconds.
+Near `--inline`'s limits, memory goes by how long the path numbers and the blocks' names get. These
+were measured, and aren't bounds:
+
+| The expansion | `summary` | `report` |
+|-|-|-|
+| 3 calls of an interpreter whose 256 handlers all lead to each other | 25 MB | 25 MB |
+| 50,000 ifs in a row | 540 MB | 850 MB |
+| 100,000 blocks that each lead to the next two | 950 MB | 1.8 to 3.4 GB, and 15 seconds |
+| 67,000 that each lead to the next three, after 33,000 more | 1.1 GB | 2.7 GB |
+| Calls 44 levels deep, with names of 100 characters | 2.2 GB | 2.2 GB with `-n 0`, and over 24 GB without |
+
+The other commands take about what `summary` does, plus the paths that they print. An expanded
+block's name has all the calls around it, and the limits don't count that. So in the last row one
+path prints as 700 MB, and longer names or deeper calls take more still.
+
+A whole report, `summary` and `encode` expand one function at a time, and keep the traces in memory
+to do so, at about 150 bytes for each call and 20 for each block. A refusal usually takes under a
+second, even for 100,000 functions. But those that fit only because calls in a cycle aren't expanded
+have to be counted one by one, and 5,000 of them near the limit take about 2 seconds.
