@@ -1,0 +1,70 @@
+// Input files that several tests use.
+
+pub const graph = """
+  function main
+    entry -> check
+    check -> body done
+    body calls clamp -> check
+    done
+
+  function clamp
+    low -> raise high
+    raise -> high
+    high -> lower out
+    lower -> out
+    out
+  """
+
+pub const sample_runs = """
+  trace empty list
+    main:entry check done
+  trace one small item
+    main:entry check body
+    clamp:low raise high out
+    main:check done
+  """
+
+pub const price_graph = "function price\n  entry -> sale total\n  sale -> total\n  total\n"
+
+pub const shop_graph = """
+  function checkout
+    entry -> member guest
+    member -> items
+    guest -> items
+    items -> add ship
+    add calls price -> items
+    ship -> post courier collect
+    post -> done
+    courier -> done
+    collect -> done
+    done
+  function price
+    entry -> sale total
+    sale -> total
+    total
+  """
+
+pub const shop_runs = """
+  trace member buys a sale item
+    checkout:entry member items add
+    price:entry sale total
+    checkout:items ship post done
+
+  trace guest buys nothing
+    checkout:entry guest items ship courier done
+  """
+
+pub const shop_rules = """
+  # Members are always posted to, and nobody collects an empty order.
+  checkout member ship->courier
+  checkout member collect
+  checkout entry collect  # overlaps line 3
+  """
+
+// Functions named f0, f1 and so on, each of which calls the next twice. The last has these blocks.
+pub fn doubling_calls(last: Int, blocks: Str) -> Text {
+  callers = List.filled_by(last, at => "function f{at}\n  a calls f{at + 1} f{at + 1}\n")
+  "{callers.join("")}function f{last}\n{blocks}\n"
+}
+
+pub const vast_graph = "function main\n  a calls f0\n" + doubling_calls(70, "a")
