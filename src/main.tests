@@ -1,11 +1,11 @@
 // The command line and the exit codes. The tests of each command's answers are in end_to_end/.
 import random
 import server/scenarios { run_command, start_command, write_file }
-import ./samples { price_graph, shop_graph, shop_runs }
-import ./end_to_end/machine { refused, with_rules, with_tool }
+import ./samples { clamp_graph, clamp_runs, price_graph, shop_graph, shop_runs }
+import ./end_to_end/machine { refused, with_files }
 
 test "a graph that's wrong or missing is reported" with scenarios {
-  with_tool(() => {
+  with_files(clamp_graph, clamp_runs, () => {
     write_file("typo", "function f\n  a -> b\n")
     expect run_command("list typo f") == refused(1, "typo:2: f has no block b")
     expect run_command("list missing f") == refused(2, "missing: no such file or folder")
@@ -14,7 +14,7 @@ test "a graph that's wrong or missing is reported" with scenarios {
 }
 
 test "a reader that goes away ends the tool with 141" with scenarios {
-  with_tool(() => {
+  with_files(clamp_graph, clamp_runs, () => {
     process = start_command("list graph main")
     process.close_output()
     expect process.wait_for_exit(1m) == 141
@@ -22,7 +22,7 @@ test "a reader that goes away ends the tool with 141" with scenarios {
 }
 
 test "the help doesn't offer to repeat --never" with scenarios {
-  with_tool(() => {
+  with_files(clamp_graph, clamp_runs, () => {
     help = run_command(each("--help", "report -h", "help list"))
     expect help.exit_code == 0
     expect help.stdout.contains("  rule out the paths that this file says can't happen\n")
@@ -30,7 +30,7 @@ test "the help doesn't offer to repeat --never" with scenarios {
 }
 
 test "a second --never is refused, and doesn't drop the first" with scenarios {
-  with_rules(price_graph, "trace sale\nprice:entry sale total\n", "price sale\n", () => {
+  with_files(price_graph, "trace sale\nprice:entry sale total\n", "price sale\n", () => {
     write_file("more", "price entry->total\n")
     expect run_command("summary graph runs --never rules --never more")
       == refused(2, "--never can only be given once")
@@ -50,7 +50,7 @@ test "no rules file is ignored, wherever and however it's given" (seed: u64) wit
     ["report", "missing"],
   ]
 
-  with_rules(shop_graph, shop_runs, "price nowhere\n", () => {
+  with_files(shop_graph, shop_runs, "price nowhere\n", () => {
     write_file("empty", "")
     for command in commands {
       others = List.filled_by(rng.below(3), _ => ["rules", "empty", "missing"][rng.below(3)])

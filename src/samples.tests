@@ -1,6 +1,6 @@
 // Input files that several tests use.
 
-pub const graph = """
+pub const clamp_graph = """
   function main
     entry -> check
     check -> body done
@@ -15,7 +15,7 @@ pub const graph = """
     out
   """
 
-pub const sample_runs = """
+pub const clamp_runs = """
   trace empty list
     main:entry check done
   trace one small item

@@ -4,12 +4,12 @@ import server/scenarios { run_command }
 import /src/expansion { small_world }
 import /src/ruling { first_disproof, random_rules, rule_file }
 import /src/samples { shop_graph, shop_rules, shop_runs, vast_graph }
-import ./machine { refused, with_rules }
+import ./machine { refused, with_files }
 
 test "an unfinished path disproves a rule, even for a function that isn't asked about"
     with scenarios {
   runs = "{shop_runs}\ntrace courier is down\n  checkout:entry member items ship courier ..."
-  with_rules(shop_graph, runs, shop_rules, () => {
+  with_files(shop_graph, runs, shop_rules, () => {
     command = each(
       "report graph",
       "report graph -f price",
@@ -26,14 +26,14 @@ test "a callee's loop doesn't hide a disproof, but the function's own parts two 
     with scenarios {
   looping = "function f\ns -> a\na calls g -> a b\nb\nfunction g\nx -> x y\ny"
   runs = "trace twice\nf:s a x y a x y b\ntrace once\nf:s a x x y b"
-  with_rules(looping, runs, "f s b", () => {
+  with_files(looping, runs, "f s b", () => {
     expect run_command("report graph runs --never rules --inline {each(0, 1)}")
       == refused(1, "rules:1: this happens in trace once")
   })
 }
 
 test "a disproof is reported in place of a refusal of --inline" with scenarios {
-  with_rules(vast_graph, "trace crash\nmain:a ...", "main a", () => {
+  with_files(vast_graph, "trace crash\nmain:a ...", "main a", () => {
     command = each(
       "report graph",
       "report graph -f f0",
@@ -55,7 +55,7 @@ test "every command finds the model's first disproof, and encode is otherwise un
   runs = List.filled_by(1 + rng.below(6), _ => world.random_run(edit rng, 1 + rng.below(20)))
   trace_file = List.filled_by(runs.size, at => runs[at].trace("t{at}")).join("")
   named = "f{rng.below(world.models.size)}"
-  with_rules(world.file(), trace_file, rule_file(drawn), () => {
+  with_files(world.file(), trace_file, rule_file(drawn), () => {
     (at, line) = first_disproof(world, drawn, runs, depth) else {
       expect run_command("encode graph runs --inline {depth} --never rules")
         == run_command("encode graph runs --inline {depth}")

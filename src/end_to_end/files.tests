@@ -1,15 +1,14 @@
 // How files are read: wrong and unfinished traces, line endings, byte-order marks and comments.
 import random
 import server/scenarios { CommandResult, run_command, write_file }
-import /src/samples { price_graph, shop_graph, shop_rules, shop_runs }
+import /src/samples { clamp_graph, clamp_runs, price_graph, shop_graph, shop_rules, shop_runs }
 import /src/world { random_world }
-import ./machine { printed, refused, with_rules, with_tool }
+import ./machine { printed, refused, with_files }
 
 test "a test that died in a call finished neither that call's path nor its caller's"
     with scenarios {
-  with_tool(() => {
-    write_file("graph", "function f\na calls g\nfunction g\nx -> ok die\nok\ndie")
-    write_file("runs", "trace dies\nf:a g:x die ...\ntrace lives\nf:a g:x ok")
+  graph = "function f\na calls g\nfunction g\nx -> ok die\nok\ndie"
+  with_files(graph, "trace dies\nf:a g:x die ...\ntrace lives\nf:a g:x ok", () => {
     expect run_command("encode graph runs")
       == printed(["trace dies", "trace lives", "  f 0  a", "  g 0  x ok"])
     expect run_command("untested graph f runs --inline 1") == printed(["1  a a/g:x a/g:die a+1"])
@@ -17,7 +16,7 @@ test "a test that died in a call finished neither that call's path nor its calle
 }
 
 test "nothing is printed if any trace uses an edge that doesn't exist" with scenarios {
-  with_tool(() => {
+  with_files(clamp_graph, clamp_runs, () => {
     write_file("bad", "trace skips\nclamp:low\nout\n")
     command = each("encode graph", "report graph", "report graph -f main", "untested graph main")
     expect run_command("{command} runs bad")
@@ -26,20 +25,16 @@ test "nothing is printed if any trace uses an edge that doesn't exist" with scen
 }
 
 test "a lone CR ends a line, and the comment on it" with scenarios {
-  with_tool(() => {
-    write_file("graph", price_graph)
-    write_file(
-      "runs",
-      "# run 7\rtrace plain\r  price:entry total # no sale\rtrace sale\r  price:entry sale total\r",
-    )
+  runs =
+    "# run 7\rtrace plain\r  price:entry total # no sale\rtrace sale\r  price:entry sale total\r"
+  with_files(price_graph, runs, () => {
     expect run_command("report graph runs -n 0")
       == printed(["price: 2 of 2 paths tested (100.00%)"])
   })
 }
 
 test "trace files that begin with byte-order marks can be joined" with scenarios {
-  with_tool(() => {
-    write_file("graph", price_graph)
+  with_files(price_graph, () => {
     first = "\u{feff}trace plain\r\nprice:entry total\r\n"
     second = "\u{feff}\u{feff}# second run\r\n\u{feff}trace sale\r\nprice:entry sale total\r\n"
     expect run_command("encode graph -", input: first + second) == printed([
@@ -52,9 +47,9 @@ test "trace files that begin with byte-order marks can be joined" with scenarios
 }
 
 test "a message counts lines however they begin and end" with scenarios {
-  with_tool(() => {
-    write_file("graph", "# shop\r\u{feff}" + price_graph.replace("\n", "\r"))
-    write_file("runs", "trace good\r\n\nprice:entry total # fine\rtrace bad\rprice:entry entry\n")
+  graph = "# shop\r\u{feff}" + price_graph.replace("\n", "\r")
+  runs = "trace good\r\n\nprice:entry total # fine\rtrace bad\rprice:entry entry\n"
+  with_files(graph, runs, () => {
     expect run_command("report graph runs")
       == refused(1, "runs:5: trace bad: there's no edge from price:entry to entry")
   })
@@ -85,9 +80,7 @@ fn expect_same_answers(seed: u64, write: fn([Text], edit random.Rng) -> Text) {
   trace_lines = untidy_lines(runs.join(""), edit rng)
   commands = ["report graph runs", "summary graph runs", "encode graph runs"]
 
-  with_tool(() => {
-    write_file("graph", graph_lines.join("\n"))
-    write_file("runs", trace_lines.join("\n"))
+  with_files(graph_lines.join("\n"), trace_lines.join("\n"), () => {
     plain = commands.map(command => run_command(command))
 
     write_file("graph", write(graph_lines, edit rng))
@@ -128,36 +121,30 @@ fn not_a_comment(place: Str, word: Str) -> CommandResult {
 }
 
 test "a block named #2 is a mistake, and doesn't vanish" with scenarios {
-  with_tool(() => {
-    write_file("graph", "function f\n  a -> b #2\n  b\n  #2\n")
-    write_file("runs", "trace t\nf:a b\n")
+  with_files("function f\n  a -> b #2\n  b\n  #2\n", "trace t\nf:a b\n", () => {
     expect run_command("summary graph runs") == not_a_comment("graph:2", "#2")
   })
 }
 
 test "a trace's name keeps #12, and other comments stay" with scenarios {
-  with_tool(() => {
-    write_file(
-      "graph",
-      """
-        #1 price
-        function price # see #4
-          entry -> sale total #two arms
-          sale -> total
-          total
-        """,
-    )
-    write_file(
-      "runs",
-      """
-        #1 of 2 runs
-        trace issue #12 # flaky since #9
-          price:entry total #plain
-          #2 of 2
-        trace #13b again #slow
-          price:entry sale total
-        """,
-    )
+  graph = """
+    #1 price
+    function price # see #4
+      entry -> sale total #two arms
+      sale -> total
+      total
+    """
+
+  runs = """
+    #1 of 2 runs
+    trace issue #12 # flaky since #9
+      price:entry total #plain
+      #2 of 2
+    trace #13b again #slow
+      price:entry sale total
+    """
+
+  with_files(graph, runs, () => {
     expect run_command("encode graph runs") == printed([
       "trace issue #12",
       "  price 1  entry total",
@@ -172,7 +159,7 @@ test "a word like #2 is never dropped, unless it's in a comment" (seed: u64) wit
   var rng = random.new(seed)
   files: List<(Text, Text)> = [("graph", shop_graph), ("runs", shop_runs), ("rules", shop_rules)]
   command = "encode graph runs --never rules"
-  with_rules(shop_graph, shop_runs, shop_rules, () => {
+  with_files(shop_graph, shop_runs, shop_rules, () => {
     plain = run_command(command)
     for (name, file) in files {
       lines = file.lines().map(line => line.words().map(word => "{word}"))

@@ -1,11 +1,12 @@
 // Paths that run through calls, with `--inline`.
 import random
-import server/scenarios { CommandResult, run_command, write_file }
+import server/scenarios { CommandResult, run_command }
 import /src/expansion { expand, paths_of_calls, small_world }
-import ./machine { printed, suggestions_in, with_tool }
+import /src/samples { clamp_graph, clamp_runs }
+import ./machine { printed, suggestions_in, with_files }
 
 test "with --inline, a function's paths run through its calls" with scenarios {
-  with_tool(() => {
+  with_files(clamp_graph, clamp_runs, () => {
     expect run_command("report graph runs --inline 1 -n 0") == printed([
       "main: 3 of 10 paths tested (30.00%)",
       "",
@@ -22,8 +23,8 @@ test "with --inline, a function's paths run through its calls" with scenarios {
 }
 
 test "with --inline, a block named a+1 isn't printed like the rest of a" with scenarios {
-  with_tool(() => {
-    write_file("graph", "function f\ns -> a a+1\na calls g g\na+1 calls g\nfunction g\nx -> x y\ny")
+  graph = "function f\ns -> a a+1\na calls g g\na+1 calls g\nfunction g\nx -> x y\ny"
+  with_files(graph, () => {
     expect run_command("decode graph f 8 10 --inline 1") == printed([
       "8  (again) a+1/g:x (back to a+1/g:x)",
       `10  (again) "a+1"/g:x (back to "a+1"/g:x)`,
@@ -40,43 +41,45 @@ test "with --inline, the paths, coverage and suggestions are the model's" (seed:
   runs = List.filled_by(rng.below(8), _ => world.random_run(edit rng, 1 + rng.below(40)))
   limit = 1 + rng.below(12)
 
-  with_tool(() => {
-    write_file("graph", world.file())
-    write_file("runs", List.filled_by(runs.size, at => runs[at].trace("t{at}")).join(""))
-    for function, expansion in expansions {
-      paths = expansion.model.paths()
-      listed = List.filled_by(paths.size, number => "{number}  {expansion.text(paths[number])}")
+  with_files(
+    world.file(),
+    List.filled_by(runs.size, at => runs[at].trace("t{at}")).join(""),
+    () => {
+      for function, expansion in expansions {
+        paths = expansion.model.paths()
+        listed = List.filled_by(paths.size, number => "{number}  {expansion.text(paths[number])}")
 
-      // Each tested path's number, and the first run that took it.
-      var tested = Map<Int, Int>()
-      for at, run in runs {
-        for call in paths_of_calls(expansions, run).filter(call => call.function == function) {
-          for path in call.paths {
-            _ = tested.get_or_insert(paths.find(path) else panic("a run takes listed paths"), at)
+        // Each tested path's number, and the first run that took it.
+        var tested = Map<Int, Int>()
+        for at, run in runs {
+          for call in paths_of_calls(expansions, run).filter(call => call.function == function) {
+            for path in call.paths {
+              _ = tested.get_or_insert(paths.find(path) else panic("a run takes listed paths"), at)
+            }
           }
         }
+
+        var untested = "", suggested = List<Text>()
+        for number, line in listed {
+          if not tested.has(number) { untested.add("{line}\n") }
+        }
+
+        for path in expansion.model.ranked_untested(tested.keys()).first_items(limit) {
+          suggested.push(listed[path.number])
+          if path.nearest is some(near) { suggested.push("like {near} (trace t{tested[near]})") }
+        }
+
+        expect run_command("list graph f{function} -n 100000 --inline {depth}")
+          == CommandResult { stdout: listed.join("\n") + "\n" }
+        expect run_command("untested graph f{function} runs -n 100000 --inline {depth}")
+          == CommandResult { stdout: untested }
+
+        report = run_command("report graph runs -f f{function} -n {limit} --inline {depth}").stdout
+        expect report.starts_with("f{function}: {tested.size} of {paths.size} path")
+        expect suggestions_in(report) == suggested
       }
-
-      var untested = "", suggested = List<Text>()
-      for number, line in listed {
-        if not tested.has(number) { untested.add("{line}\n") }
-      }
-
-      for path in expansion.model.ranked_untested(tested.keys()).first_items(limit) {
-        suggested.push(listed[path.number])
-        if path.nearest is some(near) { suggested.push("like {near} (trace t{tested[near]})") }
-      }
-
-      expect run_command("list graph f{function} -n 100000 --inline {depth}")
-        == CommandResult { stdout: listed.join("\n") + "\n" }
-      expect run_command("untested graph f{function} runs -n 100000 --inline {depth}")
-        == CommandResult { stdout: untested }
-
-      report = run_command("report graph runs -f f{function} -n {limit} --inline {depth}").stdout
-      expect report.starts_with("f{function}: {tested.size} of {paths.size} path")
-      expect suggestions_in(report) == suggested
-    }
-  })
+    },
+  )
 }
 
 test "encode keeps the calls' order, and a whole report is its functions' reports" (seed: u64)
@@ -99,9 +102,7 @@ test "encode keeps the calls' order, and a whole report is its functions' report
     }
   }
 
-  with_tool(() => {
-    write_file("graph", world.file())
-    write_file("runs", trace_file)
+  with_files(world.file(), trace_file, () => {
     expect run_command("encode graph runs - --inline {depth}", input: trace_file)
       == CommandResult { stdout: encoded.repeat(2) }
 

@@ -6,7 +6,7 @@ import /src/expansion { deepest_fit }
 import /src/model { random_model }
 import /src/samples { doubling_calls, vast_graph }
 import /src/world { tangled_world }
-import ./machine { printed, refused, with_little_memory, with_tool }
+import ./machine { printed, refused, with_files, with_little_memory }
 
 test "twenty large functions fit in the memory that one does" with scenarios {
   callers = List.filled_by(20, at => "function w{at}\n  a calls f0\n").join("")
@@ -84,25 +84,23 @@ test "a mistake in a trace is reported in place of a refusal" with scenarios {
 }
 
 test "an expansion may add 100,000 blocks, but not one more, even out of reach" with scenarios {
-  with_tool(() => {
-    write_file(
-      "graph",
-      """
-        function fits
-          a calls {"g ".repeat(20)}
-        function over
-          a calls {"g ".repeat(19)} g2
-        function g
-          a calls {"h ".repeat(51)}
-        function g2
-          a calls {"h ".repeat(51)}
-          dead
-        function h
-          a calls {"i ".repeat(48)}
-        function i
-          a
-        """,
-    )
+  graph = """
+    function fits
+      a calls {"g ".repeat(20)}
+    function over
+      a calls {"g ".repeat(19)} g2
+    function g
+      a calls {"h ".repeat(51)}
+    function g2
+      a calls {"h ".repeat(51)}
+      dead
+    function h
+      a calls {"i ".repeat(48)}
+    function i
+      a
+    """
+
+  with_files(graph, () => {
     expect run_command("report graph -f fits -n 0 --inline 3")
       == printed(["fits: 0 of 1 path tested (0.00%)"])
     expect run_command("list graph over --inline 3") == too_large(3, "over", 2)
@@ -144,8 +142,7 @@ fn rows_graph(callers: Str, leaf_calls: Int) -> Text {
 test "an expansion may add 200,000 edges, but not one more, even out of reach" with scenarios {
   rows = "row ".repeat(20)
   callers = "function fits\na calls {rows} -> b c\nb\nc\nfunction over\na calls {rows} spare"
-  with_tool(() => {
-    write_file("graph", rows_graph(callers, 0))
+  with_files(rows_graph(callers, 0), () => {
     count = Nat.from_u64(190).pow(1000).shl(1)
     expect run_command("report graph -f fits -n 0 --inline 2")
       == printed(["fits: 0 of {count} paths tested (0.00%)"])

@@ -1,27 +1,15 @@
 // Runs the real main on a simulated machine, for main.tests and the tests in this folder.
 import tasks
-import server/scenarios { CommandResult, write_file }
+import server/scenarios { CommandResult }
 import /src/main
-import /src/samples { graph, sample_runs }
 
-// Runs a test's commands on a machine that starts with the graph and the traces.
-pub fn with_tool(scene: fn()) {
-  scenarios.run(
-    main.main,
-    autostart: false,
-    files: [("graph", graph), ("runs", sample_runs)],
-    scene,
-  )
-}
-
-// Runs a test's commands on a machine that has the files graph, runs and rules.
-pub fn with_rules(graph_file: Str, trace_file: Str, rules_text: Str, scene: fn()) {
-  with_tool(() => {
-    write_file("graph", graph_file)
-    write_file("runs", trace_file)
-    write_file("rules", rules_text)
-    scene()
-  })
+// Runs a test's commands on a machine that has those of these files that are given. Each is named
+// as its parameter is.
+pub fn with_files(graph: Str, runs: Str? = none, rules: Str? = none, scene: fn()) {
+  var files: List<(Str, [u8])> = [("graph", graph.bytes)]
+  if runs is some(file) { files.push(("runs", file.bytes)) }
+  if rules is some(file) { files.push(("rules", file.bytes)) }
+  scenarios.run(main.main, autostart: false, files: files, scene)
 }
 
 // Exits with 102, as a program that's out of memory does, if it needs over 4 MB.
@@ -34,8 +22,8 @@ fn main_in_little_memory() -> u8 {
   }
 }
 
-pub fn with_little_memory(graph_file: Str, scene: fn()) {
-  scenarios.run(main_in_little_memory, autostart: false, files: [("graph", graph_file)], scene)
+pub fn with_little_memory(graph: Str, scene: fn()) {
+  scenarios.run(main_in_little_memory, autostart: false, files: [("graph", graph)], scene)
 }
 
 pub fn printed(lines: [Str]) -> CommandResult {

@@ -5,10 +5,10 @@ import /src/expansion { expand, paths_of_calls, small_world }
 import /src/ranking { Counts, model_summary }
 import /src/ruling { first_disproof, first_line_met, random_rules, rule_file }
 import /src/samples { shop_graph, shop_rules, shop_runs }
-import ./machine { printed, refused, suggestions_in, with_rules }
+import ./machine { printed, refused, suggestions_in, with_files }
 
 test "every command rejects a wrong rule, even for a function that it isn't about" with scenarios {
-  with_rules(shop_graph, shop_runs, "price sale\ncheckout guest member->ship\n", () => {
+  with_files(shop_graph, shop_runs, "price sale\ncheckout guest member->ship\n", () => {
     command = each(
       "report graph -f price",
       "untested graph price runs",
@@ -32,7 +32,7 @@ test "list and decode show a ruled-out path, and name the first rule that it mee
     "checkout member guest",
   ].join("\r\n")
 
-  with_rules(shop_graph, "", rules_text, () => {
+  with_files(shop_graph, rules: rules_text, () => {
     expect run_command("list graph checkout --never rules") == printed([
       "0  entry member items add (back to items)",
       "1  entry member items ship post done",
@@ -56,7 +56,7 @@ test "list and decode show a ruled-out path, and name the first rule that it mee
 
 test "any part of a block counts as it, but a callee's loop isn't its caller's" with scenarios {
   looping = "function f\na calls g -> a b\nb\nfunction g\nx -> x y\ny"
-  with_rules(looping, "", "f (again) b\nf a a->b", () => {
+  with_files(looping, rules: "f (again) b\nf a a->b", () => {
     expect run_command("list graph f --from 4 --inline 1 --never rules") == printed([
       "4  (again) a a/g:x a/g:y a+1 (back to a)",
       "5  (again) a a/g:x a/g:y a+1 b  # ruled out by line 1",
@@ -73,7 +73,7 @@ test "list and decode keep each path's number, and mark the model's paths" (seed
   depth = rng.below(4)
   world = small_world(edit rng, max(depth, 1))
   drawn = random_rules(world, edit rng, rng.below(16))
-  with_rules(world.file(), "", rule_file(drawn), () => {
+  with_files(world.file(), rules: rule_file(drawn), () => {
     for function in 0..world.models.size {
       expansion = expand(world, function, depth)
       var listed = "", numbers = ""
@@ -111,7 +111,7 @@ test "report counts the paths that remain, even if there are none" with scenario
     """
 
   runs = "trace two items\nscan:entry head test odd head test even head done"
-  with_rules(scan_graph, runs, "scan entry even\nscan (again) odd\nscan entry done\ndead a", () => {
+  with_files(scan_graph, runs, "scan entry even\nscan (again) odd\nscan entry done\ndead a", () => {
     expect run_command("report graph runs -n 1 --never rules") == printed([
       "scan: 3 of 3 paths tested (100.00%), 3 ruled out",
       "  Branches that multiply paths most:",
@@ -131,7 +131,7 @@ fn with_tied_ifs(scene: fn()) {
   blocks = List.filled_by(100, at => "c{at} -> t{at} c{at + 1}\nt{at} -> c{at + 1}\n").join("")
   runs = "trace none\nf:{List.filled_by(101, at => "c{at}").join(" ")}"
   rules_text = List.filled_by(99, at => "f t{at} t{at + 1}\n").join("")
-  with_rules("function f\n{blocks}c100", runs, rules_text, scene)
+  with_files("function f\n{blocks}c100", runs, rules_text, scene)
 }
 
 test "a vast number of paths is counted exactly" with scenarios {
@@ -157,7 +157,7 @@ test "untested skips ruled-out paths, which a rule finds in each copy by itself"
     """
 
   runs = "trace one\nmain:a g:s x m e g:s m y main:c"
-  with_rules(calls_graph, runs, "g x y\ng s->m e\nmain a->b", () => {
+  with_files(calls_graph, runs, "g x y\ng s->m e\nmain a->b", () => {
     expect run_command("untested graph main runs --inline 1 --never rules") == printed([
       "11  a a/g:s a/g:x a/g:m a/g:e a+1 a+1/g:s a+1/g:x a+1/g:m a+1/g:e a+2 c",
       "19  a a/g:s a/g:m a/g:y a+1 a+1/g:s a+1/g:x a+1/g:m a+1/g:e a+2 c",
@@ -183,7 +183,7 @@ test "untested jumps over a vast number of ruled-out paths" with scenarios {
 }
 
 test "report suggests only paths that remain, and keeps the whole graph's factors" with scenarios {
-  with_rules(shop_graph, shop_runs, shop_rules, () => {
+  with_files(shop_graph, shop_runs, shop_rules, () => {
     expect run_command("report graph runs -n 3 --never rules") == printed([
       "checkout: 3 of 9 paths tested (33.33%), 3 ruled out",
       "  Branches that multiply paths most:",
@@ -222,7 +222,7 @@ test "each path is just one of tested, untested and ruled out, as in the model" 
     .filter(rule => first_disproof(world, [rule], runs, depth) is none)
   limit = 1 + rng.below(12)
 
-  with_rules(world.file(), trace_file, rule_file(drawn), () => {
+  with_files(world.file(), trace_file, rule_file(drawn), () => {
     options = "--inline {depth} --never rules"
     var sections = List<Text>(), counts = List<Counts>()
     for function, expansion in expansions {
@@ -265,7 +265,7 @@ test "each path is just one of tested, untested and ruled out, as in the model" 
 fn with_tangled_rules(scene: fn()) {
   blocks = List.filled_by(40, at => "c{at} -> t{at} c{at + 1}\nt{at} -> c{at + 1}\n").join("")
   graph_file = "function other\na\nfunction main\na calls f\nfunction f\n{blocks}c40"
-  with_rules(graph_file, "", List.filled_by(20, at => "f t{at} t{at + 20}\n").join(""), scene)
+  with_files(graph_file, "", List.filled_by(20, at => "f t{at} t{at + 20}\n").join(""), scene)
 }
 
 test "rules that are too tangled are refused by the commands that have to count them"

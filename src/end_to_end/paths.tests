@@ -1,10 +1,10 @@
 // `untested`, `list`, `decode` and `encode`, with neither `--inline` nor `--never`.
 import server/scenarios { CommandResult, run_command }
-import /src/samples { sample_runs }
-import ./machine { printed, refused, with_tool }
+import /src/samples { clamp_graph, clamp_runs }
+import ./machine { printed, refused, with_files }
 
 test "untested says that there are more only if there are" with scenarios {
-  with_tool(() => {
+  with_files(clamp_graph, clamp_runs, () => {
     expect run_command("untested graph main runs -n 1")
       == printed(["2  (again) check body (back to check)"])
     expect run_command("untested graph clamp runs -n 1").stderr
@@ -13,7 +13,7 @@ test "untested says that there are more only if there are" with scenarios {
 }
 
 test "list prints paths in order, and says where it stopped" with scenarios {
-  with_tool(() => {
+  with_files(clamp_graph, clamp_runs, () => {
     expect run_command("list graph clamp") == printed([
       "0  low raise high lower out",
       "1  low raise high out",
@@ -30,7 +30,7 @@ test "list prints paths in order, and says where it stopped" with scenarios {
 }
 
 test "decode prints each path, or nothing if a number is wrong" with scenarios {
-  with_tool(() => {
+  with_files(clamp_graph, clamp_runs, () => {
     expect run_command("decode graph main 2 01")
       == printed(["2  (again) check body (back to check)", "1  entry check done"])
     expect run_command("decode graph main 0 4")
@@ -41,7 +41,7 @@ test "decode prints each path, or nothing if a number is wrong" with scenarios {
 }
 
 test "encode prints the paths of each call" with scenarios {
-  with_tool(() => {
+  with_files(clamp_graph, clamp_runs, () => {
     expected = printed([
       "trace empty list",
       "  main 1  entry check done",
@@ -51,6 +51,6 @@ test "encode prints the paths of each call" with scenarios {
       "  clamp 1  low raise high out",
     ])
     expect run_command("encode graph runs") == expected
-    expect run_command("encode graph -", input: sample_runs) == expected
+    expect run_command("encode graph -", input: clamp_runs) == expected
   })
 }

@@ -2,10 +2,11 @@
 import random
 import server/scenarios { CommandResult, run_command, write_file }
 import /src/model { random_model }
-import ./machine { printed, refused, with_tool }
+import /src/samples { clamp_graph, clamp_runs }
+import ./machine { printed, refused, with_files }
 
 test "report gives each function's coverage, and the total" with scenarios {
-  with_tool(() => {
+  with_files(clamp_graph, clamp_runs, () => {
     expect run_command("report graph runs runs -n 0") == printed([
       "main: 3 of 4 paths tested (75.00%)",
       "",
@@ -24,7 +25,7 @@ test "report gives each function's coverage, and the total" with scenarios {
 }
 
 test "with no traces, report lists the top branches and the simplest paths" with scenarios {
-  with_tool(() => {
+  with_files(clamp_graph, clamp_runs, () => {
     expect run_command("report graph -f clamp -n 1") == printed([
       "clamp: 0 of 4 paths tested (0.00%)",
       "  Branches that multiply paths most:",
@@ -37,7 +38,7 @@ test "with no traces, report lists the top branches and the simplest paths" with
 }
 
 test "report says how to reach each suggestion from a test" with scenarios {
-  with_tool(() => {
+  with_files(clamp_graph, clamp_runs, () => {
     expect run_command("report graph runs") == printed([
       "main: 3 of 4 paths tested (75.00%)",
       "  Branches that multiply paths most:",
@@ -75,9 +76,7 @@ test "coverage, the untested paths and the suggested ones are the model's" (seed
     if not taken.has(path) { untested.add("{number}  {path.text()}\n") }
   }
 
-  with_tool(() => {
-    write_file("graph", model.file())
-    write_file("runs", model.trace_file(runs))
+  with_files(model.file(), model.trace_file(runs), () => {
     expect run_command("untested graph f runs -n 100000") == CommandResult { stdout: untested }
     tested = paths.count(path => taken.has(path))
     report = run_command("report graph runs -n 100000").stdout

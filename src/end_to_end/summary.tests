@@ -1,10 +1,10 @@
 // `summary`. Its counts are compared with a model's in never.tests.
 import server/scenarios { run_command, write_file }
 import /src/samples { shop_graph, shop_runs }
-import ./machine { printed, refused, with_rules }
+import ./machine { printed, refused, with_files }
 
 test "summary has a line for each function that -n allows, and a total of them all" with scenarios {
-  with_rules(shop_graph, shop_runs, "", () => {
+  with_files(shop_graph, shop_runs, () => {
     whole = printed([" 25%  checkout  3 of 12", " 50%  price  1 of 2", " 29%  in all  4 of 14"])
     expect run_command("summary graph runs") == whole
     expect run_command("summary graph runs -n 3") == whole
@@ -24,9 +24,7 @@ fn expect_summary_of_switches(switches: [(Str, Int, Int)], lines: [Str]) {
     for arm in arms[..tested] { runs.add("trace t\n{name}:s {arm}\n") }
   }
 
-  with_rules(graph_file, runs, "", () => {
-    expect run_command("summary graph runs") == printed(lines)
-  })
+  with_files(graph_file, runs, () => { expect run_command("summary graph runs") == printed(lines) })
 }
 
 test "summary rounds halves up, but goes by the exact shares" with scenarios {
@@ -87,7 +85,7 @@ test "summary counts the paths that remain, and puts functions that have none la
   dead = "function dead\nentry -> a b\na\nb\n"
   rules_text =
     "checkout member ship->courier\ncheckout entry collect\nprice entry->total\ndead entry"
-  with_rules(dead + shop_graph, shop_runs, rules_text, () => {
+  with_files(dead + shop_graph, shop_runs, rules_text, () => {
     expect run_command("summary graph runs --never rules") == printed([
       " 33%  checkout  3 of 9, 3 ruled out",
       "100%  price  1 of 1, 1 ruled out",
@@ -107,7 +105,7 @@ test "summary counts the paths that remain, and puts functions that have none la
 
 test "summary gives a vast count exactly, and a total even for one function" with scenarios {
   blocks = List.filled_by(70, at => "c{at} -> t{at} c{at + 1}\nt{at} -> c{at + 1}\n").join("")
-  with_rules("function parse\n{blocks}c70", "", "", () => {
+  with_files("function parse\n{blocks}c70", () => {
     expect run_command("summary graph") == printed([
       "  0%  parse  0 of 1180591620717411303424",
       "  0%  in all  0 of 1180591620717411303424",
@@ -116,7 +114,7 @@ test "summary gives a vast count exactly, and a total even for one function" wit
 }
 
 test "summary prints nothing if a trace is wrong" with scenarios {
-  with_rules(shop_graph, shop_runs, "", () => {
+  with_files(shop_graph, shop_runs, () => {
     write_file("bad", "trace skips the items\n  checkout:entry guest ship post done\n")
     expect run_command("summary graph runs bad")
       == refused(1, "bad:2: trace skips the items: there's no edge from checkout:guest to ship")
