@@ -1,7 +1,7 @@
 import random
 import ./model { Model }
 import ./ruling { ModelRule, first_disproof, rule_file }
-import ./world { World }
+import ./world { World, run_file }
 
 fn outcome(graph_file: Str, trace_file: Str, rules_text: Str, depth: u8) -> Text {
   inlined = Inlined { program: program.parse(graph_file), depth, keeps_origins: true }
@@ -82,12 +82,11 @@ test "the disproof is the model's, where calls that never return move a loop's c
   world = knotted_world(edit rng)
   depth = 1 + rng.below(3)
   runs = List.filled_by(4, _ => world.random_run(edit rng, 12))
-  trace_file = List.filled_by(runs.size, at => runs[at].trace("t{at}")).join("")
   for first in ["(again)", "b0", "b1", "b2"] {
     for second in 3..6 {
       drawn = [ModelRule { function: 1, items: [first, "b{second}"] }]
       expected = first_disproof(world, drawn, runs, depth).map(((at, line)) => "{line} t{at}")
-      expect outcome(world.file(), trace_file, rule_file(drawn), u8(depth))
+      expect outcome(world.file(), run_file(runs), rule_file(drawn), u8(depth))
         == (expected else "none")
     }
   }

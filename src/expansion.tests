@@ -1,8 +1,7 @@
 // A slow and obvious account of `--inline`. Where the program copies blocks, this takes each stack
 // of calls that a function can get to as one block of a Model.
-import random
 import ./model { Model, ModelPath }
-import ./world { Frame, Run, World, random_world }
+import ./world { Frame, Run, World }
 
 // `stacks` has an item for each of the model's blocks.
 pub data Expansion { model: Model, stacks: List<List<Frame>> }
@@ -27,13 +26,8 @@ pub fn expand(world: World, function: Int, depth: Int) -> Expansion {
   Expansion { model: Model { successors }, stacks }
 }
 
-// Draws programs until one has a call to expand, and few enough paths for the model to list.
-pub fn small_world(edit rng: random.Rng, depth: Int) -> World {
-  loop {
-    world = random_world(edit rng, most_blocks: 4)
-    sizes = List.filled_by(world.models.size, at => expand(world, at, depth).stacks.size)
-    if sizes[0] > expand(world, 0, 0).stacks.size and sizes.all(size => size <= 24) { return world }
-  }
+pub fn expand_all(world: World, depth: Int) -> List<Expansion> {
+  List.filled_by(world.models.size, function => expand(world, function, depth))
 }
 
 fn next_stacks(world: World, stack: [Frame], depth: Int) -> List<List<Frame>> {

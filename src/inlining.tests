@@ -1,6 +1,6 @@
 import big { Nat }
 import random
-import ./expansion { expand, paths_of_calls }
+import ./expansion { expand_all, paths_of_calls }
 import ./world { random_world }
 
 fn path_count(graph: Str, depth: u8) -> Text {
@@ -50,7 +50,7 @@ test "each call finishes just the model's paths, wherever the test stops" (seed:
   var rng = random.new(seed)
   world = random_world(edit rng)
   depth = rng.below(4)
-  expansions = List.filled_by(world.models.size, function => expand(world, function, depth))
+  expansions = expand_all(world, depth)
   inlined = Inlined { program: program.parse(world.file()), depth: u8(depth) }
   cuts = List.filled_by(world.models.size, function => inlined.cut(Size(function)))
 

@@ -1,7 +1,7 @@
 // A slow and obvious account of `--never`. Like the other models, it calls none of the program's
 // code, and it takes a rule's items as the words that they're written in.
 import random
-import ./expansion { Expansion, expand, paths_of_calls }
+import ./expansion { Expansion, expand_all, paths_of_calls }
 import ./model { ModelPath }
 import ./world { Frame, Run, World }
 
@@ -67,7 +67,7 @@ pub fn first_line_met(rules: [ModelRule], expansion: Expansion, path: ModelPath)
 pub fn first_disproof(world: World, rules: [ModelRule], runs: [Run], depth: Int) -> (Int, Int)? {
   var found = List<(Int, Int)>()
   for level in [0, depth] {
-    expansions = List.filled_by(world.models.size, function => expand(world, function, level))
+    expansions = expand_all(world, level)
     for at, run in runs {
       for call in paths_of_calls(expansions, run) {
         var paths = copy call.paths

@@ -121,3 +121,8 @@ pub fn Run.trace(self, name: Str) -> Text {
   ending = if @has_returned { "" } else { " ..." }
   "trace {name}\n{@blocks().map(frame => frame.word()).join(" ")}{ending}\n"
 }
+
+// The trace file for some runs, which are named t0, t1 and so on.
+pub fn run_file(runs: [Run]) -> Text {
+  List.filled_by(runs.size, at => runs[at].trace("t{at}")).join("")
+}

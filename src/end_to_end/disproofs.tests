@@ -1,9 +1,10 @@
 // Traces that take a path that `--never` rules out.
 import random
 import server/scenarios { run_command }
-import /src/expansion { small_world }
 import /src/ruling { first_disproof, random_rules, rule_file }
 import /src/samples { shop_graph, shop_rules, shop_runs, vast_graph }
+import /src/trial { Trial, random_trial }
+import /src/world { run_file }
 import ./machine { refused, with_files }
 
 test "an unfinished path disproves a rule, even for a function that isn't asked about"
@@ -50,12 +51,11 @@ test "every command finds the model's first disproof, and encode is otherwise un
     with scenarios {
   var rng = random.new(seed)
   depth = rng.below(4)
-  world = small_world(edit rng, max(depth, 1))
+  Trial { world, runs, .. } =
+    random_trial(edit rng, depth, run_count: 1 + rng.below(6), most_blocks: 20)
   drawn = random_rules(world, edit rng, 1 + rng.below(4))
-  runs = List.filled_by(1 + rng.below(6), _ => world.random_run(edit rng, 1 + rng.below(20)))
-  trace_file = List.filled_by(runs.size, at => runs[at].trace("t{at}")).join("")
   named = "f{rng.below(world.models.size)}"
-  with_files(world.file(), trace_file, rule_file(drawn), () => {
+  with_files(world.file(), run_file(runs), rule_file(drawn), () => {
     (at, line) = first_disproof(world, drawn, runs, depth) else {
       expect run_command("encode graph runs --inline {depth} --never rules")
         == run_command("encode graph runs --inline {depth}")

@@ -2,7 +2,7 @@
 import random
 import server/scenarios { CommandResult, run_command, write_file }
 import /src/samples { clamp_graph, clamp_runs, price_graph, shop_graph, shop_rules, shop_runs }
-import /src/world { random_world }
+import /src/world { random_world, run_file }
 import ./machine { printed, refused, with_files }
 
 test "a test that died in a call finished neither that call's path nor its caller's"
@@ -75,9 +75,9 @@ fn untidy_lines(file: Str, edit rng: random.Rng) -> List<Text> {
 fn expect_same_answers(seed: u64, write: fn([Text], edit random.Rng) -> Text) {
   var rng = random.new(seed)
   world = random_world(edit rng)
-  runs = List.filled_by(1 + rng.below(4), at => world.random_run(edit rng, 20).trace("t{at}"))
+  runs = List.filled_by(1 + rng.below(4), _ => world.random_run(edit rng, 20))
   graph_lines = untidy_lines(world.file(), edit rng)
-  trace_lines = untidy_lines(runs.join(""), edit rng)
+  trace_lines = untidy_lines(run_file(runs), edit rng)
   commands = ["report graph runs", "summary graph runs", "encode graph runs"]
 
   with_files(graph_lines.join("\n"), trace_lines.join("\n"), () => {

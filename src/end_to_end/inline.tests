@@ -1,8 +1,10 @@
 // Paths that run through calls, with `--inline`.
 import random
 import server/scenarios { CommandResult, run_command }
-import /src/expansion { expand, paths_of_calls, small_world }
+import /src/expansion { paths_of_calls }
 import /src/samples { clamp_graph, clamp_runs }
+import /src/trial { Trial, random_trial }
+import /src/world { run_file }
 import ./machine { printed, suggestions_in, with_files }
 
 test "with --inline, a function's paths run through its calls" with scenarios {
@@ -36,63 +38,47 @@ test "with --inline, the paths, coverage and suggestions are the model's" (seed:
     with scenarios {
   var rng = random.new(seed)
   depth = 1 + rng.below(3)
-  world = small_world(edit rng, depth)
-  expansions = List.filled_by(world.models.size, function => expand(world, function, depth))
-  runs = List.filled_by(rng.below(8), _ => world.random_run(edit rng, 1 + rng.below(40)))
+  trial = random_trial(edit rng, depth, run_count: rng.below(8), most_blocks: 40)
   limit = 1 + rng.below(12)
 
-  with_files(
-    world.file(),
-    List.filled_by(runs.size, at => runs[at].trace("t{at}")).join(""),
-    () => {
-      for function, expansion in expansions {
-        paths = expansion.model.paths()
-        listed = List.filled_by(paths.size, number => "{number}  {expansion.text(paths[number])}")
+  with_files(trial.world.file(), run_file(trial.runs), () => {
+    for function, expansion in trial.expansions {
+      paths = expansion.model.paths()
+      listed = List.filled_by(paths.size, number => "{number}  {expansion.text(paths[number])}")
+      tested = trial.tested(function)
 
-        // Each tested path's number, and the first run that took it.
-        var tested = Map<Int, Int>()
-        for at, run in runs {
-          for call in paths_of_calls(expansions, run).filter(call => call.function == function) {
-            for path in call.paths {
-              _ = tested.get_or_insert(paths.find(path) else panic("a run takes listed paths"), at)
-            }
-          }
-        }
-
-        var untested = "", suggested = List<Text>()
-        for number, line in listed {
-          if not tested.has(number) { untested.add("{line}\n") }
-        }
-
-        for path in expansion.model.ranked_untested(tested.keys()).first_items(limit) {
-          suggested.push(listed[path.number])
-          if path.nearest is some(near) { suggested.push("like {near} (trace t{tested[near]})") }
-        }
-
-        expect run_command("list graph f{function} -n 100000 --inline {depth}")
-          == CommandResult { stdout: listed.join("\n") + "\n" }
-        expect run_command("untested graph f{function} runs -n 100000 --inline {depth}")
-          == CommandResult { stdout: untested }
-
-        report = run_command("report graph runs -f f{function} -n {limit} --inline {depth}").stdout
-        expect report.starts_with("f{function}: {tested.size} of {paths.size} path")
-        expect suggestions_in(report) == suggested
+      var untested = "", suggested = List<Text>()
+      for number, line in listed {
+        if not tested.has(number) { untested.add("{line}\n") }
       }
-    },
-  )
+
+      for path in expansion.model.ranked_untested(tested.keys()).first_items(limit) {
+        suggested.push(listed[path.number])
+        if path.nearest is some(near) { suggested.push("like {near} (trace t{tested[near]})") }
+      }
+
+      expect run_command("list graph f{function} -n 100000 --inline {depth}")
+        == CommandResult { stdout: listed.join("\n") + "\n" }
+      expect run_command("untested graph f{function} runs -n 100000 --inline {depth}")
+        == CommandResult { stdout: untested }
+
+      report = run_command("report graph runs -f f{function} -n {limit} --inline {depth}").stdout
+      expect report.starts_with("f{function}: {tested.size} of {paths.size} path")
+      expect suggestions_in(report) == suggested
+    }
+  })
 }
 
 test "encode keeps the calls' order, and a whole report is its functions' reports" (seed: u64)
     with scenarios {
   var rng = random.new(seed)
   depth = rng.below(4)
-  world = small_world(edit rng, max(depth, 1))
-  expansions = List.filled_by(world.models.size, function => expand(world, function, depth))
+  Trial { world, expansions, runs } =
+    random_trial(edit rng, depth, run_count: rng.below(8), most_blocks: 40)
   paths = expansions.map(expansion => expansion.model.paths())
-  runs = List.filled_by(rng.below(8), _ => world.random_run(edit rng, 1 + rng.below(40)))
-  var trace_file = "", encoded = ""
+  trace_file = run_file(runs)
+  var encoded = ""
   for at, run in runs {
-    trace_file.add(run.trace("t{at}"))
     encoded.add("trace t{at}\n")
     for call in paths_of_calls(expansions, run) {
       for path in call.paths {

@@ -1,10 +1,11 @@
 // The paths that `--never` rules out, and those that remain.
 import random
 import server/scenarios { CommandResult, run_command, write_file }
-import /src/expansion { expand, paths_of_calls, small_world }
 import /src/ranking { Counts, model_summary }
 import /src/ruling { first_disproof, first_line_met, random_rules, rule_file }
 import /src/samples { shop_graph, shop_rules, shop_runs }
+import /src/trial { Trial, random_trial }
+import /src/world { run_file }
 import ./machine { printed, refused, suggestions_in, with_files }
 
 test "every command rejects a wrong rule, even for a function that it isn't about" with scenarios {
@@ -71,11 +72,10 @@ test "list and decode keep each path's number, and mark the model's paths" (seed
     with scenarios {
   var rng = random.new(seed)
   depth = rng.below(4)
-  world = small_world(edit rng, max(depth, 1))
+  Trial { world, expansions, .. } = random_trial(edit rng, depth, run_count: 0, most_blocks: 0)
   drawn = random_rules(world, edit rng, rng.below(16))
   with_files(world.file(), rules: rule_file(drawn), () => {
-    for function in 0..world.models.size {
-      expansion = expand(world, function, depth)
+    for function, expansion in expansions {
       var listed = "", numbers = ""
       for number, path in expansion.model.paths() {
         listed.add("{number}  {expansion.text(path)}")
@@ -214,25 +214,19 @@ test "each path is just one of tested, untested and ruled out, as in the model" 
     with scenarios {
   var rng = random.new(seed)
   depth = rng.below(4)
-  world = small_world(edit rng, max(depth, 1))
-  expansions = List.filled_by(world.models.size, function => expand(world, function, depth))
-  runs = List.filled_by(rng.below(4), _ => world.random_run(edit rng, 1 + rng.below(30)))
-  trace_file = List.filled_by(runs.size, at => runs[at].trace("t{at}")).join("")
+  trial = random_trial(edit rng, depth, run_count: rng.below(4), most_blocks: 30)
+  Trial { world, expansions, runs } = trial
   drawn = random_rules(world, edit rng, 12)
     .filter(rule => first_disproof(world, [rule], runs, depth) is none)
   limit = 1 + rng.below(12)
 
-  with_files(world.file(), trace_file, rule_file(drawn), () => {
+  with_files(world.file(), run_file(runs), rule_file(drawn), () => {
     options = "--inline {depth} --never rules"
     var sections = List<Text>(), counts = List<Counts>()
     for function, expansion in expansions {
       paths = expansion.model.paths()
       is_kept = paths.map(path => first_line_met(drawn, expansion, path) is none)
-      taken = runs
-        .flat_map(run => paths_of_calls(expansions, run))
-        .filter(call => call.function == function)
-        .flat_map(call => call.paths.filter_map(path => paths.find(path)))
-      tested = Set.of(taken).into_list()
+      tested = trial.tested(function).keys()
       untested = expansion.model.ranked_untested(tested).filter(row => is_kept[row.number])
       lines = untested.map(row => (row.number, "{row.number}  {expansion.text(paths[row.number])}"))
       expect run_command("untested graph f{function} runs -n 100000 {options}")
