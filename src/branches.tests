@@ -1,9 +1,6 @@
 import random
-import ./inlining { Inlined }
+import ./fixtures { cut }
 import ./model { ModelPath, random_model }
-import ./program
-
-fn cut(file: Str) -> CutGraph { Inlined { program: program.parse(file), depth: 0 }.cut(0) }
 
 test "a switch outranks an if, which outranks a guard" {
   cut_graph = cut("""

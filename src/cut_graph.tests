@@ -1,10 +1,8 @@
 import big { Nat }
 import random
-import ./inlining { Inlined }
+import ./fixtures { cut }
 import ./model { random_model }
 import ./walks { Walk }
-
-fn cut(file: Str) -> CutGraph { Inlined { program: program.parse(file), depth: 0 }.cut(0) }
 
 fn CutGraph.all_paths(self) -> List<Text> {
   var texts = List<Text>()

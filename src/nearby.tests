@@ -1,12 +1,8 @@
 import random
-import ./expansion { expand }
-import ./inlining { Inlined }
+import ./fixtures { measured_with_rules }
 import ./model { Model }
-import ./program
-import ./rules
-import ./ruling { first_line_met, random_rules, rule_file }
-import ./traces
-import ./world { World }
+import ./ruling { random_rules }
+import ./trial { alone, random_ruled_trial }
 
 // A wide switch between two narrow ones. Most arms join the next switch, and the others return or
 // go back to their own.
@@ -33,32 +29,11 @@ fn switches(edit rng: random.Rng) -> Model {
 test "the paths that are one decision away are the model's, around a wide switch" (seed: u64) {
   var rng = random.new(seed)
   model = switches(edit rng)
-  world = World { models: [model], calls: [model.successors.map(_ => [])] }
-  expansion = expand(world, 0, 0)
-  drawn = random_rules(world, edit rng, rng.below(8)).filter(rule => rule.items.size > 1)
-  paths = model.paths()
-  is_kept = expansion.model.paths().map(path => first_line_met(drawn, expansion, path) is none)
-
-  // From a few of the paths that remain to nearly all are tested.
-  var runs = List<List<Int>>(), tested = Set<Int>()
-  for _ in 0..rng.below(1 + rng.below(200)) {
-    run = model.random_run(edit rng)
-    taken = model.paths_taken(run).filter_map(path => paths.find(path))
-    if taken.all(number => is_kept[number]) {
-      runs.push(run)
-      tested.extend(taken)
-    }
-  }
-
-  parsed = program.parse(model.file())
-  var coverage = Coverage(Inlined { program: parsed, depth: 0, keeps_origins: true }.cut(0))
-  traces.parse(parsed, model.trace_file(runs), trace => {
-    coverage.record(trace.calls[0].walk, trace.name)
-  })
-
-  remaining = Remaining(coverage.cut, rules.parse(parsed, rule_file(drawn).replace("f0", "f")))
-  expected = model.ranked_untested(tested.keys())
-    .filter(row => row.distance == 1 and is_kept[row.number])
+  drawn = random_rules(alone(model), edit rng, rng.below(8)).filter(rule => rule.items.size > 1)
+  trial = random_ruled_trial(edit rng, model, drawn, most_runs: 200)
+  (coverage, remaining) = measured_with_rules(model.file(), trial.trace_file, trial.rule_file)
+  expected = trial.untested
+    .filter(row => row.distance == 1)
     .filter_map(row => "{row.number} like {try row.nearest}")
   for wanted in [1, 2, 3, 5, 13, 1000] {
     expect find(coverage, remaining, Size(wanted)).map(it => "{it.number} like {it.nearest}")

@@ -3,6 +3,7 @@ import ./expansion { expand }
 import ./inlining { Inlined }
 import ./program
 import ./ruling { first_line_met, random_rules, rule_file }
+import ./samples { if_blocks }
 import ./world { World, random_world }
 
 fn cut_and_remaining(graph: Str, rules_text: Str, depth: u8 = 0) -> (CutGraph, Remaining) {
@@ -38,11 +39,8 @@ test "the paths that remain are the model's" (seed: u64) {
   }
 }
 
-// Ifs in a row, each of which runs t0, t1 and so on, or skips it. A last one may run z.
-fn ifs(count: Int) -> Text {
-  blocks = List.filled_by(count, at => "c{at} -> t{at} c{at + 1}\nt{at} -> c{at + 1}\n").join("")
-  "function f\n{blocks}c{count} -> z end\nz -> end\nend\n"
-}
+// Ifs in a row, and a last one that may run z.
+fn ifs(count: Int) -> Text { "function f\n{if_blocks(count)} -> z end\nz -> end\nend\n" }
 
 fn count_of(graph: Str, count: Int, rule: fn(Int) -> Text) -> Nat {
   cut_and_remaining(graph, List.filled_by(count, at => "f {rule(at)}\n").join("")).1.count

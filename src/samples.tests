@@ -68,3 +68,10 @@ pub fn doubling_calls(last: Int, blocks: Str) -> Text {
 }
 
 pub const vast_graph = "function main\n  a calls f0\n" + doubling_calls(70, "a")
+
+// The blocks of `count` ifs in a row, named c0, c1 and so on. Arm 0 of each runs t0, t1 and so on,
+// and arm 1 skips that. They lead to one more c, whose line isn't ended, so it can be given arms.
+pub fn if_blocks(count: Int) -> Text {
+  ifs = List.filled_by(count, at => "c{at} -> t{at} c{at + 1}\nt{at} -> c{at + 1}\n")
+  "{ifs.join("")}c{count}"
+}

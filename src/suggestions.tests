@@ -1,20 +1,11 @@
 import random
-import ./expansion { expand }
-import ./inlining { Inlined }
+import ./fixtures { measured, measured_with_rules }
 import ./model { Model, random_model }
-import ./program
 import ./rules
-import ./ruling { first_line_met, random_rules, rule_file }
-import ./traces
+import ./ruling { random_rules }
+import ./samples { if_blocks }
+import ./trial { alone, random_ruled_trial }
 import ./walks { Walk }
-import ./world { World }
-
-fn measured(graph: Str, runs: Str) -> Coverage {
-  parsed = program.parse(graph)
-  var coverage = Coverage(Inlined { program: parsed, depth: 0, keeps_origins: true }.cut(0))
-  traces.parse(parsed, runs, trace => coverage.record(trace.calls[0].walk, trace.name))
-  coverage
-}
 
 fn closest_of_all(coverage: Coverage, limit: Size) -> List<Suggestion> {
   closest(coverage, Remaining(coverage.cut, rules.Rules([])), limit)
@@ -72,16 +63,6 @@ test "the suggestions are the best, when all but a few parts are covered" (seed:
   }
 }
 
-// The blocks of `count` ifs in a row. Arm 0 of each runs an extra block, and arm 1 skips it.
-fn if_blocks(count: Int) -> Text {
-  var graph = ""
-  for at in 0..count {
-    graph.add("if{at} -> then{at} if{at + 1}\nthen{at} -> if{at + 1}\n")
-  }
-
-  "{graph}if{count}"
-}
-
 fn ifs(count: Int) -> Coverage { measured("function f\n{if_blocks(count)}", "") }
 
 test "the one untested path among 1,024 is found, and then there are none" {
@@ -112,43 +93,28 @@ test "among 2 to the 300 paths, the closest differ by one decision" {
 }
 
 test "a path that's 61 decisions away is found without trying the ways to it" {
-  coverage = measured("function f\nguard -> out if0\nout\n{if_blocks(60)}", "trace t\nf:guard out")
+  coverage = measured("function f\nguard -> out c0\nout\n{if_blocks(60)}", "trace t\nf:guard out")
   expect closest_of_all(coverage, 2).map(it => "{it.rank.number} {it.rank.distance}")
     == ["1 61", "2 61"]
 }
 
 fn closest_with_rules(graph: Str, runs: Str, rules_text: Str, limit: Size) -> List<Suggestion> {
-  coverage = measured(graph, runs)
-  closest(coverage, Remaining(coverage.cut, rules.parse(program.parse(graph), rules_text)), limit)
+  (coverage, remaining) = measured_with_rules(graph, runs, rules_text)
+  closest(coverage, remaining, limit)
 }
 
 test "with rules, the suggestions are the best of the paths that remain" (seed: u64) {
   var rng = random.new(seed)
   model = if rng.below(2) == 0 { wide_model(edit rng) } else { random_model(edit rng, 12) }
-  world = World { models: [model], calls: [model.successors.map(_ => [])] }
-  expansion = expand(world, 0, 0)
-  drawn = random_rules(world, edit rng, 1 + rng.below(6))
-  paths = expansion.model.paths()
-  is_kept = paths.map(path => first_line_met(drawn, expansion, path) is none)
-
-  // From a few of the paths that remain to nearly all are tested.
-  var runs = List<List<Int>>(), tested = List<Int>()
-  for _ in 0..rng.below(1 + rng.below(100)) {
-    run = model.random_run(edit rng)
-    taken = model.paths_taken(run).filter_map(path => model.paths().find(path))
-    if taken.all(number => is_kept[number]) {
-      runs.push(run)
-      tested += taken
-    }
-  }
-
-  best = model.ranked_untested(tested).filter(row => is_kept[row.number])
-  rules_text = rule_file(drawn).replace("f0", "f")
+  drawn = random_rules(alone(model), edit rng, 1 + rng.below(6))
+  trial = random_ruled_trial(edit rng, model, drawn, most_runs: 100)
   for limit in [1, 2, 3, 5, 8, 100] {
-    found = closest_with_rules(model.file(), model.trace_file(runs), rules_text, Size(limit))
+    found = closest_with_rules(model.file(), trial.trace_file, trial.rule_file, Size(limit))
     expect found.map(
       it => "{it.rank.distance} {it.rank.number} {it.nearest.map(n => "{n}") else "-1"}"
-    ) == best.first_items(limit).map(row => "{row.distance} {row.number} {row.nearest else -1}")
+    )
+      == trial.untested.first_items(limit)
+        .map(row => "{row.distance} {row.number} {row.nearest else -1}")
   }
 }
 
@@ -156,7 +122,7 @@ test "a path that the rules put far away is found without trying the ways to it"
   // After the ifs there's a short way out, which is ruled out, and a long one.
   graph = """
     function f
-    guard -> out if0
+    guard -> out c0
     out
     {if_blocks(60)} -> out long
     long -> a b
@@ -165,6 +131,6 @@ test "a path that the rules put far away is found without trying the ways to it"
     c
     """
 
-  found = closest_with_rules(graph, "trace t\nf:guard out", "f if60->out", 2)
+  found = closest_with_rules(graph, "trace t\nf:guard out", "f c60->out", 2)
   expect found.map(it => "{it.rank.number} {it.rank.distance}") == ["2 64", "3 64"]
 }

@@ -2,6 +2,8 @@
 // the program's code.
 import random
 import ./expansion { Expansion, expand, expand_all, paths_of_calls }
+import ./model { Model, Untested }
+import ./ruling { ModelRule, first_line_met, rule_file }
 import ./world { Run, World, random_world }
 
 // A program and some runs of it. `expansions` has an item for each function.
@@ -36,4 +38,40 @@ pub fn Trial.tested(self, function: Int) -> Map<Int, Int> {
   }
 
   tested
+}
+
+// A world that has just this function.
+pub fn alone(model: Model) -> World {
+  World { models: [model], calls: [model.successors.map(_ => [])] }
+}
+
+// The files for one function's rules and runs, and the untested paths that remain, closest first.
+pub data RuledTrial { rule_file: Text, trace_file: Text, untested: List<Untested> }
+
+// Draws fewer than `most_runs` runs, and keeps those that disprove no rule. So from a few of the
+// paths that remain to nearly all are tested.
+pub fn random_ruled_trial(
+  edit rng: random.Rng,
+  model: Model,
+  rules: [ModelRule],
+  most_runs: Int,
+) -> RuledTrial {
+  expansion = expand(alone(model), 0, 0)
+  is_kept = expansion.model.paths().map(path => first_line_met(rules, expansion, path) is none)
+  paths = model.paths()
+  var runs = List<List<Int>>(), tested = Set<Int>()
+  for _ in 0..rng.below(1 + rng.below(most_runs)) {
+    run = model.random_run(edit rng)
+    taken = model.paths_taken(run).filter_map(path => paths.find(path))
+    if taken.all(number => is_kept[number]) {
+      runs.push(run)
+      tested.extend(taken)
+    }
+  }
+
+  RuledTrial {
+    rule_file: rule_file(rules).replace("f0", "f"),
+    trace_file: model.trace_file(runs),
+    untested: model.ranked_untested(tested.keys()).filter(row => is_kept[row.number]),
+  }
 }

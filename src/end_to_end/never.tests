@@ -3,7 +3,7 @@ import random
 import server/scenarios { CommandResult, run_command, write_file }
 import /src/ranking { Counts, model_summary }
 import /src/ruling { first_disproof, first_line_met, random_rules, rule_file }
-import /src/samples { shop_graph, shop_rules, shop_runs }
+import /src/samples { if_blocks, shop_graph, shop_rules, shop_runs }
 import /src/trial { Trial, random_trial }
 import /src/world { run_file }
 import ./machine { printed, refused, suggestions_in, with_files }
@@ -128,10 +128,9 @@ test "report counts the paths that remain, even if there are none" with scenario
 
 // 100 ifs in a row, a trace that skips them all, and rules that no two neighbors both run.
 fn with_tied_ifs(scene: fn()) {
-  blocks = List.filled_by(100, at => "c{at} -> t{at} c{at + 1}\nt{at} -> c{at + 1}\n").join("")
   runs = "trace none\nf:{List.filled_by(101, at => "c{at}").join(" ")}"
   rules_text = List.filled_by(99, at => "f t{at} t{at + 1}\n").join("")
-  with_files("function f\n{blocks}c100", runs, rules_text, scene)
+  with_files("function f\n{if_blocks(100)}", runs, rules_text, scene)
 }
 
 test "a vast number of paths is counted exactly" with scenarios {
@@ -257,8 +256,7 @@ test "each path is just one of tested, untested and ruled out, as in the model" 
 
 // In f, each of 20 ifs is tied to one that comes 20 later. `main` calls f, and `other` doesn't.
 fn with_tangled_rules(scene: fn()) {
-  blocks = List.filled_by(40, at => "c{at} -> t{at} c{at + 1}\nt{at} -> c{at + 1}\n").join("")
-  graph_file = "function other\na\nfunction main\na calls f\nfunction f\n{blocks}c40"
+  graph_file = "function other\na\nfunction main\na calls f\nfunction f\n{if_blocks(40)}"
   with_files(graph_file, "", List.filled_by(20, at => "f t{at} t{at + 20}\n").join(""), scene)
 }
 

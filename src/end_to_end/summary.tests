@@ -1,6 +1,6 @@
 // `summary`. Its counts are compared with a model's in never.tests.
 import server/scenarios { run_command, write_file }
-import /src/samples { shop_graph, shop_runs }
+import /src/samples { if_blocks, shop_graph, shop_runs }
 import ./machine { printed, refused, with_files }
 
 test "summary has a line for each function that -n allows, and a total of them all" with scenarios {
@@ -104,8 +104,7 @@ test "summary counts the paths that remain, and puts functions that have none la
 }
 
 test "summary gives a vast count exactly, and a total even for one function" with scenarios {
-  blocks = List.filled_by(70, at => "c{at} -> t{at} c{at + 1}\nt{at} -> c{at + 1}\n").join("")
-  with_files("function parse\n{blocks}c70", () => {
+  with_files("function parse\n{if_blocks(70)}", () => {
     expect run_command("summary graph") == printed([
       "  0%  parse  0 of 1180591620717411303424",
       "  0%  in all  0 of 1180591620717411303424",
