@@ -1,6 +1,7 @@
 import random
 import ./model { Model }
 import ./ruling { ModelRule, first_disproof, rule_file }
+import ./samples { two_entries }
 import ./world { World, run_file }
 
 fn outcome(graph_file: Str, trace_file: Str, rules_text: Str, depth: u8) -> Text {
@@ -16,18 +17,6 @@ fn outcome(graph_file: Str, trace_file: Str, rules_text: Str, depth: u8) -> Text
 
   "none"
 }
-
-// The loop is cut at x -> y, or at y -> x if the call is expanded.
-const two_entries = """
-  function f
-    entry -> stuck x
-    stuck calls spin -> y
-    x -> y
-    y -> x out
-    out
-  function spin
-    again -> again
-  """
 
 test "a path that only an expansion has disproves a rule, and in its turn" {
   runs = "trace first\nf:entry x y out\ntrace second\nf:entry stuck ..."

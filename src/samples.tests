@@ -26,6 +26,16 @@ pub const clamp_runs = """
 
 pub const price_graph = "function price\n  entry -> sale total\n  sale -> total\n  total\n"
 
+pub const scan_graph = """
+  function scan
+    entry -> head
+    head -> test done
+    test -> odd even
+    odd -> head
+    even -> head
+    done
+  """
+
 pub const shop_graph = """
   function checkout
     entry -> member guest
@@ -59,6 +69,18 @@ pub const shop_rules = """
   checkout member ship->courier
   checkout member collect
   checkout entry collect  # overlaps line 3
+  """
+
+// The loop is cut at x -> y, or at y -> x if the call is expanded.
+pub const two_entries = """
+  function f
+    entry -> stuck x
+    stuck calls spin -> y
+    x -> y
+    y -> x out
+    out
+  function spin
+    again -> again
   """
 
 // Functions named f0, f1 and so on, each of which calls the next twice. The last has these blocks.

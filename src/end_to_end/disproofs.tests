@@ -2,7 +2,7 @@
 import random
 import server/scenarios { run_command }
 import /src/ruling { first_disproof, random_rules, rule_file }
-import /src/samples { shop_graph, shop_rules, shop_runs, vast_graph }
+import /src/samples { shop_graph, shop_rules, shop_runs, two_entries, vast_graph }
 import /src/trial { Trial, random_trial }
 import /src/world { run_file }
 import ./machine { refused, with_files }
@@ -30,6 +30,15 @@ test "a callee's loop doesn't hide a disproof, but the function's own parts two 
   with_files(looping, runs, "f s b", () => {
     expect run_command("report graph runs --never rules --inline {each(0, 1)}")
       == refused(1, "rules:1: this happens in trace once")
+  })
+}
+
+test "a path that only an expansion has disproves a rule, though it isn't asked about"
+    with scenarios {
+  runs = "trace straight through\nf:entry x y out"
+  with_files(two_entries, runs, "# Only an expansion has this path.\nf entry out", () => {
+    expect run_command("report graph runs -f spin --inline 1 --never rules")
+      == refused(1, "rules:2: this happens in trace straight through")
   })
 }
 

@@ -34,6 +34,46 @@ test "with --inline, a block named a+1 isn't printed like the rest of a" with sc
   })
 }
 
+test "with --inline, list quotes every part of a block named a+1" with scenarios {
+  with_files("function f\ns -> a a+1\na calls g\na+1 calls g\nfunction g\nx -> y z\ny\nz", () => {
+    expect run_command("list graph f --inline 1 --from 1 -n 2") == CommandResult {
+      stdout: printed(["1  s a a/g:x a/g:z a+1", `2  s "a+1" "a+1"/g:x "a+1"/g:y "a+1"+1`]).stdout,
+      stderr: "pathnum: there are more, starting with --from 3\n",
+    }
+  })
+}
+
+test "with --inline, encode gives each recursive call its own paths" with scenarios {
+  graph = """
+    function main
+      entry calls walk -> done
+      done
+    function walk
+      node -> kids leaf
+      kids calls walk walk
+      leaf
+    """
+
+  runs = """
+    trace whole tree
+      main:entry walk:node kids node leaf node leaf main:done
+    trace crash
+      main:entry walk:node kids node leaf node leaf ...
+    """
+
+  with_files(graph, runs, () => {
+    expect run_command("encode graph runs --inline 2") == printed([
+      "trace whole tree",
+      "  main 0  entry entry/walk:node entry/walk:kids entry+1 done",
+      "  walk 0  node kids",
+      "  walk 1  node leaf",
+      "  walk 1  node leaf",
+      "trace crash",
+      "  walk 1  node leaf",
+    ])
+  })
+}
+
 test "with --inline, the paths, coverage and suggestions are the model's" (seed: u64)
     with scenarios {
   var rng = random.new(seed)

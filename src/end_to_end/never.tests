@@ -3,7 +3,7 @@ import random
 import server/scenarios { CommandResult, run_command, write_file }
 import /src/ranking { Counts, model_summary }
 import /src/ruling { first_disproof, first_line_met, random_rules, rule_file }
-import /src/samples { if_blocks, shop_graph, shop_rules, shop_runs }
+import /src/samples { if_blocks, scan_graph, shop_graph, shop_rules, shop_runs }
 import /src/trial { Trial, random_trial }
 import /src/world { run_file }
 import ./machine { printed, refused, suggestions_in, with_files }
@@ -55,6 +55,23 @@ test "list and decode show a ruled-out path, and name the first rule that it mee
   })
 }
 
+test "decode keeps the order of its numbers, and counts a comment among the lines" with scenarios {
+  rules_text = """
+    # Members are always posted to, and nobody collects an empty order.
+    checkout member ship->courier
+    checkout entry collect
+    """
+
+  with_files(shop_graph, rules: rules_text, () => {
+    expect run_command("decode graph checkout 11 03 6 2 --never rules") == printed([
+      "11  (again) items ship collect done",
+      "3  entry member items ship collect done  # ruled out by line 3",
+      "6  entry guest items ship courier done",
+      "2  entry member items ship courier done  # ruled out by line 2",
+    ])
+  })
+}
+
 test "any part of a block counts as it, but a callee's loop isn't its caller's" with scenarios {
   looping = "function f\na calls g -> a b\nb\nfunction g\nx -> x y\ny"
   with_files(looping, rules: "f (again) b\nf a a->b", () => {
@@ -96,22 +113,9 @@ test "list and decode keep each path's number, and mark the model's paths" (seed
 }
 
 test "report counts the paths that remain, even if there are none" with scenarios {
-  scan_graph = """
-    function scan
-      entry -> head
-      head -> test done
-      test -> odd even
-      odd -> head
-      even -> head
-      done
-    function dead
-      a -> b c
-      b
-      c
-    """
-
+  graph = "{scan_graph}\nfunction dead\na -> b c\nb\nc"
   runs = "trace two items\nscan:entry head test odd head test even head done"
-  with_files(scan_graph, runs, "scan entry even\nscan (again) odd\nscan entry done\ndead a", () => {
+  with_files(graph, runs, "scan entry even\nscan (again) odd\nscan entry done\ndead a", () => {
     expect run_command("report graph runs -n 1 --never rules") == printed([
       "scan: 3 of 3 paths tested (100.00%), 3 ruled out",
       "  Branches that multiply paths most:",
@@ -254,10 +258,13 @@ test "each path is just one of tested, untested and ruled out, as in the model" 
   })
 }
 
-// In f, each of 20 ifs is tied to one that comes 20 later. `main` calls f, and `other` doesn't.
+// In f, each of 20 ifs is tied to one that comes 20 later.
+const tangled_rules = List.filled_by(20, at => "f t{at} t{at + 20}\n").join("")
+
+// `main` calls f, and `other` doesn't.
 fn with_tangled_rules(scene: fn()) {
   graph_file = "function other\na\nfunction main\na calls f\nfunction f\n{if_blocks(40)}"
-  with_files(graph_file, "", List.filled_by(20, at => "f t{at} t{at + 20}\n").join(""), scene)
+  with_files(graph_file, "", tangled_rules, scene)
 }
 
 test "rules that are too tangled are refused by the commands that have to count them"
@@ -272,6 +279,13 @@ test "rules that are too tangled are refused by the commands that have to count 
     )
     expect run_command("{command} --never rules")
       == refused(2, "the rules are too tangled to count the paths of {function}")
+  })
+}
+
+test "rules that are too tangled are refused in a graph of one function" with scenarios {
+  with_files("function f\n{if_blocks(40)}", rules: tangled_rules, () => {
+    expect run_command("summary graph -n 0 --never rules")
+      == refused(2, "the rules are too tangled to count the paths of f")
   })
 }
 

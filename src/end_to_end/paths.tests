@@ -1,6 +1,6 @@
 // `untested`, `list`, `decode` and `encode`, with neither `--inline` nor `--never`.
 import server/scenarios { CommandResult, run_command }
-import /src/samples { clamp_graph, clamp_runs }
+import /src/samples { clamp_graph, clamp_runs, shop_graph }
 import ./machine { printed, refused, with_files }
 
 test "untested says that there are more only if there are" with scenarios {
@@ -37,6 +37,13 @@ test "decode prints each path, or nothing if a number is wrong" with scenarios {
       == refused(2, "main has no path 4, since its numbers are below 4")
     expect run_command("decode graph main -1") == refused(2, "-1 isn't a path number")
     expect run_command("decode graph other 0") == refused(2, "there's no function other")
+  })
+}
+
+test "decode refuses the first number that's past a loop's paths" with scenarios {
+  with_files(shop_graph, () => {
+    expect run_command("decode graph checkout 0 12")
+      == refused(2, "checkout has no path 12, since its numbers are below 12")
   })
 }
 

@@ -2,7 +2,7 @@
 import random
 import server/scenarios { CommandResult, run_command, write_file }
 import /src/model { random_model }
-import /src/samples { clamp_graph, clamp_runs }
+import /src/samples { clamp_graph, clamp_runs, scan_graph }
 import ./machine { printed, refused, with_files }
 
 test "report gives each function's coverage, and the total" with scenarios {
@@ -60,6 +60,60 @@ test "report says how to reach each suggestion from a test" with scenarios {
       "      like 1 (trace one small item), but take low -> high, high -> lower",
       "",
       "In all, 4 of 8 paths tested (50.00%)",
+    ])
+  })
+}
+
+test "report suggests the paths that are farther away after the nearest" with scenarios {
+  graph = """
+    function clamp
+      low -> raise high
+      raise -> high
+      high -> lower out
+      lower -> out
+      out -> log done
+      log -> done
+      done
+      unused -> out
+    """
+
+  runs = "trace in range\nclamp:low high out done\ntrace logged\nclamp:low high out log done"
+  with_files(graph, runs, () => {
+    expect run_command("report graph runs -n 9") == printed([
+      "clamp: 2 of 8 paths tested (25.00%)",
+      "  Blocks that no path reaches: unused",
+      "  Branches that multiply paths most:",
+      "    x2.00  low (2 arms)",
+      "    x2.00  high (2 arms)",
+      "    x2.00  out (2 arms)",
+      "  Untested paths closest to tested ones:",
+      "    2  low raise high out log done",
+      "      like 6 (trace logged), but take low -> raise",
+      "    3  low raise high out done",
+      "      like 7 (trace in range), but take low -> raise",
+      "    4  low high lower out log done",
+      "      like 6 (trace logged), but take high -> lower",
+      "    5  low high lower out done",
+      "      like 7 (trace in range), but take high -> lower",
+      "    0  low raise high lower out log done",
+      "      like 6 (trace logged), but take low -> raise, high -> lower",
+      "    1  low raise high lower out done",
+      "      like 7 (trace in range), but take low -> raise, high -> lower",
+    ])
+  })
+}
+
+test "with no traces, a loop's paths go by their decisions and then by number" with scenarios {
+  with_files(scan_graph, () => {
+    expect run_command("report graph -n 3") == printed([
+      "scan: 0 of 6 paths tested (0.00%)",
+      "  Branches that multiply paths most:",
+      "    x1.50  head (2 arms)",
+      "    x1.50  test (2 arms)",
+      "  Untested paths with the fewest decisions:",
+      "    2  entry head done",
+      "    5  (again) head done",
+      "    0  entry head test odd (back to head)",
     ])
   })
 }
