@@ -115,22 +115,22 @@ pub fn Forks.lanes(self, fork: Size, landing: Size, state: State) -> List<Lane> 
 
 // ## What the claims mean
 
-pub spec fn paths_from(numbering: Numbering, node: Int) -> Int {
+pub spec fn path_count_from(numbering: Numbering, node: Int) -> Int {
   if numbering.nodes.get(node) is some(found) { found.path_count.value() } else { 0 }
 }
 
 // As many paths lead on from a node's landing as from the node.
 pub spec fn are_landings(numbering: Numbering, landings: [Size]) -> Bool {
   every node, landing in landings {
-    paths_from(numbering, landing) == paths_from(numbering, node)
+    path_count_from(numbering, landing) == path_count_from(numbering, node)
   }
 }
 
 // By any of these arms, the numbers of the paths from the landing are among those from the fork.
 pub spec fn is_route(numbering: Numbering, fork: Size, arms: [Size], landing: Size) -> Bool {
   every arm in arms {
-    offset_of(numbering.nodes, Step { node: fork, arm }) + paths_from(numbering, landing)
-      <= paths_from(numbering, fork)
+    offset_of(numbering.nodes, Step { node: fork, arm }) + path_count_from(numbering, landing)
+      <= path_count_from(numbering, fork)
   }
 }
 

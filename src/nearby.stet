@@ -8,7 +8,7 @@
 import big { Nat }
 import ./arrivals { State }
 import ./coverage { Coverage, is_untested }
-import ./forks { Forks, Lane, end, is_route, paths_from }
+import ./forks { Forks, Lane, end, is_route, path_count_from }
 import ./numbering { Numbering, Step, offset_of, offsets_rise }
 import ./remaining { Remaining }
 
@@ -43,7 +43,7 @@ fn Guide.new(forks: Forks, number: Nat) -> Guide {
     invariant are_stops(numbering, number, stops) and is_split(numbering, number, node, rest)
 
     edges = numbering.nodes[node].edges
-    arm = edges.partition_point(edge => edge.offset.compare(rest) <= 0) - 1
+    arm = numbering.nodes[node].arm_holding(rest)
     later = rest.checked_sub(edges[arm].offset) else panic("the offset is at most the rest")
     proof offsets_rise(numbering.nodes, numbering.nodes[node], arm + 1, edges.size)
     stops[node] = Stop { arm, state, rest: replace(edit rest, later) }
@@ -139,8 +139,7 @@ fn Finder.add_detours(edit self, nearest: Size) {
     room = @bound.checked_sub(before) else return
 
     // Only this many arms lead to numbers within the bound, and often that's just the guide's own.
-    edges = forks.numbering.nodes[fork].edges
-    arm_count = edges.partition_point(edge => edge.offset.compare(room) <= 0)
+    arm_count = forks.numbering.nodes[fork].arm_holding(room) + 1
     if arm_count == 1 and guide.stops.value_at(at).arm == 0 { continue }
 
     // A route has to begin with one of those, and land on a later stop. Try whichever are fewer.
@@ -187,8 +186,8 @@ fn Finder.add_lanes(
     is_route(@forks.numbering, detour.fork, lane.arms.value, detour.landing)
   }
 
-  proved require detour.base.value() + paths_from(@forks.numbering, detour.fork)
-    < @forks.numbering.path_count().value() + paths_from(@forks.numbering, detour.landing)
+  proved require detour.base.value() + path_count_from(@forks.numbering, detour.fork)
+    < @forks.numbering.path_count().value() + path_count_from(@forks.numbering, detour.landing)
 
   var tried = 0
   for lane in lanes {
@@ -252,8 +251,8 @@ fn is_first(a: Cursor, b: Cursor) -> Bool {
 
 // `rest` is the number of a path from the node, and any other such could stand in for it.
 spec fn is_split(numbering: Numbering, number: Nat, node: Size, rest: Nat) -> Bool {
-  rest.value() < paths_from(numbering, node)
-    and number.value() - rest.value() + paths_from(numbering, node)
+  rest.value() < path_count_from(numbering, node)
+    and number.value() - rest.value() + path_count_from(numbering, node)
       <= numbering.path_count().value()
 }
 

@@ -48,6 +48,12 @@ fn numbered_node(earlier: [Node], targets: [Size]) -> Node {
   Node { edges, path_count }
 }
 
+// The last arm whose paths' numbers start at or below this one, among the paths from the node. If
+// there's a path with that number, it leaves by this arm.
+pub fn Node.arm_holding(self, number: Nat) -> Size {
+  @edges.partition_point(edge => edge.offset.compare(number) <= 0) - 1
+}
+
 pub fn Numbering.start(self) -> Size { @nodes.size - 1 }
 
 pub fn Numbering.path_count(self) -> read Nat { @nodes[@start()].path_count }
@@ -93,7 +99,7 @@ pub fn Numbering.decode(self, number: Nat) -> List<Step>? {
     invariant end_of(@nodes, @start(), path) == node
 
     edges = @nodes[node].edges
-    arm = edges.partition_point(edge => edge.offset.compare(rest) <= 0) - 1
+    arm = @nodes[node].arm_holding(rest)
     rest = rest.checked_sub(edges[arm].offset) else panic("the offset is at most the rest")
     proof one_more_step(@nodes, @start(), path, Step { node, arm })
     path.push(Step { node, arm })

@@ -226,7 +226,7 @@ fn TestedRuns.end_arm(self, numbering: Numbering, prefix: Prefix, number: Nat) -
   node = numbering.nodes[prefix.node]
   rest = end.checked_sub(prefix.rank.number) else panic("the number is one of the prefix's")
   if rest.compare(node.path_count) >= 0 { return node.edges.size }
-  node.edges.partition_point(edge => edge.offset.compare(rest) <= 0) - 1
+  node.arm_holding(rest)
 }
 
 // All the numbers of the paths that begin so are below the count.
