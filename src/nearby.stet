@@ -8,65 +8,40 @@
 import big { Nat }
 import ./arrivals { State }
 import ./coverage { Coverage, is_untested }
-import ./forks { Forks, Lane, end, is_route, path_count_from }
-import ./numbering { Numbering, Step, offset_of, offsets_rise }
-import ./remaining { Remaining }
+import ./forks { Forks, Lane, is_route, path_count_from }
+import ./guide { Guide }
+import ./numbering { Numbering, Step, offset_of }
 
 // `nearest` is the first tested path that the path is one decision from.
 pub data Neighbor { number: Nat, nearest: Nat }
 
 // Returns the `wanted` that have the lowest numbers, in order, or all of them if there are fewer.
-pub fn find(coverage: Coverage, remaining: Remaining, wanted: Size) -> List<Neighbor> {
+pub fn find(coverage: Coverage, forks: Forks, wanted: Size) -> List<Neighbor> {
+  proved require identical(forks.numbering, coverage.cut.numbering)
   claim every path in result { is_untested(coverage, path.number) }
 
-  forks = Forks(coverage.cut.numbering, remaining)
   var finder = Finder { coverage, forks, wanted, bound: coverage.cut.numbering.path_count() }
   for nearest in 0..coverage.tested.size { finder.add_detours(nearest) }
 
   merge(coverage, finder.cursors.values(), wanted)
 }
 
-// How a tested path leaves a fork. `rest` is what that step and the later ones add to its number.
-data Stop { arm: Size, state: State, rest: Nat }
-
-// A tested path, as its forks and then the end. `outcomes` has what `can_follow` has found so far.
-type Guide { stops: Map<Size, Stop>, outcomes: Map<(Size, State), Bool> = Map() }
-
-fn Guide.new(forks: Forks, number: Nat) -> Guide {
-  proved require number.value() < forks.numbering.path_count().value()
-  claim are_stops(forks.numbering, number, result.stops)
-
-  numbering = forks.numbering
-  var stops = Map<Size, Stop>()
-  var node = forks.landings[numbering.start()], state = forks.first_state(), rest = number
-  while node != end {
-    invariant are_stops(numbering, number, stops) and is_split(numbering, number, node, rest)
-
-    edges = numbering.nodes[node].edges
-    arm = numbering.nodes[node].arm_holding(rest)
-    later = rest.checked_sub(edges[arm].offset) else panic("the offset is at most the rest")
-    proof offsets_rise(numbering.nodes, numbering.nodes[node], arm + 1, edges.size)
-    stops[node] = Stop { arm, state, rest: replace(edit rest, later) }
-    state = forks.after(Step { node, arm }, state) else panic("a tested path is never ruled out")
-    node = forks.landings[edges[arm].target]
-  }
-
-  stops[end] = Stop { arm: 0, state, rest }
-  Guide { stops }
-}
+// Finds which paths the rules let go on as a guide does. Many detours may be ruled out far ahead
+// for one reason, so `outcomes` keeps the answers, by a stop's position and a state there.
+type Follower { guide: read Guide, outcomes: Map<(Size, State), Bool> = Map() }
 
 // False if a path that lands on this stop in this state is ruled out by going on as the guide does.
-// Many detours may be ruled out far ahead for one reason, so the answers are kept.
-fn Guide.can_follow(edit self, forks: Forks, landing: Size, landed: State) -> Bool {
-  claim identical(@stops, old @stops)
+fn Follower.can_follow(edit self, landing: Size, landed: State) -> Bool {
+  claim identical(@guide, old @guide)
 
-  var at = Size(@stops.position(landing) else panic("it's one of the stops"))
+  stops = @guide.stops
+  var at = Size(stops.position(landing) else panic("it's one of the stops"))
   var state: State? = landed, passed = List<(Size, State)>()
   while state is some(known)
-      and known != @stops.value_at(at).state
+      and known != stops.value_at(at).state
       and not @outcomes.has((at, known)) {
     passed.push((at, known))
-    state = forks.after(Step { node: @stops.key_at(at), arm: @stops.value_at(at).arm }, known)
+    state = @guide.forks.after(Step { node: stops.key_at(at), arm: stops.value_at(at).arm }, known)
     at += 1
   }
 
@@ -132,7 +107,8 @@ fn Finder.add_detours(edit self, nearest: Size) {
 
   forks = @forks
   number = @coverage.tested.key_at(nearest)
-  var guide = Guide(forks, number)
+  guide = Guide(forks, number)
+  var follower = Follower { guide }
   for at in 0..guide.stops.size - 1 {
     fork = guide.stops.key_at(at)
     before = number.checked_sub(guide.stops.value_at(at).rest) else panic("the rest is a part")
@@ -158,13 +134,13 @@ fn Finder.add_detours(edit self, nearest: Size) {
       state = guide.stops.value_at(at).state
       detour = Detour { fork, state, landing, base: before.add(stop.rest) }
       if arms.size <= few {
-        _ = @add_lanes(edit guide, detour, forks.lanes(fork, landing, state), arm_count, nearest)
+        _ = @add_lanes(edit follower, detour, forks.lanes(fork, landing, state), arm_count, nearest)
       } else if not @done.has(detour) {
         lanes = copy @lanes.get_or_insert_by((fork, landing, state), () => {
           Frozen.of(forks.lanes(fork, landing, state))
         })
 
-        if @add_lanes(edit guide, detour, lanes.value, arm_count, nearest) > few {
+        if @add_lanes(edit follower, detour, lanes.value, arm_count, nearest) > few {
           @done.add(detour)
         }
       }
@@ -176,12 +152,14 @@ fn Finder.add_detours(edit self, nearest: Size) {
 // Returns how many arms it tried.
 fn Finder.add_lanes(
   edit self,
-  edit guide: Guide,
+  edit follower: Follower,
   detour: Detour,
   lanes: [Lane],
   arm_count: Int,
   nearest: Size,
 ) -> Int {
+  from constants
+
   proved require every lane in lanes {
     is_route(@forks.numbering, detour.fork, lane.arms.value, detour.landing)
   }
@@ -193,7 +171,7 @@ fn Finder.add_lanes(
   for lane in lanes {
     if lane.arms[0] >= arm_count { break }
     tried += 1
-    if not guide.can_follow(@forks, detour.landing, lane.state) { continue }
+    if not follower.can_follow(detour.landing, lane.state) { continue }
     series = Series { fork: detour.fork, arms: lane.arms, base: copy detour.base, nearest }
     cursor = series.first_untested(@coverage, 0)
     tried += cursor?.at else lane.arms.size - 1
@@ -248,17 +226,6 @@ fn is_first(a: Cursor, b: Cursor) -> Bool {
 }
 
 // ## What the claims mean
-
-// `rest` is the number of a path from the node, and any other such could stand in for it.
-spec fn is_split(numbering: Numbering, number: Nat, node: Size, rest: Nat) -> Bool {
-  rest.value() < path_count_from(numbering, node)
-    and number.value() - rest.value() + path_count_from(numbering, node)
-      <= numbering.path_count().value()
-}
-
-spec fn are_stops(numbering: Numbering, number: Nat, stops: Map<Size, Stop>) -> Bool {
-  every node, stop in stops { is_split(numbering, number, node, stop.rest) }
-}
 
 // All of the series' numbers are below the count.
 spec fn is_in_range(numbering: Numbering, series: Series) -> Bool {

@@ -32,11 +32,12 @@ test "the paths that are one decision away are the model's, around a wide switch
   drawn = random_rules(alone(model), edit rng, rng.below(8)).filter(rule => rule.items.size > 1)
   trial = random_ruled_trial(edit rng, model, drawn, most_runs: 200)
   (coverage, remaining) = measured_with_rules(model.file(), trial.trace_file, trial.rule_file)
+  forks = Forks(coverage.cut.numbering, remaining)
   expected = trial.untested
     .filter(row => row.distance == 1)
     .filter_map(row => "{row.number} like {try row.nearest}")
   for wanted in [1, 2, 3, 5, 13, 1000] {
-    expect find(coverage, remaining, Size(wanted)).map(it => "{it.number} like {it.nearest}")
+    expect find(coverage, forks, Size(wanted)).map(it => "{it.number} like {it.nearest}")
       == expected.first_items(wanted)
   }
 }

@@ -7,6 +7,8 @@
 import big { Nat }
 import ./arrivals { State }
 import ./coverage { Coverage, is_untested }
+import ./forks { Forks, end }
+import ./guide { Guide }
 import ./nearby
 import ./numbering { Numbering, Step, numbers_have_no_gaps, offsets_rise }
 import ./remaining { Remaining }
@@ -40,14 +42,15 @@ pub fn closest(coverage: Coverage, remaining: Remaining, limit: Size) -> List<Su
     return search(coverage, remaining, TestedRuns(coverage, remaining), none, wanted, anywhere)
   }
 
-  near = nearby.find(coverage, remaining, wanted).map(path => {
+  forks = Forks(coverage.cut.numbering, remaining)
+  near = nearby.find(coverage, forks, wanted).map(path => {
     Suggestion { rank: Rank { distance: 1, number: path.number }, nearest: path.nearest }
   })
 
   if near.size == wanted {
     near
   } else {
-    search_farther(coverage, remaining, near, wanted, anywhere)
+    search_farther(coverage, remaining, forks, near, wanted, anywhere)
   }
 }
 
@@ -56,10 +59,12 @@ pub fn closest(coverage: Coverage, remaining: Remaining, limit: Size) -> List<Su
 fn search_farther(
   coverage: Coverage,
   remaining: Remaining,
+  forks: Forks,
   take near: List<Suggestion>,
   wanted: Size,
   bound: Rank,
 ) -> List<Suggestion> {
+  proved require identical(forks.numbering, coverage.cut.numbering)
   proved require every suggestion in near { is_untested(coverage, suggestion.rank.number) }
   claim every suggestion in result { is_untested(coverage, suggestion.rank.number) }
 
@@ -68,7 +73,7 @@ fn search_farther(
   for number, _ in coverage.tested {
     // Only a path that's one decision away could still do better.
     if not Rank.beyond(1).is_before(to_beat) { break }
-    found += search(coverage, remaining, runs, number, wanted, to_beat)
+    found += search(coverage, remaining, runs, Guide(forks, number), wanted, to_beat)
 
     // A long list would be slow to sort after every search, so wait until it has doubled.
     if found.size > 2 * sorted_count {
@@ -138,56 +143,51 @@ fn best_of(take suggestions: List<Suggestion>, wanted: Size) -> List<Suggestion>
   best
 }
 
-// A tested path, laid out for measuring distances from it.
-type Guide {
-  // The arm by which the path leaves each of its nodes.
-  arms: Map<Size, Size> = Map(),
-  // For each node on the path, what the rest of the path adds to its number.
-  rest: Map<Size, Nat> = Map(),
+// Measures how many decisions a path makes that a guide doesn't.
+type Ruler {
+  numbering: read Numbering,
+  remaining: read Remaining,
+  // For each node, the guide's arm if it's one of the guide's forks.
+  own_arms: List<u32?>,
   // For each state of each node, the fewest new decisions that lead to an end.
-  least_costs: List<Int> = [],
+  least_costs: List<Int>,
 }
 
-fn Guide.new(numbering: Numbering, remaining: Remaining, number: Nat?) -> Guide {
-  var guide = Guide {}
-  if number is some(tested) {
-    path = numbering.decode(tested) else panic("a tested number is a path's")
-    var rest = Nat.zero()
-    for _, step in reverse path {
-      edge = numbering.edge(step)
-      guide.arms[step.node] = step.arm
-      guide.rest[edge.target] = rest
-      if step.arm > 0 { rest = rest.add(edge.offset) }
+// This visits the whole graph, but without that a search would try every shorter series of detours
+// before it got to a distant path.
+fn Ruler.new(numbering: Numbering, remaining: Remaining, guide: Guide?) -> Ruler {
+  claim identical(result.numbering, numbering)
+
+  var own_arms: List<u32?> = List.filled(numbering.nodes.size, none)
+  if guide is some(known) {
+    for fork, stop in known.stops {
+      if fork != end { own_arms[fork] = u32(stop.arm) }
     }
   }
 
-  guide.look_ahead(numbering, remaining)
-  guide
+  least_costs = remaining.least_costs(numbering, step => step_cost(numbering, own_arms, step))
+  Ruler { numbering, remaining, own_arms, least_costs }
 }
 
-// This visits the whole graph, but without it a search would try every shorter series of detours
-// before it got to a distant path.
-fn Guide.look_ahead(edit self, numbering: Numbering, remaining: Remaining) {
-  var own_arms: List<u32?> = List.filled(numbering.nodes.size, none)
-  for node, arm in @arms { own_arms[node] = u32(arm) }
-  @least_costs = remaining.least_costs(numbering, step => {
-    if numbering.is_decision(step) and own_arms[step.node] != u32(step.arm) { 1 } else { 0 }
-  })
+fn step_cost(numbering: Numbering, own_arms: [u32?], step: Step) -> Int {
+  if numbering.is_decision(step) and own_arms[step.node] != u32(step.arm) { 1 } else { 0 }
+}
+
+// The arm that's no new decision, which is the node's only one or else the guide's.
+fn Ruler.free_arm(self, node: Size) -> Size? {
+  if @numbering.nodes[node].edges.size == 1 { 0 } else { Size(try @own_arms[node]) }
 }
 
 // No way from the node to an end makes fewer new decisions than this.
-fn Guide.least_cost(self, remaining: Remaining, node: Size, state: State) -> Int {
-  @least_costs[remaining.position(node, state)]
+fn Ruler.least_cost(self, node: Size, state: State) -> Int {
+  @least_costs[@remaining.position(node, state)]
 }
 
-fn Guide.cost(self, numbering: Numbering, step: Step) -> Int {
-  if numbering.is_decision(step) and @arms.get(step.node) != step.arm { 1 } else { 0 }
-}
-
-// True if a detour has just rejoined the guide at `node`, and another tested path takes the same
-// detours and then goes on as the guide does. That one is closer to every path that begins so.
-fn Guide.has_closer_rival(self, coverage: Coverage, node: Size, number: Nat) -> Bool {
-  @rest.get(node) is some(rest) and coverage.tested.has(number.add(rest))
+// True if a detour is about to rejoin the guide, and another tested path takes the same detours and
+// then goes on as the guide does. That one is closer to every path that begins so.
+fn has_closer_rival(coverage: Coverage, guide: Guide, detour: Prefix) -> Bool {
+  stop = guide.stop_after(detour.node) else return false
+  coverage.tested.has(detour.rank.number.add(stop.rest))
 }
 
 // The beginning of a path, as far as `node`. No path that begins so ranks before `rank`, whose
@@ -222,9 +222,9 @@ fn next_number(numbering: Numbering, remaining: Remaining, number: Nat) -> Nat {
 // If `number` is in a run, returns the arm by which the prefix leads to that run's end, or one past
 // the last arm if none does.
 fn TestedRuns.end_arm(self, numbering: Numbering, prefix: Prefix, number: Nat) -> Size? {
-  end = try @ends.get(number)
+  run_end = try @ends.get(number)
   node = numbering.nodes[prefix.node]
-  rest = end.checked_sub(prefix.rank.number) else panic("the number is one of the prefix's")
+  rest = run_end.checked_sub(prefix.rank.number) else panic("the number is one of the prefix's")
   if rest.compare(node.path_count) >= 0 { return node.edges.size }
   node.arm_holding(rest)
 }
@@ -236,23 +236,23 @@ spec fn is_in_range(numbering: Numbering, prefix: Prefix) -> Bool {
       <= numbering.path_count().value()
 }
 
-// Returns up to `wanted` untested paths near one tested path, best first, that rank before
-// `to_beat`.
+// Returns up to `wanted` untested paths near the guide, best first, that rank before `to_beat`.
+// With no guide, every decision counts.
 fn search(
   coverage: Coverage,
   remaining: Remaining,
   runs: TestedRuns,
-  nearest: Nat?,
+  guide: Guide?,
   wanted: Size,
   to_beat: Rank,
 ) -> List<Suggestion> {
   claim every suggestion in result { is_untested(coverage, suggestion.rank.number) }
 
   numbering = coverage.cut.numbering
-  guide = Guide(numbering, remaining, nearest)
+  ruler = Ruler(numbering, remaining, guide)
   start = numbering.start()
   var found = List<Suggestion>(), queue = Heap<Prefix>()
-  first_rank = Rank { distance: guide.least_cost(remaining, start, 0), number: Nat.zero() }
+  first_rank = Rank { distance: ruler.least_cost(start, 0), number: Nat.zero() }
   queue.push(Prefix { node: start, state: 0, rank: first_rank }, is_first)
   while found.size < wanted {
     invariant every prefix in queue.items() { is_in_range(numbering, prefix) }
@@ -262,11 +262,11 @@ fn search(
 
     edges = numbering.nodes[prefix.node].edges
     if edges.is_empty() and not coverage.tested.has(prefix.rank.number) {
-      found.push(Suggestion { rank: prefix.rank, nearest })
+      found.push(Suggestion { rank: prefix.rank, nearest: guide.map(it => copy it.number) })
     }
 
-    own_arm = guide.arms.get(prefix.node)
-    if own_arm is some(arm) and guide.extend(numbering, remaining, prefix, arm) is some(next) {
+    free_arm = ruler.free_arm(prefix.node)
+    if free_arm is some(arm) and ruler.extend(prefix, arm) is some(next) {
       queue.push(next, is_first)
     }
 
@@ -274,14 +274,14 @@ fn search(
     while untried < edges.size {
       arm = untried
       untried += 1
-      if arm == own_arm { continue }
-      next = guide.extend(numbering, remaining, prefix, arm) else continue
+      if arm == free_arm { continue }
+      next = ruler.extend(prefix, arm) else continue
       if not next.rank.is_before(to_beat) {
         // The later arms have higher numbers, and none can be closer than one with nothing ahead.
-        if guide.least_cost(remaining, next.node, next.state) == 0 { break }
+        if ruler.least_cost(next.node, next.state) == 0 { break }
       } else if runs.end_arm(numbering, prefix, next.rank.number) is some(open) and open > arm {
         untried = open
-      } else if not guide.has_closer_rival(coverage, next.node, next.rank.number) {
+      } else if not (guide is some(known) and has_closer_rival(coverage, known, next)) {
         queue.push(next, is_first)
       }
     }
@@ -293,27 +293,22 @@ fn search(
 fn is_first(a: Prefix, b: Prefix) -> Bool { a.rank.is_before(b.rank) }
 
 // Returns none if every path that goes on by this arm is ruled out.
-fn Guide.extend(
-  self,
-  numbering: Numbering,
-  remaining: Remaining,
-  prefix: Prefix,
-  arm: Size,
-) -> Prefix? {
-  claim if result is some(longer) and is_in_range(numbering, prefix) {
-    is_in_range(numbering, longer)
+fn Ruler.extend(self, prefix: Prefix, arm: Size) -> Prefix? {
+  claim if result is some(longer) and is_in_range(@numbering, prefix) {
+    is_in_range(@numbering, longer)
   }
 
+  numbering = @numbering
   step = Step { node: prefix.node, arm }
-  state = try remaining.after(step, prefix.state)
+  state = try @remaining.after(step, prefix.state)
   edge = numbering.edge(step)
   spec node = numbering.nodes[prefix.node]
   proof offsets_rise(numbering.nodes, node, arm + 1, node.edges.size)
 
   cost_so_far = prefix.rank.distance
-    - @least_cost(remaining, prefix.node, prefix.state)
-    + @cost(numbering, step)
-  distance = cost_so_far + @least_cost(remaining, edge.target, state)
+    - @least_cost(prefix.node, prefix.state)
+    + step_cost(numbering, @own_arms, step)
+  distance = cost_so_far + @least_cost(edge.target, state)
   rank = Rank { distance, number: prefix.rank.number.add(edge.offset) }
   Prefix { node: edge.target, state, rank }
 }
