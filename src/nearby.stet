@@ -77,8 +77,11 @@ fn Series.first_untested(take self, coverage: Coverage, from: Size) -> Cursor? {
 // `base` is what its steps before and after add to a number.
 data Detour { fork: Size, state: State, landing: Size, base: Nat }
 
-// Going through this many arms again costs less than remembering them.
-const few = 4
+// Grouping a route with this many arms into lanes again costs less than remembering its lanes.
+const most_arms_to_regroup = 4
+
+// Trying this many of a detour's arms again costs less than remembering that it's done.
+const most_arms_to_retry = 4
 
 // Collects the series that may have one of the wanted paths.
 type Finder {
@@ -105,47 +108,79 @@ type Finder {
 fn Finder.add_detours(edit self, nearest: Size) {
   claim identical(@coverage, old @coverage)
 
-  forks = @forks
-  number = @coverage.tested.key_at(nearest)
-  guide = Guide(forks, number)
+  guide = Guide(@forks, @coverage.tested.key_at(nearest))
   var follower = Follower { guide }
   for at in 0..guide.stops.size - 1 {
-    fork = guide.stops.key_at(at)
-    before = number.checked_sub(guide.stops.value_at(at).rest) else panic("the rest is a part")
-    room = @bound.checked_sub(before) else return
+    (fork, stop) = (guide.stops.key_at(at), guide.stops.value_at(at))
+    before = guide.number.checked_sub(stop.rest) else panic("the rest is a part")
+    arm_count = @arms_within_bound(fork, before) else return
 
-    // Only this many arms lead to numbers within the bound, and often that's just the guide's own.
-    arm_count = forks.numbering.nodes[fork].arm_holding(room) + 1
-    if arm_count == 1 and guide.stops.value_at(at).arm == 0 { continue }
+    // Often that's just the guide's own arm.
+    if arm_count == 1 and stop.arm == 0 { continue }
 
-    // A route has to begin with one of those, and land on a later stop. Try whichever are fewer.
-    routes = forks.routes[fork]
-    (route_count, stop_count) = (min(arm_count, routes.size), guide.stops.size - at - 1)
-    for tried in 0..min(route_count, stop_count) {
-      landing = if route_count <= stop_count {
-        routes.key_at(tried)
-      } else {
-        guide.stops.key_at(at + 1 + tried)
-      }
-
-      arms = routes.get(landing) else continue
-      if arms[0] >= arm_count { continue }
-      stop = guide.stops.get(landing) else continue
-      state = guide.stops.value_at(at).state
-      detour = Detour { fork, state, landing, base: before.add(stop.rest) }
-      if arms.size <= few {
-        _ = @add_lanes(edit follower, detour, forks.lanes(fork, landing, state), arm_count, nearest)
-      } else if not @done.has(detour) {
-        lanes = copy @lanes.get_or_insert_by((fork, landing, state), () => {
-          Frozen.of(forks.lanes(fork, landing, state))
-        })
-
-        if @add_lanes(edit follower, detour, lanes.value, arm_count, nearest) > few {
-          @done.add(detour)
-        }
-      }
+    for landing in rejoining_stops(guide, at, arm_count) {
+      base = before.add(guide.stops[landing].rest)
+      detour = Detour { fork, state: stop.state, landing, base }
+      @add_detour(edit follower, detour, arm_count, nearest)
     }
   }
+}
+
+// How many of a fork's first arms lead to numbers within the bound, if the steps before it add up
+// to `before`. It's none if those are already past the bound, as they then are at every later fork.
+fn Finder.arms_within_bound(self, fork: Size, before: Nat) -> Int? {
+  @forks.numbering.nodes[fork].arm_holding(try @bound.checked_sub(before)) + 1
+}
+
+// The guide's stops that one of the first `arm_count` arms lands on, from its fork at position
+// `at`.
+fn rejoining_stops(guide: Guide, at: Size, arm_count: Int) -> List<Size> {
+  routes = guide.forks.routes[guide.stops.key_at(at)]
+
+  // Go through the routes that those arms could begin, or the later stops, whichever are fewer.
+  (route_count, stop_count) = (min(arm_count, routes.size), guide.stops.size - at - 1)
+  var landings = if route_count <= stop_count {
+    List.filled_by(route_count, route => Size(routes.key_at(route)))
+  } else {
+    List.filled_by(stop_count, later => Size(guide.stops.key_at(at + 1 + later)))
+  }
+
+  landings.retain(landing => {
+    routes.get(landing) is some(arms) and arms[0] < arm_count and guide.stops.has(landing)
+  })
+
+  landings
+}
+
+// Adds a detour's series, unless that's been done. Only the work on a wide route is remembered.
+fn Finder.add_detour(
+  edit self,
+  edit follower: Follower,
+  take detour: Detour,
+  arm_count: Int,
+  nearest: Size,
+) {
+  from constants
+
+  proved require is_detour(@forks.numbering, detour)
+
+  if @forks.routes[detour.fork][detour.landing].size <= most_arms_to_regroup {
+    lanes = @forks.lanes(detour.fork, detour.landing, detour.state)
+    _ = @add_lanes(edit follower, detour, lanes, arm_count, nearest)
+  } else if not @done.has(detour) {
+    lanes = @kept_lanes(detour)
+    tried = @add_lanes(edit follower, detour, lanes.value, arm_count, nearest)
+    if tried > most_arms_to_retry { @done.add(detour) }
+  }
+}
+
+fn Finder.kept_lanes(edit self, detour: Detour) -> Frozen<List<Lane>> {
+  Detour { fork, landing, state, .. } = detour
+  forks = @forks
+  @lanes.get_or_insert_by(
+    (fork, landing, state),
+    () => Frozen.of(forks.lanes(fork, landing, state)),
+  )
 }
 
 // Adds a detour's series, for the lanes that begin with one of the fork's first `arm_count` arms.
@@ -164,8 +199,7 @@ fn Finder.add_lanes(
     is_route(@forks.numbering, detour.fork, lane.arms.value, detour.landing)
   }
 
-  proved require detour.base.value() + path_count_from(@forks.numbering, detour.fork)
-    < @forks.numbering.path_count().value() + path_count_from(@forks.numbering, detour.landing)
+  proved require is_detour(@forks.numbering, detour)
 
   var tried = 0
   for lane in lanes {
@@ -226,6 +260,12 @@ fn is_first(a: Cursor, b: Cursor) -> Bool {
 }
 
 // ## What the claims mean
+
+// The numbers of the paths that take it are below the count, by whichever arm of its route.
+spec fn is_detour(numbering: Numbering, detour: Detour) -> Bool {
+  detour.base.value() + path_count_from(numbering, detour.fork)
+    < numbering.path_count().value() + path_count_from(numbering, detour.landing)
+}
 
 // All of the series' numbers are below the count.
 spec fn is_in_range(numbering: Numbering, series: Series) -> Bool {
