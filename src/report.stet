@@ -1,9 +1,11 @@
 // Words the report on each function.
+import big { Nat }
 import ./branches
-import ./coverage { Coverage, Share, hundredths_text }
+import ./coverage { Coverage }
 import ./cut_graph { CutGraph }
 import ./remaining { Remaining }
 import ./rules { Rules }
+import ./share { Share, total_of }
 import ./suggestions { Suggestion }
 
 // One function's part of the report. It doesn't keep the function's graph, which may be large.
@@ -17,21 +19,19 @@ pub fn Section.new(
   remaining: Remaining,
   top: Size,
 ) -> Section {
-  claim result.share.total.value() == remaining.count.value()
+  claim result.share.remaining.value() == remaining.count.value()
 
   // That's the share that it begins by describing.
-  claim result.text.starts_with("{name}: {result.share.describe()}\n")
+  claim result.text.starts_with("{name}: {describe(result.share)}\n")
 
   share = coverage.share().keeping(remaining.count)
-  Section { text: "{name}: {share.describe()}\n{details(coverage, rules, remaining, top)}", share }
+  Section { text: "{name}: {describe(share)}\n{details(coverage, rules, remaining, top)}", share }
 }
 
 pub fn join(sections: [Section]) -> Text {
   var text = sections.map(section => section.text[..]).join("\n")
   if sections.size > 1 {
-    var total = sections[0].share
-    for section in sections[1..] { total = total.add(section.share) }
-    text.add("\nIn all, {total.describe()}\n")
+    text.add("\nIn all, {describe(total_of(sections, section => section.share))}\n")
   }
 
   text
@@ -82,4 +82,49 @@ fn suggestion_text(coverage: Coverage, rules: Rules, suggestion: Suggestion) -> 
 
 fn titled(title: Str, items: [Text]) -> Text {
   if items.is_empty() { "" } else { "  {title}:\n{items.join("")}" }
+}
+
+// `hundredths` are of a percent. `tiny` is more than nothing, but less than one of those.
+type Percent = hundredths(Nat) | tiny
+
+fn percent(share: Share) -> Percent {
+  // It's rounded down.
+  claim if result is :hundredths(n) {
+    n.value() * share.remaining.value()
+      <= 10_000 * share.tested.value()
+      < (n.value() + 1) * share.remaining.value()
+  }
+
+  claim (result is :tiny) == (0 < 10_000 * share.tested.value() < share.remaining.value())
+
+  // It never reads 100% while a path is untested, or 0% once one is tested.
+  claim if result is :hundredths(n) and share.tested.value() < share.remaining.value() {
+    n.value() < 10_000
+  }
+
+  claim if result is :hundredths(n) and share.tested.value() > 0 { n.value() > 0 }
+
+  division = share.tested.mul(Nat.from_u64(10_000)).div_rem(share.remaining)
+    else panic("a share of no paths has no percentage")
+  if division.quotient.is_zero() and not share.tested.is_zero() { return :tiny }
+  :hundredths(division.quotient)
+}
+
+fn describe(share: Share) -> Text {
+  noun = if share.remaining == Nat.from_u64(1) { "path" } else { "paths" }
+  var text = "{share.tested} of {share.remaining} {noun} tested"
+  if not share.remaining.is_zero() {
+    text.add(match percent(share) {
+      :hundredths(n) => " ({hundredths_text(n)}%)"
+      :tiny => " (<0.01%)"
+    })
+  }
+
+  text + share.ruled_out_note()
+}
+
+// Writes 1250 as 12.50.
+fn hundredths_text(hundredths: Nat) -> Text {
+  digits = hundredths.decimal().pad_start(3, '0')
+  "{digits[..digits.size - 2]}.{digits[digits.size - 2..]}"
 }

@@ -1,6 +1,6 @@
 // Words the summary, which has a line for each function, starting with the worst tested.
 import big { Nat }
-import ./coverage { Share }
+import ./share { Share, total_of }
 
 pub data Row { name: Text, share: Share }
 
@@ -8,17 +8,7 @@ pub data Row { name: Text, share: Share }
 pub fn text(rows: [Row], limit: Size?) -> Text {
   var output = ""
   for at in worst_first(rows).first_items(limit else rows.size) { output.add(rows[at].line()) }
-  output + Row { name: "in all", share: total_of(rows) }.line()
-}
-
-fn total_of(rows: [Row]) -> Share {
-  claim result.tested.value() == rows.sum(row => row.share.tested.value())
-  claim result.total.value() == rows.sum(row => row.share.total.value())
-  claim result.ruled_out.value() == rows.sum(row => row.share.ruled_out.value())
-
-  var total = Share { tested: Nat.zero(), total: Nat.zero(), ruled_out: Nat.zero() }
-  for row in rows { total = total.add(row.share) }
-  total
+  output + Row { name: "in all", share: total_of(rows, row => row.share) }.line()
 }
 
 // Returns the rows' positions, in the order to list them.
@@ -93,17 +83,17 @@ fn merge(rows: [Row], left: [Size], right: [Size]) -> List<Size> {
 fn is_worse(a: Share, b: Share) -> Bool {
   claim result == comes_before(a, b)
 
-  if a.total.is_zero() { return false }
-  if b.total.is_zero() { return true }
+  if a.remaining.is_zero() { return false }
+  if b.remaining.is_zero() { return true }
 
   // This case is common, and needs no arithmetic.
-  if a.tested.compare(b.tested) == 0 { return a.total.compare(b.total) > 0 }
+  if a.tested.compare(b.tested) == 0 { return a.remaining.compare(b.remaining) > 0 }
 
-  order = a.tested.mul(b.total).compare(b.tested.mul(a.total))
+  order = a.tested.mul(b.remaining).compare(b.tested.mul(a.remaining))
   if order != 0 { return order < 0 }
 
   // This compares their untested paths, without subtracting.
-  a.total.add(b.tested).compare(b.total.add(a.tested)) > 0
+  a.remaining.add(b.tested).compare(b.remaining.add(a.tested)) > 0
 }
 
 fn Row.line(self) -> Text {
@@ -114,7 +104,7 @@ fn Row.line(self) -> Text {
     :no_paths => "-"
   }
 
-  "{percent.pad_start(4)}  {@name}  {@share.tested} of {@share.total}{@share.ruled_out_note()}\n"
+  "{percent.pad_start(4)}  {@name}  {@share.tested} of {@share.remaining}{@share.ruled_out_note()}\n"
 }
 
 // Only a share that's exactly nothing or everything may read 0% or 100%. One that would just round
@@ -124,7 +114,7 @@ type Rounded = whole(Nat) | nearly_none | nearly_all | no_paths
 // Rounds to the nearest whole percent, with halves going up.
 fn rounded(share: Share) -> Rounded {
   spec part = share.tested.value()
-  spec all = share.total.value()
+  spec all = share.remaining.value()
 
   claim if result is :whole(n) {
     (2 * n.value() - 1) * all <= 200 * part < (2 * n.value() + 1) * all
@@ -138,11 +128,11 @@ fn rounded(share: Share) -> Rounded {
   claim if result is :whole(n) and part < all { n.value() < 100 }
   claim if result is :whole(n) and part > 0 { n.value() > 0 }
 
-  Share { tested, total, .. } = share
-  division =
-    tested.mul(Nat.from_u64(200)).add(total).div_rem(total.add(total)) else return :no_paths
+  Share { tested, remaining, .. } = share
+  division = tested.mul(Nat.from_u64(200)).add(remaining).div_rem(remaining.add(remaining))
+    else return :no_paths
   if division.quotient.is_zero() and not tested.is_zero() { return :nearly_none }
-  if division.quotient.to_u64() == 100 and tested.compare(total) < 0 { return :nearly_all }
+  if division.quotient.to_u64() == 100 and tested.compare(remaining) < 0 { return :nearly_all }
   :whole(division.quotient)
 }
 
@@ -165,15 +155,15 @@ spec fn precedes(rows: [Row], a: Size, b: Size) -> Bool {
 // The smallest share comes first, and then the one with more untested paths. A share of no paths
 // comes last.
 spec fn comes_before(a: Share, b: Share) -> Bool {
-  if a.total.value() == 0 or b.total.value() == 0 { return a.total.value() > 0 }
+  if a.remaining.value() == 0 or b.remaining.value() == 0 { return a.remaining.value() > 0 }
   is_smaller(a, b) or (not is_smaller(b, a) and untested(a) > untested(b))
 }
 
 spec fn is_smaller(a: Share, b: Share) -> Bool {
-  a.tested.value() * b.total.value() < b.tested.value() * a.total.value()
+  a.tested.value() * b.remaining.value() < b.tested.value() * a.remaining.value()
 }
 
-spec fn untested(share: Share) -> Int { share.total.value() - share.tested.value() }
+spec fn untested(share: Share) -> Int { share.remaining.value() - share.tested.value() }
 
 proof fn order_is_transitive(rows: [Row], a: Size, b: Size, c: Size) {
   require precedes(rows, a, b), precedes(rows, b, c)

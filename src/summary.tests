@@ -1,11 +1,13 @@
 import random
 import ./ranking { Counts, model_summary }
 
-fn row(name: Str, tested: u64, total: Nat) -> Row {
-  Row { name, share: Share { tested: Nat.from_u64(tested), total, ruled_out: Nat.zero() } }
+fn row(name: Str, tested: u64, remaining: Nat) -> Row {
+  Row { name, share: Share { tested: Nat.from_u64(tested), remaining, ruled_out: Nat.zero() } }
 }
 
-fn line_for(tested: u64, total: u64) -> Text { row("f", tested, Nat.from_u64(total)).line() }
+fn line_for(tested: u64, remaining: u64) -> Text {
+  row("f", tested, Nat.from_u64(remaining)).line()
+}
 
 test line_for {
   0, 0     => "   -  f  0 of 0\n"
@@ -45,7 +47,7 @@ test "a summary is the model's" (seed: u64) {
     name: counts.name,
     share: Share {
       tested: Nat.from_u64(u64(counts.tested)),
-      total: Nat.from_u64(u64(counts.tested + counts.untested)),
+      remaining: Nat.from_u64(u64(counts.tested + counts.untested)),
       ruled_out: Nat.from_u64(u64(counts.ruled_out)),
     },
   })

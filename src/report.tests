@@ -1,9 +1,9 @@
-fn described(tested: u64, total: u64) -> Text {
-  Share {
+fn described(tested: u64, remaining: u64) -> Text {
+  describe(Share {
     tested: Nat.from_u64(tested),
-    total: Nat.from_u64(total),
+    remaining: Nat.from_u64(remaining),
     ruled_out: Nat.zero(),
-  }.describe()
+  })
 }
 
 test described {
@@ -16,8 +16,8 @@ test described {
 }
 
 fn described_keeping(tested: u64, remaining: u64) -> Text {
-  whole = Share { tested: Nat.from_u64(tested), total: Nat.from_u64(12), ruled_out: Nat.zero() }
-  whole.keeping(Nat.from_u64(remaining)).describe()
+  whole = Share { tested: Nat.from_u64(tested), remaining: Nat.from_u64(12), ruled_out: Nat.zero() }
+  describe(whole.keeping(Nat.from_u64(remaining)))
 }
 
 test described_keeping {
