@@ -133,7 +133,7 @@ fn check_sizes(inlined: Inlined, rules: Rules, functions: [Size], unread: [cli.F
   excess = size_limit.find_excess(inlined.program, functions, inlined.depth, max_added) else return
   read_traces(inlined, rules, unread, _ => {})
   name = inlined.program.name(excess.function)
-  limit = "{max_added.of(excess.measure)} {excess.measure.name}"
+  limit = "{max_added.of(excess.unit)} {excess.unit.name}"
   problem = "--inline {inlined.depth} would add more than {limit} to {name}"
   fail Failure.bad_argument("{problem}; the most that fits is --inline {excess.deepest_fit}")
 }

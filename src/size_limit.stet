@@ -4,14 +4,14 @@ part size_limit/meaning, size_limit/lemmas
 import ./program { Function, Program }
 
 // What a limit counts.
-pub type Measure = blocks | edges
+pub type Unit = blocks | edges
 
 pub data Amount { blocks: Int, edges: Int } where blocks >= 0, edges >= 0
 
 pub const max_added = Amount { blocks: 100_000, edges: 200_000 }
 
-pub fn Amount.of(self, measure: Measure) -> Int {
-  match measure {
+pub fn Amount.of(self, unit: Unit) -> Int {
+  match unit {
     :blocks => @blocks
     :edges => @edges
   }
@@ -22,14 +22,14 @@ fn Amount.plus(self, times: Int, other: Amount) -> Amount {
 }
 
 // `function` is the first that's too large, and `deepest_fit` the greatest depth at which none is.
-// `measure` is the limit that the function is over, or blocks if it's over both.
-pub data Excess { function: Size, measure: Measure, deepest_fit: u8 }
+// `unit` is the limit that the function is over, or blocks if it's over both.
+pub data Excess { function: Size, unit: Unit, deepest_fit: u8 }
 
 // Returns none if no more than `limit` would be added to each of these functions.
 pub fn find_excess(program: Program, functions: [Size], depth: u8, limit: Amount) -> Excess? {
   claim (result is none) == all_fit(program, functions, depth, limit)
   claim if result is some(excess) {
-    is_first_over(program, functions, depth, limit, excess.function, excess.measure)
+    is_first_over(program, functions, depth, limit, excess.function, excess.unit)
   }
 
   // The depth that's named is accepted, and one more is refused.
@@ -43,12 +43,12 @@ pub fn find_excess(program: Program, functions: [Size], depth: u8, limit: Amount
   graph = CallGraph(program)
   safe = graph.safe_depths(depth, limit)
   var is_enclosing = List.filled(program.functions.size, false)
-  var first: (Size, Measure)? = none, deepest = depth
+  var first: (Size, Unit)? = none, deepest = depth
   for done, function in functions {
     invariant is_marking(is_enclosing, [])
 
     while deepest > safe[function]
-        and graph.limit_passed(function, deepest, limit, edit is_enclosing) is some(measure) {
+        and graph.limit_passed(function, deepest, limit, edit is_enclosing) is some(unit) {
       invariant deepest <= depth and (first is none) == (deepest == depth)
       invariant all_fit(program, functions[..done], deepest, limit)
       invariant if first is some(found) {
@@ -61,15 +61,15 @@ pub fn find_excess(program: Program, functions: [Size], depth: u8, limit: Amount
         fits_at_less_depth(program, earlier, deepest - 1, deepest, limit)
       }
 
-      if first is none { first = (function, measure) }
+      if first is none { first = (function, unit) }
       deepest -= 1
     }
 
     proof fits_at_less_depth(program, function, deepest, safe[function], limit)
   }
 
-  (function, measure) = try first
-  Excess { function, measure, deepest_fit: deepest }
+  (function, unit) = try first
+  Excess { function, unit, deepest_fit: deepest }
 }
 
 // Returns those of these functions to which no more than `limit` would be added. Like
@@ -134,11 +134,11 @@ fn CallGraph.limit_passed(
   depth: u8,
   limit: Amount,
   edit is_enclosing: List<Bool>,
-) -> Measure? {
+) -> Unit? {
   proved require is_marking(is_enclosing, [])
   claim is_marking(is_enclosing, [])
   claim (result is none) == fits(@program, function, depth, limit)
-  claim if result is some(measure) { is_over(@program, function, depth, limit, measure) }
+  claim if result is some(unit) { is_over(@program, function, depth, limit, unit) }
 
   added = @count_added(proof_only([]), function, depth, limit.blocks, edit is_enclosing)
   if added.blocks > limit.blocks { return :blocks }

@@ -18,7 +18,7 @@ test "the first function that's too large, its limit and the depth that fits are
     for depth in [0, 1, 2, 3, 4, 5, 6, 255] {
       expected = found.find_where(fit => fit.both < depth).map(at => Excess {
         function: functions[at],
-        measure: if found[at].blocks < depth { :blocks } else { :edges },
+        unit: if found[at].blocks < depth { :blocks } else { :edges },
         deepest_fit: u8(found.map(fit => fit.both).sorted()[0]),
       })
 
@@ -69,5 +69,5 @@ test "the last of 255 levels can be the one that doesn't fit" {
   parsed = program.parse(ring)
   expect find_excess(parsed, [7], 255, blocks_only(510)) is none
   expect find_excess(parsed, [7], 255, blocks_only(509))
-    == Excess { function: 7, measure: :blocks, deepest_fit: 254 }
+    == Excess { function: 7, unit: :blocks, deepest_fit: 254 }
 }

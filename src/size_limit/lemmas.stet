@@ -42,7 +42,7 @@ proof fn fits_at_less_depth(
 // Less depth adds no more, and nor do more callers.
 proof fn adds_no_more(
   program: Program,
-  measure: Measure,
+  unit: Unit,
   callers: [Size],
   fewer: [Size],
   function: Size,
@@ -51,8 +51,8 @@ proof fn adds_no_more(
 ) {
   require every caller in fewer { callers.has(caller) }
   claim if depth <= deeper {
-    total_added(program, measure, callers, function, depth)
-      <= total_added(program, measure, fewer, function, deeper)
+    total_added(program, unit, callers, function, depth)
+      <= total_added(program, unit, fewer, function, deeper)
   }
 
   decreases max(depth, 0)
@@ -60,12 +60,12 @@ proof fn adds_no_more(
   if 0 < depth <= deeper and function < program.functions.size {
     calls = calls_in(program.functions.value_at(function))
     prove every callee in calls {
-      added_by_call(program, measure, callers + [function], callee, depth - 1)
-        <= added_by_call(program, measure, fewer + [function], callee, deeper - 1)
+      added_by_call(program, unit, callers + [function], callee, depth - 1)
+        <= added_by_call(program, unit, fewer + [function], callee, deeper - 1)
     } by {
       adds_no_more(
         program,
-        measure,
+        unit,
         callers + [function],
         fewer + [function],
         callee,
@@ -79,7 +79,7 @@ proof fn adds_no_more(
 // What all the calls to the first `count` of these callees add.
 spec fn added_by_first(
   program: Program,
-  measure: Measure,
+  unit: Unit,
   callers: [Size],
   callees: Map<Size, Int>,
   count: Int,
@@ -88,14 +88,14 @@ spec fn added_by_first(
   decreases max(count, 0)
 
   last = callees.entry_list().get(count - 1) else return 0
-  added_by_first(program, measure, callers, callees, count - 1, depth)
-    + last.value * added_by_call(program, measure, callers, last.key, depth)
+  added_by_first(program, unit, callers, callees, count - 1, depth)
+    + last.value * added_by_call(program, unit, callers, last.key, depth)
 }
 
 // Adding up callee by callee comes to the same as call by call.
 proof fn adds_up_by_callee(
   program: Program,
-  measure: Measure,
+  unit: Unit,
   callers: [Size],
   function: Size,
   callees: Map<Size, Int>,
@@ -103,12 +103,12 @@ proof fn adds_up_by_callee(
 ) {
   require depth >= 0, function < program.functions.size
   require is_tally(callees, calls_in(program.functions.value_at(function)))
-  claim total_added(program, measure, callers, function, depth + 1)
-    == added_by_first(program, measure, callers + [function], callees, callees.size, depth)
+  claim total_added(program, unit, callers, function, depth + 1)
+    == added_by_first(program, unit, callers + [function], callees, callees.size, depth)
 
   adds_up_by_first(
     program,
-    measure,
+    unit,
     callers + [function],
     calls_in(program.functions.value_at(function)),
     callees,
@@ -119,7 +119,7 @@ proof fn adds_up_by_callee(
 
 proof fn adds_up_by_first(
   program: Program,
-  measure: Measure,
+  unit: Unit,
   callers: [Size],
   calls: [Size],
   callees: Map<Size, Int>,
@@ -132,16 +132,16 @@ proof fn adds_up_by_first(
     callees.entry_list()[at].value == calls.count(call => call == callees.entry_list()[at].key)
   }
 
-  claim calls.sum(call => added_by_call(program, measure, callers, call, depth))
-    == added_by_first(program, measure, callers, callees, count, depth)
+  claim calls.sum(call => added_by_call(program, unit, callers, call, depth))
+    == added_by_first(program, unit, callers, callees, count, depth)
   decreases count
 
   if count > 0 {
     last = callees.entry_list()[count - 1].key
-    sum_without_item(calls, last, call => added_by_call(program, measure, callers, call, depth))
+    sum_without_item(calls, last, call => added_by_call(program, unit, callers, call, depth))
     adds_up_by_first(
       program,
-      measure,
+      unit,
       callers,
       calls.filter(call => call != last),
       callees,

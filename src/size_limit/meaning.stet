@@ -4,7 +4,7 @@ part of size_limit
 // What expanding a function's calls `depth` levels deep adds, inside these callers.
 pub spec fn total_added(
   program: Program,
-  measure: Measure,
+  unit: Unit,
   callers: [Size],
   function: Size,
   depth: Int,
@@ -14,13 +14,13 @@ pub spec fn total_added(
 
   if depth <= 0 or function >= program.functions.size { return 0 }
   calls_in(program.functions.value_at(function))
-    .sum(callee => added_by_call(program, measure, callers + [function], callee, depth - 1))
+    .sum(callee => added_by_call(program, unit, callers + [function], callee, depth - 1))
 }
 
 // Unless it's recursive, a call adds a copy of its callee, and whatever that one's own calls add.
 pub spec fn added_by_call(
   program: Program,
-  measure: Measure,
+  unit: Unit,
   callers: [Size],
   callee: Size,
   depth: Int,
@@ -29,15 +29,15 @@ pub spec fn added_by_call(
   decreases 2 * max(depth, 0) + 1
 
   if callers.has(callee) or callee >= program.functions.size { return 0 }
-  size_of_call(program.functions.value_at(callee), measure)
-    + total_added(program, measure, callers, callee, depth)
+  size_of_call(program.functions.value_at(callee), unit)
+    + total_added(program, unit, callers, callee, depth)
 }
 
 // A call adds all its callee's blocks and edges, and one block for the rest of the calling block.
-pub spec fn size_of_call(callee: Function, measure: Measure) -> Int {
+pub spec fn size_of_call(callee: Function, unit: Unit) -> Int {
   claim result >= 0
 
-  match measure {
+  match unit {
     :blocks => callee.blocks.size + 1
     :edges => callee.blocks.values().sum(block => block.successors.size)
   }
@@ -62,10 +62,10 @@ pub spec fn is_over(
   function: Size,
   depth: Int,
   limit: Amount,
-  measure: Measure,
+  unit: Unit,
 ) -> Bool {
   not fits(program, function, depth, limit)
-    and (measure is :blocks) == (total_added(program, :blocks, [], function, depth) > limit.blocks)
+    and (unit is :blocks) == (total_added(program, :blocks, [], function, depth) > limit.blocks)
 }
 
 pub spec fn is_first_over(
@@ -74,9 +74,9 @@ pub spec fn is_first_over(
   depth: Int,
   limit: Amount,
   function: Size,
-  measure: Measure,
+  unit: Unit,
 ) -> Bool {
   functions.find(function) is some(at)
     and all_fit(program, functions[..at], depth, limit)
-    and is_over(program, function, depth, limit, measure)
+    and is_over(program, function, depth, limit, unit)
 }
