@@ -40,15 +40,10 @@ pub fn find_excess(program: Program, functions: [Size], depth: u8, limit: Amount
   }
 
   if depth == 0 { return none }
-  graph = CallGraph(program)
-  safe = graph.safe_depths(depth, limit)
-  var is_enclosing = List.filled(program.functions.size, false)
+  var gauge = Gauge(program, depth, limit)
   var first: (Size, Unit)? = none, deepest = depth
   for done, function in functions {
-    invariant is_marking(is_enclosing, [])
-
-    while deepest > safe[function]
-        and graph.limit_passed(function, deepest, limit, edit is_enclosing) is some(unit) {
+    while gauge.limit_passed(function, deepest) is some(unit) {
       invariant deepest <= depth and (first is none) == (deepest == depth)
       invariant all_fit(program, functions[..done], deepest, limit)
       invariant if first is some(found) {
@@ -64,8 +59,6 @@ pub fn find_excess(program: Program, functions: [Size], depth: u8, limit: Amount
       if first is none { first = (function, unit) }
       deepest -= 1
     }
-
-    proof fits_at_less_depth(program, function, deepest, safe[function], limit)
   }
 
   (function, unit) = try first
@@ -80,18 +73,42 @@ pub fn fitting(program: Program, functions: [Size], depth: u8, limit: Amount) ->
   }
 
   if functions.is_empty() { return [] }
-  graph = CallGraph(program)
-  safe = graph.safe_depths(depth, limit)
-  var is_enclosing = List.filled(program.functions.size, false), found = List<Size>()
+  var gauge = Gauge(program, depth, limit), found = List<Size>()
   for function in functions {
-    is_safe = depth <= safe[function]
-    proof fits_at_less_depth(program, function, depth, safe[function], limit)
-    if is_safe or graph.limit_passed(function, depth, limit, edit is_enclosing) is none {
-      found.push(function)
-    }
+    if gauge.limit_passed(function, depth) is none { found.push(function) }
   }
 
   found
+}
+
+// Says which of a program's functions fit a limit. `safe_depths` has a depth at which each is sure
+// to, and `is_enclosing` is scratch space for counting the others.
+type Gauge { graph: CallGraph, limit: Amount, safe_depths: List<u8>, is_enclosing: List<Bool> }
+  claim every function, safe in @safe_depths { fits(@graph.program, function, safe, @limit) }
+  claim is_marking(@is_enclosing, [])
+
+// `depth` is the greatest that will be asked about.
+fn Gauge.new(program: Program, depth: u8, limit: Amount) -> Gauge {
+  claim identical(result.graph.program, program) and result.limit == limit
+
+  graph = CallGraph(program)
+  safe_depths = graph.safe_depths(depth, limit)
+  Gauge { graph, limit, safe_depths, is_enclosing: List.filled(program.functions.size, false) }
+}
+
+// Returns the limit that expanding a function's calls goes over, or blocks if it goes over both.
+fn Gauge.limit_passed(edit self, function: Size, depth: u8) -> Unit? {
+  claim identical(@graph, old @graph) and @limit == old @limit
+  claim (result is none) == fits(@graph.program, function, depth, @limit)
+  claim if result is some(unit) { is_over(@graph.program, function, depth, @limit, unit) }
+
+  safe = @safe_depths[function]
+  proof fits_at_less_depth(@graph.program, function, depth, safe, @limit)
+  if depth <= safe { return none }
+
+  added = @graph.count_added(proof_only([]), function, depth, @limit.blocks, edit @is_enclosing)
+  if added.blocks > @limit.blocks { return :blocks }
+  if added.edges > @limit.edges { :edges } else { none }
 }
 
 // Has an outline of each of the program's functions.
@@ -125,24 +142,6 @@ fn Outline.new(function: Function) -> Outline {
 
   edges = function.blocks.values().sum(block => block.successors.size)
   Outline { call_size: Amount { blocks: function.blocks.size + 1, edges }, callees }
-}
-
-// Returns the limit that expanding a function's calls goes over, or blocks if it goes over both.
-fn CallGraph.limit_passed(
-  self,
-  function: Size,
-  depth: u8,
-  limit: Amount,
-  edit is_enclosing: List<Bool>,
-) -> Unit? {
-  proved require is_marking(is_enclosing, [])
-  claim is_marking(is_enclosing, [])
-  claim (result is none) == fits(@program, function, depth, limit)
-  claim if result is some(unit) { is_over(@program, function, depth, limit, unit) }
-
-  added = @count_added(proof_only([]), function, depth, limit.blocks, edit is_enclosing)
-  if added.blocks > limit.blocks { return :blocks }
-  if added.edges > limit.edges { :edges } else { none }
 }
 
 // Returns what expanding a function's calls adds. As soon as that's more than `room` blocks, it
