@@ -63,17 +63,16 @@ Finding is Ordered
 
 fn Checker.fail_at_first(self, found: Finding?) {
   var first = found
-  entered = @recut.keys().filter(function => not @held.calls_of(function).is_empty())
+  entered = @recut.keys().filter(function => @held.enters(function))
 
   // A function that's too large to expand has no expanded paths.
   for function in size_limit.fitting(@inlined.program, entered, @inlined.depth, max_added) {
     cut = @inlined.cut(function)
-    for at in @held.calls_of(function) {
-      trace = @held.traces[at.trace]
-      rule = first_met(@rules, cut, @inlined.walk(trace, trace.calls[at.call])) else continue
+    @held.each_walk(@inlined, function, (at, walk) => {
+      rule = first_met(@rules, cut, walk) else return
       finding = Finding { trace: at.trace, rule }
       if first is none or (first is some(other) and finding < other) { first = finding }
-    }
+    })
   }
 
   Finding { trace, rule } = first else return

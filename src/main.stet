@@ -181,10 +181,9 @@ fn measure_recorded(inlined: Inlined, function: Size, recording: Recording) -> C
   claim identical(result.cut, inlined.cut(function))
 
   var coverage = Coverage(inlined.cut(function))
-  for at in recording.calls_of(function) {
-    trace = recording.traces[at.trace]
-    coverage.record(inlined.walk(trace, trace.calls[at.call]), trace.name)
-  }
+  recording.each_walk(inlined, function, (at, walk) => {
+    coverage.record(walk, recording.traces[at.trace].name)
+  })
 
   coverage
 }
@@ -375,11 +374,9 @@ fn encode_recorded(
   var outputs = recording.traces.map(trace => List.filled(trace.calls.size, Text()))
   for function in functions {
     cut = inlined.cut(function)
-    for at in recording.calls_of(function) {
-      trace = recording.traces[at.trace]
-      walk = inlined.walk(trace, trace.calls[at.call])
+    recording.each_walk(inlined, function, (at, walk) => {
       add_paths(edit outputs[at.trace][at.call], inlined.program.name(function), cut, walk)
-    }
+    })
   }
 
   for position, trace in recording.traces {

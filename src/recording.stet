@@ -2,7 +2,9 @@
 // with one function's expansion, which may be large, before it makes the next.
 //
 // Using each trace as it's read can be twice as fast, so commands do that where they can.
+import ./inlining { Inlined }
 import ./traces { Trace }
+import ./walks { Walk }
 
 // A trace's position in the recording, and a call's in that trace.
 pub data CallPosition { trace: Size, call: Size }
@@ -21,8 +23,23 @@ pub fn Recording.add(edit self, take trace: Trace) {
   @traces.push(trace)
 }
 
-// A function's calls, in the order that the traces list them.
-pub fn Recording.calls_of(self, function: Size) -> [CallPosition] { @calls_by_function[function] }
+pub fn Recording.enters(self, function: Size) -> Bool {
+  not @calls_by_function[function].is_empty()
+}
+
+// Passes on how each call of a function went through its expansion, in the order that the traces
+// list them.
+pub fn Recording.each_walk(
+  self,
+  inlined: Inlined,
+  function: Size,
+  on_walk: fn(CallPosition, Walk),
+) {
+  for at in @calls_by_function[function] {
+    trace = @traces[at.trace]
+    on_walk(at, inlined.walk(trace, trace.calls[at.call]))
+  }
+}
 
 // The functions that the traces enter, in the graph file's order.
 pub fn Recording.functions(self) -> List<Size> {
