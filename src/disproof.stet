@@ -11,6 +11,7 @@ import ./program { Function, Program, entry }
 import ./recording { Recording }
 import ./rules { Rules }
 import ./size_limit { max_added }
+import ./study { Study }
 import ./traces { Trace }
 import ./walks { Walk }
 
@@ -18,8 +19,7 @@ import ./walks { Walk }
 pub data Disproof { line: Int, trace_name: Text }
 
 pub type Checker {
-  inlined: read Inlined,
-  rules: read Rules,
+  study: read Study,
   // Each function that has a rule, with no calls expanded.
   cuts: Map<Size, CutGraph> = Map(),
   // The functions whose expansions have to be checked too. They may be large, so the traces that
@@ -28,13 +28,13 @@ pub type Checker {
   held: Recording = Recording(0),
 }
 
-pub fn Checker.new(inlined: Inlined, rules: Rules) -> Checker {
-  if rules.all.is_empty() { return Checker { inlined, rules } }
+pub fn Checker.new(study: Study) -> Checker {
+  Study { inlined, rules } = study
+  if rules.all.is_empty() { return Checker { study } }
   alone = Inlined { ..inlined, depth: 0 }
   ruled = Set.of(rules.all.map(rule => rule.function))
   Checker {
-    inlined,
-    rules,
+    study,
     cuts: Map.of(ruled.keys(), function => (function, alone.cut(function))),
     recut: if inlined.depth == 0 { Set() } else { may_be_recut(inlined.program, ruled) },
     held: Recording(inlined.program.functions.size),
@@ -44,7 +44,9 @@ pub fn Checker.new(inlined: Inlined, rules: Rules) -> Checker {
 // Fails with a Disproof if this trace disproves a rule on a function's own paths.
 pub fn Checker.check(edit self, trace: Trace) {
   if @cuts.is_empty() { return }
-  met = trace.calls.filter_map(call => first_met(@rules, try @cuts.get(call.function), call.walk))
+  met = trace.calls.filter_map(
+    call => first_met(@study.rules, try @cuts.get(call.function), call.walk)
+  )
   if met.min() is some(rule) {
     @held.add(trace)
     @fail_at_first(Finding { trace: @held.traces.size - 1, rule })
@@ -62,21 +64,22 @@ data Finding { trace: Size, rule: Size }
 Finding is Ordered
 
 fn Checker.fail_at_first(self, found: Finding?) {
+  inlined = @study.inlined
   var first = found
   entered = @recut.keys().filter(function => @held.enters(function))
 
   // A function that's too large to expand has no expanded paths.
-  for function in size_limit.fitting(@inlined.program, entered, @inlined.depth, max_added) {
-    cut = @inlined.cut(function)
-    @held.each_walk(@inlined, function, (at, walk) => {
-      rule = first_met(@rules, cut, walk) else return
+  for function in size_limit.fitting(inlined.program, entered, inlined.depth, max_added) {
+    cut = inlined.cut(function)
+    @held.each_walk(inlined, function, (at, walk) => {
+      rule = first_met(@study.rules, cut, walk) else return
       finding = Finding { trace: at.trace, rule }
       if first is none or (first is some(other) and finding < other) { first = finding }
     })
   }
 
   Finding { trace, rule } = first else return
-  fail Disproof { line: @rules.all[rule].line, trace_name: @held.traces[trace].name }
+  fail Disproof { line: @study.rules.all[rule].line, trace_name: @held.traces[trace].name }
 }
 
 // The position of the first rule that one of a walk's paths meets, finished or not.

@@ -5,11 +5,11 @@ import ./samples { two_entries }
 import ./world { World, run_file }
 
 fn outcome(graph_file: Str, trace_file: Str, rules_text: Str, depth: u8) -> Text {
-  inlined = Inlined { program: program.parse(graph_file), depth, keeps_origins: true }
-  parsed = rules.parse(inlined.program, rules_text)
-  var checker = Checker(inlined, parsed)
+  parsed = program.parse(graph_file)
+  study = Study(parsed, depth, rules.parse(parsed, rules_text))
+  var checker = Checker(study)
   {
-    traces.parse(inlined.program, trace_file, trace => checker.check(trace))
+    traces.parse(parsed, trace_file, trace => checker.check(trace))
     checker.finish()
   } catch Disproof(disproof) {
     return "{disproof.line} {disproof.trace_name}"

@@ -10,7 +10,7 @@ import ./traces { Call, Trace }
 import ./walks { Walk }
 
 // A program whose calls are expanded `depth` levels deep. With 0, each function stands alone.
-// Rules need each block's origin, which nothing else should pay for.
+// `keeps_origins` is for rules, and a Study sets it.
 pub data Inlined { program: Program, depth: u8, keeps_origins: Bool = false }
 
 // `enclosing` is the function that's being numbered, and those that are expanded around the call.

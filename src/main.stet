@@ -17,6 +17,7 @@ import ./remaining { Remaining }
 import ./report { Section }
 import ./rules { Rules }
 import ./size_limit { max_added }
+import ./study { Study }
 import ./summary { Row }
 import ./traces { Trace }
 import ./walks { Walk }
@@ -90,10 +91,10 @@ fn read_rules(program: Program, file: cli.File) -> Rules {
 }
 
 // Fails with a Disproof if a trace disproves one of the rules.
-fn read_traces(inlined: Inlined, rules: Rules, files: [cli.FileOrDash], on_trace: fn(take Trace)) {
-  var checker = Checker(inlined, rules)
+fn read_traces(study: Study, files: [cli.FileOrDash], on_trace: fn(take Trace)) {
+  var checker = Checker(study)
   for file in files {
-    traces.parse(inlined.program, read_file(file.path()), trace => {
+    traces.parse(study.inlined.program, read_file(file.path()), trace => {
       checker.check(trace)
       on_trace(trace)
     }) catch Mistake(mistake) {
@@ -104,9 +105,9 @@ fn read_traces(inlined: Inlined, rules: Rules, files: [cli.FileOrDash], on_trace
   checker.finish()
 }
 
-fn read_recording(inlined: Inlined, rules: Rules, files: [cli.FileOrDash]) -> Recording {
-  var recording = Recording(inlined.program.functions.size)
-  read_traces(inlined, rules, files, trace => recording.add(trace))
+fn read_recording(study: Study, files: [cli.FileOrDash]) -> Recording {
+  var recording = Recording(study.inlined.program.functions.size)
+  read_traces(study, files, trace => recording.add(trace))
   recording
 }
 
@@ -127,43 +128,39 @@ fn parse_number(text: Str) -> Nat {
 
 // Fails if any of these functions is too large to expand. A mistake in a trace comes first, so it
 // then reads any trace files that are still `unread`.
-fn check_sizes(inlined: Inlined, rules: Rules, functions: [Size], unread: [cli.FileOrDash]) {
-  claim succeeds == every function in functions { inlined.fits(function) }
+fn check_sizes(study: Study, functions: [Size], unread: [cli.FileOrDash]) {
+  claim succeeds == every function in functions { study.inlined.fits(function) }
 
-  excess = size_limit.find_excess(inlined.program, functions, inlined.depth, max_added) else return
-  read_traces(inlined, rules, unread, _ => {})
-  name = inlined.program.name(excess.function)
+  excess = size_limit.find_excess(study.inlined.program, functions, study.inlined.depth, max_added)
+    else return
+  read_traces(study, unread, _ => {})
+  name = study.inlined.program.name(excess.function)
   limit = "{max_added.of(excess.unit)} {excess.unit.name}"
-  problem = "--inline {inlined.depth} would add more than {limit} to {name}"
+  problem = "--inline {study.inlined.depth} would add more than {limit} to {name}"
   fail Failure.bad_argument("{problem}; the most that fits is --inline {excess.deepest_fit}")
 }
 
 // Returns the coverage of each of these functions, so it needs the memory of them all together.
-fn measure(
-  inlined: Inlined,
-  rules: Rules,
-  functions: [Size],
-  files: [cli.FileOrDash],
-) -> Map<Size, Coverage> {
-  proved require every function in functions { inlined.fits(function) }
+fn measure(study: Study, functions: [Size], files: [cli.FileOrDash]) -> Map<Size, Coverage> {
+  proved require every function in functions { study.inlined.fits(function) }
   claim if succeeds {
     every function, coverage in result {
-      function < inlined.program.functions.size
-        and inlined.fits(function)
-        and identical(coverage.cut, inlined.cut(function))
+      function < study.inlined.program.functions.size
+        and study.inlined.fits(function)
+        and identical(coverage.cut, study.inlined.cut(function))
     }
   }
 
-  var coverages = Map.of(functions, function => (function, Coverage(inlined.cut(function))))
+  var coverages = Map.of(functions, function => (function, Coverage(study.inlined.cut(function))))
   spec fresh = coverages
-  read_traces(inlined, rules, files, trace => {
+  read_traces(study, files, trace => {
     invariant has_same_cuts(coverages, fresh)
 
     for call in trace.calls {
       invariant has_same_cuts(coverages, fresh)
 
       edit coverage = coverages.get(call.function) else continue
-      coverage.record(inlined.walk(trace, call), trace.name)
+      coverage.record(study.inlined.walk(trace, call), trace.name)
     }
   })
 
@@ -199,22 +196,24 @@ fn find_remaining(name: Str, cut: CutGraph, rules: Rules) -> Remaining {
 // Passes on the name and the coverage of each of these functions, in order, once the traces are
 // read.
 fn measure_each(
-  inlined: Inlined,
-  rules: Rules,
+  study: Study,
   functions: [Size],
   files: [cli.FileOrDash],
   on_function: fn(Str, Coverage) fails Failure,
 ) {
-  check_sizes(inlined, rules, functions, files)
-  if inlined.depth == 0 or functions.size == 1 {
-    for function, coverage in measure(inlined, rules, functions, files) {
-      on_function(inlined.program.name(function), coverage)
+  check_sizes(study, functions, files)
+  if study.inlined.depth == 0 or functions.size == 1 {
+    for function, coverage in measure(study, functions, files) {
+      on_function(study.inlined.program.name(function), coverage)
     }
   } else {
     // Each expansion is dropped before the next is made.
-    recording = read_recording(inlined, rules, files)
+    recording = read_recording(study, files)
     for function in functions {
-      on_function(inlined.program.name(function), measure_recorded(inlined, function, recording))
+      on_function(
+        study.inlined.program.name(function),
+        measure_recorded(study.inlined, function, recording),
+      )
     }
   }
 }
@@ -225,29 +224,24 @@ fn section(name: Str, coverage: Coverage, rules: Rules, top: Size) -> Section {
   Section(name, coverage, rules, find_remaining(name, coverage.cut, rules), top)
 }
 
-fn report_on(
-  inlined: Inlined,
-  rules: Rules,
-  files: [cli.FileOrDash],
-  reporting: Reporting,
-) -> Text {
+fn report_on(study: Study, files: [cli.FileOrDash], reporting: Reporting) -> Text {
   // Each section is about the graph of the function that it names.
   claim before section(name, coverage, _, _) {
-    any function in 0..inlined.program.functions.size {
-      name == inlined.program.name(function)
-        and inlined.fits(function)
-        and identical(coverage.cut, inlined.cut(function))
+    any function in 0..study.inlined.program.functions.size {
+      name == study.inlined.program.name(function)
+        and study.inlined.fits(function)
+        and identical(coverage.cut, study.inlined.cut(function))
     }
   }
 
   functions: List<Size> = match reporting.function {
-    some(name) => [find_function(inlined.program, name)]
-    none => all_functions(inlined.program)
+    some(name) => [find_function(study.inlined.program, name)]
+    none => all_functions(study.inlined.program)
   }
 
   var sections = List<Section>()
-  measure_each(inlined, rules, functions, files, (name, coverage) => {
-    sections.push(section(name, coverage, rules, reporting.top))
+  measure_each(study, functions, files, (name, coverage) => {
+    sections.push(section(name, coverage, study.rules, reporting.top))
   })
 
   report.join(sections)
@@ -262,10 +256,10 @@ fn row(name: Str, coverage: Coverage, rules: Rules) -> Row {
   Row { name, share: coverage.share().keeping(find_remaining(name, coverage.cut, rules).count) }
 }
 
-fn summarize(inlined: Inlined, rules: Rules, files: [cli.FileOrDash], limit: Size?) -> Text {
+fn summarize(study: Study, files: [cli.FileOrDash], limit: Size?) -> Text {
   var rows = List<Row>()
-  measure_each(inlined, rules, all_functions(inlined.program), files, (name, coverage) => {
-    rows.push(row(name, coverage, rules))
+  measure_each(study, all_functions(study.inlined.program), files, (name, coverage) => {
+    rows.push(row(name, coverage, study.rules))
   })
 
   summary.text(rows, limit)
@@ -279,23 +273,22 @@ fn path_line(cut: CutGraph, rules: Rules, number: Nat, path: [Step]) -> Text {
 
 // Lists all of a function's paths, or if there are trace files, those that remain untested.
 fn list(
-  inlined: Inlined,
-  rules: Rules,
+  study: Study,
   name: Str,
   files: [cli.FileOrDash],
   listing: Listing,
   print: fn([u8]) fails io.Error,
 ) {
   var from = parse_number(listing.from), listed = 0
-  function = find_function(inlined.program, name)
-  check_sizes(inlined, rules, [function], files)
-  coverages = measure(inlined, rules, [function], files)
+  function = find_function(study.inlined.program, name)
+  check_sizes(study, [function], files)
+  coverages = measure(study, [function], files)
   coverage = coverages.value_at(0)
   cut = coverage.cut
 
   // `list` has no trace files, and skips no path for a rule.
   no_rules = Rules([])
-  skipping = if files.is_empty() { no_rules } else { rules }
+  skipping = if files.is_empty() { no_rules } else { study.rules }
   remaining = find_remaining(name, cut, skipping)
   while remaining.first_from(cut.numbering, from) is some(number) {
     if not coverage.tested.has(number) {
@@ -304,7 +297,7 @@ fn list(
         return
       }
 
-      print(path_line(cut, rules, number, skipping.remaining_path(cut, number)))
+      print(path_line(cut, study.rules, number, skipping.remaining_path(cut, number)))
       listed += 1
     }
 
@@ -312,16 +305,10 @@ fn list(
   }
 }
 
-fn decode(
-  inlined: Inlined,
-  rules: Rules,
-  name: Str,
-  numbers: [Text],
-  print: fn([u8]) fails io.Error,
-) {
-  function = find_function(inlined.program, name)
-  check_sizes(inlined, rules, [function], [])
-  cut = inlined.cut(function)
+fn decode(study: Study, name: Str, numbers: [Text], print: fn([u8]) fails io.Error) {
+  function = find_function(study.inlined.program, name)
+  check_sizes(study, [function], [])
+  cut = study.inlined.cut(function)
   decoded = numbers.map(text => {
     number = parse_number(text)
     path = cut.numbering.decode(number) else {
@@ -329,7 +316,7 @@ fn decode(
       fail Failure.bad_argument("{name} has no path {number}, since its numbers are below {count}")
     }
 
-    path_line(cut, rules, number, path)
+    path_line(cut, study.rules, number, path)
   })
 
   print(decoded.join(""))
@@ -342,20 +329,25 @@ fn add_paths(edit output: Text, name: Str, cut: CutGraph, walk: Walk) {
   }
 }
 
-fn encode(inlined: Inlined, rules: Rules, files: [cli.FileOrDash], print: fn([u8]) fails io.Error) {
-  if inlined.depth > 0 {
-    return encode_recorded(inlined, rules, read_recording(inlined, rules, files), print)
+fn encode(study: Study, files: [cli.FileOrDash], print: fn([u8]) fails io.Error) {
+  if study.inlined.depth > 0 {
+    return encode_recorded(study, read_recording(study, files), print)
   }
 
   var cuts = Map<Size, CutGraph>()
 
   // Nothing is printed until every trace has been accepted.
   var output = ""
-  read_traces(inlined, rules, files, trace => {
+  read_traces(study, files, trace => {
     output.add("trace {trace.name}\n")
     for call in trace.calls {
-      cut = cuts.get_or_insert_by(call.function, () => inlined.cut(call.function))
-      add_paths(edit output, inlined.program.name(call.function), cut, inlined.walk(trace, call))
+      cut = cuts.get_or_insert_by(call.function, () => study.inlined.cut(call.function))
+      add_paths(
+        edit output,
+        study.inlined.program.name(call.function),
+        cut,
+        study.inlined.walk(trace, call),
+      )
     }
   })
 
@@ -363,19 +355,14 @@ fn encode(inlined: Inlined, rules: Rules, files: [cli.FileOrDash], print: fn([u8
 }
 
 // Expands one function at a time, and then prints the calls' lines in the traces' order.
-fn encode_recorded(
-  inlined: Inlined,
-  rules: Rules,
-  recording: Recording,
-  print: fn([u8]) fails io.Error,
-) {
+fn encode_recorded(study: Study, recording: Recording, print: fn([u8]) fails io.Error) {
   functions = recording.functions()
-  check_sizes(inlined, rules, functions, [])
+  check_sizes(study, functions, [])
   var outputs = recording.traces.map(trace => List.filled(trace.calls.size, Text()))
   for function in functions {
-    cut = inlined.cut(function)
-    recording.each_walk(inlined, function, (at, walk) => {
-      add_paths(edit outputs[at.trace][at.call], inlined.program.name(function), cut, walk)
+    cut = study.inlined.cut(function)
+    recording.each_walk(study.inlined, function, (at, walk) => {
+      add_paths(edit outputs[at.trace][at.call], study.inlined.program.name(function), cut, walk)
     })
   }
 
@@ -401,22 +388,22 @@ fn run(options: Options, print: fn([u8]) fails io.Error) {
   }
 
   rules = if options.rules.first() is some(file) { read_rules(program, file) } else { Rules([]) }
-  inlined = Inlined { program, depth: options.depth, keeps_origins: not rules.all.is_empty() }
-  carry_out(inlined, rules, options.command, print) catch Disproof(disproof) {
+  study = Study(program, options.depth, rules)
+  carry_out(study, options.command, print) catch Disproof(disproof) {
     file = options.rules.first() else panic("a rule comes from a rules file")
     message = "this happens in trace {disproof.trace_name}"
     fail rejection(file.text(), Mistake { line: disproof.line, message })
   }
 }
 
-fn carry_out(inlined: Inlined, rules: Rules, command: Command, print: fn([u8]) fails io.Error) {
+fn carry_out(study: Study, command: Command, print: fn([u8]) fails io.Error) {
   match command {
-    :report(_, files, reporting) => print(report_on(inlined, rules, files, reporting))
-    :summary(_, files, summarizing) => print(summarize(inlined, rules, files, summarizing.limit))
-    :untested(_, name, files, listing) => list(inlined, rules, name, files, listing, print)
-    :list(_, name, listing) => list(inlined, rules, name, [], listing, print)
-    :decode(_, name, numbers) => decode(inlined, rules, name, numbers, print)
-    :encode(_, files) => encode(inlined, rules, files, print)
+    :report(_, files, reporting) => print(report_on(study, files, reporting))
+    :summary(_, files, summarizing) => print(summarize(study, files, summarizing.limit))
+    :untested(_, name, files, listing) => list(study, name, files, listing, print)
+    :list(_, name, listing) => list(study, name, [], listing, print)
+    :decode(_, name, numbers) => decode(study, name, numbers, print)
+    :encode(_, files) => encode(study, files, print)
   }
 }
 
