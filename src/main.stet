@@ -8,6 +8,7 @@ import ./budget { TooTangled }
 import ./coverage { Coverage, counts_every_path }
 import ./cut_graph { CutGraph }
 import ./disproof { Checker, Disproof }
+import ./failure { Failure }
 import ./inlining { Inlined }
 import ./lines { Mistake }
 import ./numbering { Step }
@@ -66,27 +67,20 @@ Reporting is cli.Cli { function as "-f --function NAME", top as "-n --top" }
 Summarizing is cli.Cli { limit as "-n --limit" }
 Listing is cli.Cli { from as "--from NUMBER", limit as "-n --limit" }
 
-// The ways that a run can fail. Each one holds the message for the user.
-type Failure = rejected(Text) | bad_argument(Text) | read_failed(Text)
-
-fn rejection(file: Str, mistake: Mistake) -> Failure {
-  :rejected("{file}:{mistake.line}: {mistake.message}")
-}
-
 // Reads standard input if there's no path.
 fn read_file(path: Path?) -> List<u8> {
-  io.reader_or_stdin(path).read_all() catch e { fail Failure.read_failed("{e.unquoted()}") }
+  io.reader_or_stdin(path).read_all() catch e { fail Failure.unreadable("{e.unquoted()}") }
 }
 
 fn read_program(file: cli.File) -> Program {
   program.parse(read_file(file.path())) catch Mistake(mistake) {
-    fail rejection(file.text(), mistake)
+    fail Failure.mistake(file.text(), mistake)
   }
 }
 
 fn read_rules(program: Program, file: cli.File) -> Rules {
   rules.parse(program, read_file(file.path())) catch Mistake(mistake) {
-    fail rejection(file.text(), mistake)
+    fail Failure.mistake(file.text(), mistake)
   }
 }
 
@@ -98,7 +92,7 @@ fn read_traces(study: Study, files: [cli.FileOrDash], on_trace: fn(take Trace)) 
       checker.check(trace)
       on_trace(trace)
     }) catch Mistake(mistake) {
-      fail rejection(file.text(), mistake)
+      fail Failure.mistake(file.text(), mistake)
     }
   }
 
@@ -112,9 +106,7 @@ fn read_recording(study: Study, files: [cli.FileOrDash]) -> Recording {
 }
 
 fn find_function(program: Program, name: Str) -> Size {
-  Size(
-    program.functions.position(name) else fail Failure.bad_argument("there's no function {name}")
-  )
+  Size(program.functions.position(name) else fail Failure.no_function(name))
 }
 
 fn all_functions(program: Program) -> List<Size> {
@@ -122,8 +114,7 @@ fn all_functions(program: Program) -> List<Size> {
 }
 
 fn parse_number(text: Str) -> Nat {
-  Nat.parse_decimal(text, system.no_limit)
-    else fail Failure.bad_argument("{text} isn't a path number")
+  Nat.parse_decimal(text, system.no_limit) else fail Failure.not_a_number(text)
 }
 
 // Fails if any of these functions is too large to expand. A mistake in a trace comes first, so it
@@ -131,13 +122,10 @@ fn parse_number(text: Str) -> Nat {
 fn check_sizes(study: Study, functions: [Size], unread: [cli.FileOrDash]) {
   claim succeeds == every function in functions { study.inlined.fits(function) }
 
-  excess = size_limit.find_excess(study.inlined.program, functions, study.inlined.depth, max_added)
-    else return
+  Inlined { program, depth, .. } = study.inlined
+  excess = size_limit.find_excess(program, functions, depth, max_added) else return
   read_traces(study, unread, _ => {})
-  name = study.inlined.program.name(excess.function)
-  limit = "{max_added.of(excess.unit)} {excess.unit.name}"
-  problem = "--inline {study.inlined.depth} would add more than {limit} to {name}"
-  fail Failure.bad_argument("{problem}; the most that fits is --inline {excess.deepest_fit}")
+  fail Failure.too_large(program.name(excess.function), depth, excess)
 }
 
 // Returns the coverage of each of these functions, so it needs the memory of them all together.
@@ -188,9 +176,7 @@ fn measure_recorded(inlined: Inlined, function: Size, recording: Recording) -> C
 // Only call this once the traces are read, since a mistake in one is reported in place of a
 // refusal.
 fn find_remaining(name: Str, cut: CutGraph, rules: Rules) -> Remaining {
-  Remaining(cut, rules) catch TooTangled(_) {
-    fail Failure.bad_argument("the rules are too tangled to count the paths of {name}")
-  }
+  Remaining(cut, rules) catch TooTangled(_) { fail Failure.too_tangled(name) }
 }
 
 // Passes on the name and the coverage of each of these functions, in order, once the traces are
@@ -311,11 +297,8 @@ fn decode(study: Study, name: Str, numbers: [Text], print: fn([u8]) fails io.Err
   cut = study.inlined.cut(function)
   decoded = numbers.map(text => {
     number = parse_number(text)
-    path = cut.numbering.decode(number) else {
-      count = cut.numbering.path_count()
-      fail Failure.bad_argument("{name} has no path {number}, since its numbers are below {count}")
-    }
-
+    path = cut.numbering.decode(number)
+      else fail Failure.no_path(name, number, cut.numbering.path_count())
     path_line(cut, study.rules, number, path)
   })
 
@@ -380,7 +363,7 @@ fn run(options: Options, print: fn([u8]) fails io.Error) {
     }
   }
 
-  if options.rules.size > 1 { fail Failure.bad_argument("--never can only be given once") }
+  if options.rules.size > 1 { fail Failure.second_rules_file }
 
   program = match options.command {
     :report(graph, _, _) | :untested(graph, _, _, _) | :list(graph, _, _) => read_program(graph)
@@ -391,8 +374,7 @@ fn run(options: Options, print: fn([u8]) fails io.Error) {
   study = Study(program, options.depth, rules)
   carry_out(study, options.command, print) catch Disproof(disproof) {
     file = options.rules.first() else panic("a rule comes from a rules file")
-    message = "this happens in trace {disproof.trace_name}"
-    fail rejection(file.text(), Mistake { line: disproof.line, message })
+    fail Failure.disproved(file.text(), disproof)
   }
 }
 
@@ -425,8 +407,7 @@ fn main() -> u8 {
 
   io.with_stdout(print => run(options, print)) catch e {
     return match e {
-      Failure(:rejected(message)) => report_error(1, message)
-      Failure(:bad_argument(message) | :read_failed(message)) => report_error(2, message)
+      Failure(failure) => report_error(failure.exit_code(), failure.message())
       io.Error(error) => report_error(3, "the output is incomplete: {error}")
     }
   }
