@@ -11,7 +11,7 @@ import ./disproof { Checker, Disproof }
 import ./failure { Failure }
 import ./inlining { Inlined }
 import ./lines { Mistake }
-import ./numbering { Step }
+import ./listing { Page }
 import ./program { Program }
 import ./recording { Recording }
 import ./remaining { Remaining }
@@ -251,58 +251,48 @@ fn summarize(study: Study, files: [cli.FileOrDash], limit: Size?) -> Text {
   summary.text(rows, limit)
 }
 
-// A path's line in a list, which names the first rule that rules it out, if any does.
-fn path_line(cut: CutGraph, rules: Rules, number: Nat, path: [Step]) -> Text {
-  rule = rules.first_met(cut, path) else return "{number}  {cut.describe(path)}\n"
-  "{number}  {cut.describe(path)}  # ruled out by line {rules.all[rule].line}\n"
+fn cut_named(study: Study, name: Str) -> CutGraph {
+  function = find_function(study.inlined.program, name)
+  check_sizes(study, [function], [])
+  study.inlined.cut(function)
 }
 
-// Lists all of a function's paths, or if there are trace files, those that remain untested.
-fn list(
+fn Listing.page(self) -> Page { Page { from: parse_number(@from), limit: @limit } }
+
+fn print_next_page(number: Nat) {
+  io.print_error("pathnum: there are more, starting with --from {number}")
+}
+
+fn list(study: Study, name: Str, page: Page, print: fn([u8]) fails io.Error) {
+  next = listing.all(cut_named(study, name), study.rules, page, print) else return
+  print_next_page(next)
+}
+
+fn list_untested(
   study: Study,
   name: Str,
   files: [cli.FileOrDash],
-  listing: Listing,
+  page: Page,
   print: fn([u8]) fails io.Error,
 ) {
-  var from = parse_number(listing.from), listed = 0
   function = find_function(study.inlined.program, name)
   check_sizes(study, [function], files)
   coverages = measure(study, [function], files)
   coverage = coverages.value_at(0)
-  cut = coverage.cut
-
-  // `list` has no trace files, and skips no path for a rule.
-  no_rules = Rules([])
-  skipping = if files.is_empty() { no_rules } else { study.rules }
-  remaining = find_remaining(name, cut, skipping)
-  while remaining.first_from(cut.numbering, from) is some(number) {
-    if not coverage.tested.has(number) {
-      if listed == listing.limit {
-        io.print_error("pathnum: there are more, starting with --from {number}")
-        return
-      }
-
-      print(path_line(cut, study.rules, number, skipping.remaining_path(cut, number)))
-      listed += 1
-    }
-
-    from = number.add(Nat.from_u64(1))
-  }
+  remaining = find_remaining(name, coverage.cut, study.rules)
+  next = listing.untested(coverage, study.rules, remaining, page, print) else return
+  print_next_page(next)
 }
 
-fn decode(study: Study, name: Str, numbers: [Text], print: fn([u8]) fails io.Error) {
-  function = find_function(study.inlined.program, name)
-  check_sizes(study, [function], [])
-  cut = study.inlined.cut(function)
+fn decode(study: Study, name: Str, numbers: [Text]) -> Text {
+  cut = cut_named(study, name)
   decoded = numbers.map(text => {
     number = parse_number(text)
-    path = cut.numbering.decode(number)
+    listing.marked_line(cut, study.rules, number)
       else fail Failure.no_path(name, number, cut.numbering.path_count())
-    path_line(cut, study.rules, number, path)
   })
 
-  print(decoded.join(""))
+  decoded.join("")
 }
 
 // Adds a line for each path that one call of a function finished.
@@ -382,9 +372,9 @@ fn carry_out(study: Study, command: Command, print: fn([u8]) fails io.Error) {
   match command {
     :report(_, files, reporting) => print(report_on(study, files, reporting))
     :summary(_, files, summarizing) => print(summarize(study, files, summarizing.limit))
-    :untested(_, name, files, listing) => list(study, name, files, listing, print)
-    :list(_, name, listing) => list(study, name, [], listing, print)
-    :decode(_, name, numbers) => decode(study, name, numbers, print)
+    :untested(_, name, files, shown) => list_untested(study, name, files, shown.page(), print)
+    :list(_, name, shown) => list(study, name, shown.page(), print)
+    :decode(_, name, numbers) => print(decode(study, name, numbers))
     :encode(_, files) => encode(study, files, print)
   }
 }
