@@ -8,6 +8,7 @@ import ./budget { TooTangled }
 import ./coverage { Coverage, counts_every_path }
 import ./cut_graph { CutGraph }
 import ./disproof { Checker, Disproof }
+import ./encoding { Encoder }
 import ./failure { Failure }
 import ./inlining { Inlined }
 import ./lines { Mistake }
@@ -21,7 +22,6 @@ import ./size_limit { max_added }
 import ./study { Study }
 import ./summary { Row }
 import ./traces { Trace }
-import ./walks { Walk }
 
 // Counts and numbers the paths through functions, and shows which ones the tests have never taken.
 data Options {
@@ -295,53 +295,16 @@ fn decode(study: Study, name: Str, numbers: [Text]) -> Text {
   decoded.join("")
 }
 
-// Adds a line for each path that one call of a function finished.
-fn add_paths(edit output: Text, name: Str, cut: CutGraph, walk: Walk) {
-  for path in walks.split(cut, walk) {
-    output.add("  {name} {cut.number_of(path)}  {cut.describe(path)}\n")
-  }
-}
-
+// Nothing is printed until every trace has been accepted.
 fn encode(study: Study, files: [cli.FileOrDash], print: fn([u8]) fails io.Error) {
-  if study.inlined.depth > 0 {
-    return encode_recorded(study, read_recording(study, files), print)
-  }
-
-  var cuts = Map<Size, CutGraph>()
-
-  // Nothing is printed until every trace has been accepted.
-  var output = ""
-  read_traces(study, files, trace => {
-    output.add("trace {trace.name}\n")
-    for call in trace.calls {
-      cut = cuts.get_or_insert_by(call.function, () => study.inlined.cut(call.function))
-      add_paths(
-        edit output,
-        study.inlined.program.name(call.function),
-        cut,
-        study.inlined.walk(trace, call),
-      )
-    }
-  })
-
-  print(output)
-}
-
-// Expands one function at a time, and then prints the calls' lines in the traces' order.
-fn encode_recorded(study: Study, recording: Recording, print: fn([u8]) fails io.Error) {
-  functions = recording.functions()
-  check_sizes(study, functions, [])
-  var outputs = recording.traces.map(trace => List.filled(trace.calls.size, Text()))
-  for function in functions {
-    cut = study.inlined.cut(function)
-    recording.each_walk(study.inlined, function, (at, walk) => {
-      add_paths(edit outputs[at.trace][at.call], study.inlined.program.name(function), cut, walk)
-    })
-  }
-
-  for position, trace in recording.traces {
-    print("trace {trace.name}\n")
-    for output in outputs[position] { print(output) }
+  if study.inlined.depth == 0 {
+    var encoder = Encoder(study.inlined)
+    read_traces(study, files, trace => encoder.add(trace))
+    print(encoder.output)
+  } else {
+    recording = read_recording(study, files)
+    check_sizes(study, recording.functions(), [])
+    encoding.print_recorded(study.inlined, recording, print)
   }
 }
 
