@@ -13,6 +13,7 @@ import ./failure { Failure }
 import ./inlining { Inlined }
 import ./lines { Mistake }
 import ./listing { Page }
+import ./measuring { Meter }
 import ./program { Program }
 import ./recording { Recording }
 import ./remaining { Remaining }
@@ -128,80 +129,20 @@ fn check_sizes(study: Study, functions: [Size], unread: [cli.FileOrDash]) {
   fail Failure.too_large(program.name(excess.function), depth, excess)
 }
 
-// Returns the coverage of each of these functions, so it needs the memory of them all together.
-fn measure(study: Study, functions: [Size], files: [cli.FileOrDash]) -> Map<Size, Coverage> {
-  proved require every function in functions { study.inlined.fits(function) }
-  claim if succeeds {
-    every function, coverage in result {
-      function < study.inlined.program.functions.size
-        and study.inlined.fits(function)
-        and identical(coverage.cut, study.inlined.cut(function))
-    }
-  }
+fn measure(study: Study, functions: [Size], files: [cli.FileOrDash]) -> Meter {
+  from study, functions
+  claim if succeeds { identical(result.inlined, study.inlined) }
 
-  var coverages = Map.of(functions, function => (function, Coverage(study.inlined.cut(function))))
-  spec fresh = coverages
-  read_traces(study, files, trace => {
-    invariant has_same_cuts(coverages, fresh)
-
-    for call in trace.calls {
-      invariant has_same_cuts(coverages, fresh)
-
-      edit coverage = coverages.get(call.function) else continue
-      coverage.record(study.inlined.walk(trace, call), trace.name)
-    }
-  })
-
-  coverages
-}
-
-spec fn has_same_cuts(coverages: Map<Size, Coverage>, earlier: Map<Size, Coverage>) -> Bool {
-  every function, coverage in coverages {
-    earlier.get(function) is some(other) and identical(coverage.cut, other.cut)
-  }
-}
-
-fn measure_recorded(inlined: Inlined, function: Size, recording: Recording) -> Coverage {
-  proved require inlined.fits(function)
-  claim identical(result.cut, inlined.cut(function))
-
-  var coverage = Coverage(inlined.cut(function))
-  recording.each_walk(inlined, function, (at, walk) => {
-    coverage.record(walk, recording.traces[at.trace].name)
-  })
-
-  coverage
+  check_sizes(study, functions, files)
+  var meter = Meter(study.inlined, functions)
+  read_traces(study, files, trace => meter.add(trace))
+  meter
 }
 
 // Only call this once the traces are read, since a mistake in one is reported in place of a
 // refusal.
 fn find_remaining(name: Str, cut: CutGraph, rules: Rules) -> Remaining {
   Remaining(cut, rules) catch TooTangled(_) { fail Failure.too_tangled(name) }
-}
-
-// Passes on the name and the coverage of each of these functions, in order, once the traces are
-// read.
-fn measure_each(
-  study: Study,
-  functions: [Size],
-  files: [cli.FileOrDash],
-  on_function: fn(Str, Coverage) fails Failure,
-) {
-  check_sizes(study, functions, files)
-  if study.inlined.depth == 0 or functions.size == 1 {
-    for function, coverage in measure(study, functions, files) {
-      on_function(study.inlined.program.name(function), coverage)
-    }
-  } else {
-    // Each expansion is dropped before the next is made.
-    recording = read_recording(study, files)
-    for function in functions {
-      on_function(
-        study.inlined.program.name(function),
-        measure_recorded(study.inlined, function, recording),
-      )
-    }
-  }
 }
 
 fn section(name: Str, coverage: Coverage, rules: Rules, top: Size) -> Section {
@@ -226,7 +167,7 @@ fn report_on(study: Study, files: [cli.FileOrDash], reporting: Reporting) -> Tex
   }
 
   var sections = List<Section>()
-  measure_each(study, functions, files, (name, coverage) => {
+  measure(study, functions, files).each((name, coverage) => {
     sections.push(section(name, coverage, study.rules, reporting.top))
   })
 
@@ -244,9 +185,8 @@ fn row(name: Str, coverage: Coverage, rules: Rules) -> Row {
 
 fn summarize(study: Study, files: [cli.FileOrDash], limit: Size?) -> Text {
   var rows = List<Row>()
-  measure_each(study, all_functions(study.inlined.program), files, (name, coverage) => {
-    rows.push(row(name, coverage, study.rules))
-  })
+  measure(study, all_functions(study.inlined.program), files)
+    .each((name, coverage) => { rows.push(row(name, coverage, study.rules)) })
 
   summary.text(rows, limit)
 }
@@ -275,13 +215,11 @@ fn list_untested(
   page: Page,
   print: fn([u8]) fails io.Error,
 ) {
-  function = find_function(study.inlined.program, name)
-  check_sizes(study, [function], files)
-  coverages = measure(study, [function], files)
-  coverage = coverages.value_at(0)
-  remaining = find_remaining(name, coverage.cut, study.rules)
-  next = listing.untested(coverage, study.rules, remaining, page, print) else return
-  print_next_page(next)
+  measure(study, [find_function(study.inlined.program, name)], files).each((_, coverage) => {
+    remaining = find_remaining(name, coverage.cut, study.rules)
+    next = listing.untested(coverage, study.rules, remaining, page, print) else return
+    print_next_page(next)
+  })
 }
 
 fn decode(study: Study, name: Str, numbers: [Text]) -> Text {
