@@ -4,8 +4,7 @@ import big { Nat }
 import cli
 import io
 import system
-import ./budget { TooTangled }
-import ./coverage { Coverage, counts_every_path }
+import ./coverage { counts_every_path }
 import ./cut_graph { CutGraph }
 import ./disproof { Checker, Disproof }
 import ./encoding { Encoder }
@@ -13,15 +12,14 @@ import ./failure { Failure }
 import ./inlining { Inlined }
 import ./lines { Mistake }
 import ./listing { Page }
-import ./measuring { Meter }
+import ./measuring { Meter, find_remaining }
 import ./program { Program }
 import ./recording { Recording }
-import ./remaining { Remaining }
-import ./report { Section }
+import ./report { Section, section_on }
 import ./rules { Rules }
 import ./size_limit { max_added }
 import ./study { Study }
-import ./summary { Row }
+import ./summary { Row, row_on }
 import ./traces { Trace }
 
 // Counts and numbers the paths through functions, and shows which ones the tests have never taken.
@@ -139,21 +137,9 @@ fn measure(study: Study, functions: [Size], files: [cli.FileOrDash]) -> Meter {
   meter
 }
 
-// Only call this once the traces are read, since a mistake in one is reported in place of a
-// refusal.
-fn find_remaining(name: Str, cut: CutGraph, rules: Rules) -> Remaining {
-  Remaining(cut, rules) catch TooTangled(_) { fail Failure.too_tangled(name) }
-}
-
-fn section(name: Str, coverage: Coverage, rules: Rules, top: Size) -> Section {
-  claim if rules.all.is_empty() { succeeds and counts_every_path(result.share, coverage) }
-
-  Section(name, coverage, rules, find_remaining(name, coverage.cut, rules), top)
-}
-
 fn report_on(study: Study, files: [cli.FileOrDash], reporting: Reporting) -> Text {
   // Each section is about the graph of the function that it names.
-  claim before section(name, coverage, _, _) {
+  claim before section_on(name, coverage, _, _) {
     any function in 0..study.inlined.program.functions.size {
       name == study.inlined.program.name(function)
         and study.inlined.fits(function)
@@ -168,25 +154,16 @@ fn report_on(study: Study, files: [cli.FileOrDash], reporting: Reporting) -> Tex
 
   var sections = List<Section>()
   measure(study, functions, files).each((name, coverage) => {
-    sections.push(section(name, coverage, study.rules, reporting.top))
+    sections.push(section_on(name, coverage, study.rules, reporting.top))
   })
 
   report.join(sections)
 }
 
-fn row(name: Str, coverage: Coverage, rules: Rules) -> Row {
-  // A summary's counts are the report's.
-  claim every top: Size {
-    if succeeds and section(name, coverage, rules, top) returns made { result.share == made.share }
-  }
-
-  Row { name, share: coverage.share().keeping(find_remaining(name, coverage.cut, rules).count) }
-}
-
 fn summarize(study: Study, files: [cli.FileOrDash], limit: Size?) -> Text {
   var rows = List<Row>()
   measure(study, all_functions(study.inlined.program), files)
-    .each((name, coverage) => { rows.push(row(name, coverage, study.rules)) })
+    .each((name, coverage) => { rows.push(row_on(name, coverage, study.rules)) })
 
   summary.text(rows, limit)
 }

@@ -1,7 +1,13 @@
-// Works out the coverage of several functions from traces that come one at a time.
+// Works out the coverage of several functions from traces that come one at a time, and then which
+// of their paths remain.
+import ./budget { TooTangled }
 import ./coverage { Coverage }
+import ./cut_graph { CutGraph }
+import ./failure { Failure }
 import ./inlining { Inlined }
 import ./recording { Recording }
+import ./remaining { Remaining }
+import ./rules { Rules }
 import ./traces { Trace }
 
 // Several expansions may be too large to hold together. The traces are then kept in `recording`, so
@@ -67,6 +73,12 @@ fn measure_recorded(inlined: Inlined, function: Size, recording: Recording) -> C
   })
 
   coverage
+}
+
+// Only call this once the traces are read, since a mistake in one is reported in place of a
+// refusal.
+pub fn find_remaining(name: Str, cut: CutGraph, rules: Rules) -> Remaining {
+  Remaining(cut, rules) catch TooTangled(_) { fail Failure.too_tangled(name) }
 }
 
 // ## What the claims mean

@@ -1,8 +1,9 @@
 // Words the report on each function.
 import big { Nat }
 import ./branches
-import ./coverage { Coverage }
+import ./coverage { Coverage, counts_every_path }
 import ./cut_graph { CutGraph }
+import ./measuring { find_remaining }
 import ./remaining { Remaining }
 import ./rules { Rules }
 import ./share { Share, total_of }
@@ -12,6 +13,12 @@ import ./suggestions { Suggestion }
 pub type Section { text: Text, pub readonly share: Share }
 
 // `top` is the most items that each list has.
+pub fn section_on(name: Str, coverage: Coverage, rules: Rules, top: Size) -> Section {
+  claim if rules.all.is_empty() { succeeds and counts_every_path(result.share, coverage) }
+
+  Section(name, coverage, rules, find_remaining(name, coverage.cut, rules), top)
+}
+
 pub fn Section.new(
   name: Str,
   coverage: Coverage,

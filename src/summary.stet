@@ -1,8 +1,23 @@
 // Words the summary, which has a line for each function, starting with the worst tested.
 import big { Nat }
+import ./coverage { Coverage }
+import ./measuring { find_remaining }
+import ./report { section_on }
+import ./rules { Rules }
 import ./share { Share, total_of }
 
 pub data Row { name: Text, share: Share }
+
+pub fn row_on(name: Str, coverage: Coverage, rules: Rules) -> Row {
+  // A summary's counts are the report's.
+  claim every top: Size {
+    if succeeds and section_on(name, coverage, rules, top) returns made {
+      result.share == made.share
+    }
+  }
+
+  Row { name, share: coverage.share().keeping(find_remaining(name, coverage.cut, rules).count) }
+}
 
 // `rows` are in the graph's order. The total covers them all, however few are shown.
 pub fn text(rows: [Row], limit: Size?) -> Text {
