@@ -9,7 +9,7 @@ import big { Nat }
 import ./arrivals { State }
 import ./coverage { Coverage, is_untested }
 import ./forks { Forks, Lane, is_route, path_count_from }
-import ./guide { Guide }
+import ./guide { Guide, Stop }
 import ./numbering { Numbering, Step, offset_of }
 
 // `nearest` is the first tested path that the path is one decision from.
@@ -118,11 +118,10 @@ fn Finder.add_detours(edit self, nearest: Size) {
     // Often that's just the guide's own arm.
     if arm_count == 1 and stop.arm == 0 { continue }
 
-    for landing in rejoining_stops(guide, at, arm_count) {
-      base = before.add(guide.stops[landing].rest)
-      detour = Detour { fork, state: stop.state, landing, base }
+    each_rejoining(guide, at, arm_count, (landing, later) => {
+      detour = Detour { fork, state: stop.state, landing, base: before.add(later.rest) }
       @add_detour(edit follower, detour, arm_count, nearest)
-    }
+    })
   }
 }
 
@@ -132,24 +131,23 @@ fn Finder.arms_within_bound(self, fork: Size, before: Nat) -> Int? {
   @forks.numbering.nodes[fork].arm_holding(try @bound.checked_sub(before)) + 1
 }
 
-// The guide's stops that one of the first `arm_count` arms lands on, from its fork at position
-// `at`.
-fn rejoining_stops(guide: Guide, at: Size, arm_count: Int) -> List<Size> {
+// Passes on each of the guide's stops that one of the first `arm_count` arms lands on, from its
+// fork at position `at`. It's inline so that `on_stop` is proved with what the caller knows.
+inline fn each_rejoining(guide: Guide, at: Size, arm_count: Int, on_stop: fn(Size, Stop)) {
   routes = guide.forks.routes[guide.stops.key_at(at)]
 
   // Go through the routes that those arms could begin, or the later stops, whichever are fewer.
   (route_count, stop_count) = (min(arm_count, routes.size), guide.stops.size - at - 1)
-  var landings = if route_count <= stop_count {
-    List.filled_by(route_count, route => Size(routes.key_at(route)))
-  } else {
-    List.filled_by(stop_count, later => Size(guide.stops.key_at(at + 1 + later)))
+  for tried in 0..min(route_count, stop_count) {
+    landing = if route_count <= stop_count {
+      routes.key_at(tried)
+    } else {
+      guide.stops.key_at(at + 1 + tried)
+    }
+
+    arms = routes.get(landing) else continue
+    if arms[0] < arm_count and guide.stops.get(landing) is some(stop) { on_stop(landing, stop) }
   }
-
-  landings.retain(landing => {
-    routes.get(landing) is some(arms) and arms[0] < arm_count and guide.stops.has(landing)
-  })
-
-  landings
 }
 
 // Adds a detour's series, unless that's been done. Only the work on a wide route is remembered.
