@@ -63,6 +63,6 @@ awk 'BEGIN {
 "$PROGRAM" report loops.graph loops.traces -n 0 > out
 grep -q '^f: 100000 of 5000250001 paths tested (<0.01%)$' out
 
-# With suggestions, each of those 100,000 tested paths guides a search.
+# Its suggestions are one decision from those 100,000 tested paths, so they need no search.
 timeout 20 "$PROGRAM" report loops.graph loops.traces > out
 grep -q '^    1  h0 h1 (back to h1)$' out

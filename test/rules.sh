@@ -52,6 +52,7 @@ expect_count 'ten rules' '5094265250395450[0-9]\{48\}1390578688'
 expect_untested 'ten rules'
 
 # The most that ten rules on 500 blocks can take, since every block but the last leads to them all.
+# Too few paths are one decision from the trace's, so this also times search_farther.
 awk 'BEGIN {
   print "function f"
   for (i = 0; i < 499; i++) {
@@ -65,7 +66,8 @@ printf 'trace short\nf:b0 b499\n' > traces
 draw_rules 10 '"b" i + 1 " b" i + 489'
 expect_count 'ten rules and every edge' '[0-9]*'
 
-# Each path that's one decision from the trace's is ruled out, but only at the far end.
+# Each path that's one decision from the trace's is ruled out, but only at the far end. So this
+# also times search_farther.
 draw_ifs 10000; draw_rules 9999 '"t" i " c9999->c10000"'
 expect_count 'rules that end far away' '[0-9]*'
 

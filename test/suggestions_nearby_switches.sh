@@ -1,7 +1,9 @@
 #!/bin/sh
-# Checks that the suggestions of the built program, $PROGRAM, are quick when enough untested paths
-# are one decision from tested ones. It runs in an empty folder.
+# Times the suggestions of the built program, $PROGRAM, on many kinds of large switch.
+# Enough untested paths are one decision from tested ones, so none runs search_farther. It runs in
+# an empty folder.
 set -eu
+. "$(dirname "$0")/suggestions_helpers.sh"
 
 # A switch whose last ten arms are untested, with a rule against the first way on from it.
 awk 'BEGIN {
@@ -78,45 +80,19 @@ draw_switch() {
   }' > graph
 }
 
-has_failed=
-
-# Takes the shape's name, the number of suggestions to expect, and any options. Each report needs
-# under a second, but would need minutes if each tested path went through all the others' arms.
-expect_nearby() {
-  shape=$1 wanted=$2
-  shift 2
-  if ! timeout 10 "$PROGRAM" report graph traces -f f -n "$wanted" "$@" > out; then
-    echo "$shape: the report failed, or took over 10 seconds"
-    has_failed=yes
-  elif [ "$(grep -c 'but take [^,]*$' out)" != "$wanted" ]; then
-    echo "$shape: expected $wanted suggestions that are one decision away"
-    has_failed=yes
-  fi
-}
-
+# Each report needs under a second, but would need minutes if each tested path went through all the
+# others' arms.
+seconds=10
 for arm in plain if loop; do
   for tail in open barred farther switch tied; do
     for order in rising falling shuffled; do
       draw_switch $arm $tail $order
-      expect_nearby "$arm arms, $tail, $order" 5 --never rules
+      expect_suggestions nearby "$arm arms, $tail, $order" 5 --never rules
     done
   done
 done
 
 draw_switch plain switch falling
-expect_nearby 'a long list' 20000
-
-# One trace goes round each of 15,000 loops in a row, which --inline makes from a small graph.
-awk 'BEGIN {
-  printf "function fill\nh -> b z\nb -> h\nz\nfunction row\na calls"
-  for (i = 0; i < 100; i++) printf " fill"
-  printf "\nfunction f\na calls"
-  for (i = 0; i < 150; i++) printf " row"
-  print " -> r1 r2 r3 r4 r5 r6\nr1\nr2\nr3\nr4\nr5\nr6"
-  print "trace t\nf:a" > "traces"
-  for (i = 0; i < 15000; i++) print (i % 100 ? "" : "row:a ") "h b h b h z" > "traces"
-  print "r1" > "traces"
-}' > graph
-expect_nearby 'loops in a row' 5 --inline 2
+expect_suggestions nearby 'a long list' 20000
 
 [ -z "$has_failed" ]
