@@ -25,6 +25,13 @@ None.
 
 ## Other rules
 
+### Files
+- LF, CR LF and a lone CR each end one line, and any comment on it. Byte-order marks at the start of
+  a line are skipped, so files that have them can be joined.
+- A word that starts with `#` begins a comment, so no block or function can start with one. But
+  after a line's first word, `#` and a digit from 0 to 9 doesn't. A trace's name keeps such a word,
+  as in `trace issue #12`, and anywhere else it's a mistake.
+
 ### Graphs and numbers
 - Every block and every callee has to be defined. Leave calls to libraries out of the graph.
 - A block's name can't be `function`, `calls`, `trace`, `...`, `(again)` or `(back`, or contain `:`
@@ -47,35 +54,58 @@ None.
   `...`.
 
 ### Reports and summaries
-- A report rounds a branch's factor down, and shows a share between 0 and 0.01% as `<0.01%`.
+- A report rounds its percentages and factors down, and shows a share between 0 and 0.01% as
+  `<0.01%`. It ends with a total if it's about several functions.
 - Suggestions that are equally close go by number, and each names the first of its nearest tested
   paths in the traces. With nothing tested, they're the paths with the fewest decisions.
+- A summary puts the smallest share first, by the exact fraction. Among equal shares, more untested
+  paths come first, and then the graph's order decides. Functions with no path remaining come last,
+  with `-` for a percentage. `-n` shows only the first few, but the total covers them all.
+- A summary rounds to the nearest whole percent, with halves going up. A share that would only round
+  to 0% or 100% reads `<1%` or `>99%`.
 
 ### `--inline`
 - Without it, each function is numbered by itself, and its calls only say how a trace moves between
   functions.
 - It goes up to 255, and never expands a recursive call. A callee is also reported by itself, and a
-  loop in it cuts its caller's paths. In a quoted block name, `"` is doubled.
-- For the limits, a trace that `encode` reads enters each function that it lists a block of, even if
-  it finishes no path. A summary is about every function, so one that `-n` hides can cause a
-  refusal, of `--inline` or of tangled rules.
+  loop in it cuts its caller's paths.
+- `add/price:sale` is the block `sale` in the call from `add`, and `add+1` is the rest of `add`
+  after its first call. So a block with `+`, `/` or `"` in its own name is put in quotes, and its
+  `"` is doubled.
+- Toward the limits, each expanded call adds all of its callee's blocks and edges, even back edges
+  and those out of reach, and one block for the rest of the calling block. Entering and leaving a
+  call add no edge.
+- The limits apply to the function that a command names, or else to all of them, even those that a
+  summary's `-n` hides. For `encode`, they apply to those that a trace lists a block of.
+- A refusal names the first function that's over a limit, and says blocks if that one is over both.
 
 ### `--never`
 - A rule names blocks as the graph file does, so `add+1` and quoted names aren't items. An item may
   repeat. A block out of reach, or `(again)` in a function with no loop, just rules nothing out.
-- Expanding a call that can never return may move where a loop with several entries is cut. A trace
-  then also disproves a rule on the expanded paths of any function that fits `--inline`, asked about
-  or not.
+- A path meets its blocks and its edges, including a back edge that ends it, but `(back to items)`
+  doesn't meet the block `items`. It meets `(again)` if it starts so at one of that function's own
+  loop headers. Items that are met on different paths of one call don't combine.
+- With `--inline`, a rule also holds in each expanded copy of its function, each by itself. Any part
+  of a block counts as that block, and its edges leave from its last part.
+- `report` and `summary` say how many paths are ruled out. `list` and `decode` still show such a
+  path, with the line of the first rule that it meets. Branch factors, unreached blocks and `encode`
+  go by the whole graph.
+- A trace disproves a rule if one of its paths meets it, even one that `...` left unfinished. What
+  disproves a rule without `--inline` does so with it too. Expanding a call that can never return
+  may move where a loop with several entries is cut, so the expanded paths of every function that
+  fits `--inline` count as well, asked about or not.
 - Only `report`, `summary` and `untested` refuse rules as too tangled, and only for the functions
-  that they're asked about.
+  that they number. A rule stops being open once it can't be finished, and rules that have the same
+  items left count as one. Taking a combination along an edge is one step, or a few if more than ten
+  rules are open or the counts are long, and a new combination at a block is about 12 more.
 
 ### Mistakes
-- Only the first problem is reported, and they're looked for in this order:
-  1. the graph, and then the rules file
-  2. a wrong `--from`, and then an unknown function
-  3. each trace file in turn: one that can't be read, a wrong trace, or one that disproves a rule,
+- Only the first problem is reported, with no answer, and they're looked for in this order:
+  1. a second `--never`, though any other option that's given twice takes its last value
+  2. the graph, and then the rules file
+  3. a wrong `--from`, and then an unknown function
+  4. each trace file in turn: one that can't be read, a wrong trace, or one that disproves a rule,
      even if it's for a function that wasn't asked about
-  4. a disproof that only an expansion shows
-  5. a refusal of `--inline`
-  6. tangled rules, or a wrong number given to `decode`
-- If an option other than `--never` is given twice, its last value is used.
+  5. a disproof that only an expansion shows
+  6. a refusal of `--inline`
+  7. tangled rules, or a wrong number given to `decode`
