@@ -25,7 +25,8 @@ Build it at the top of the checkout, and ask for a report on the example:
 - A branch's factor is the function's paths, divided by those that would be left if the branch
   always took its arm with the most paths. A loop's `(again)` paths always count as left.
 - A path's distance from a tested one is the number of decisions that it makes and that one doesn't.
-  Where to start counts as a decision.
+  Where to start counts as a decision. A suggestion may be a path that no input can cause, until you
+  rule it out.
 
 | Command | What it does |
 |-|-|
